@@ -1,0 +1,13 @@
+# Notes
+
+## Open questions about the spec
+- **What should a value of zero do?** No region can come within a relative tolerance of no area at all, so such a value is refused. The tool can leave that region's rings out, and its vertices are then carried along like the sea.
+- **Is a border shared if only one side has a vertex there?** The spec joins identical vertices and forbids new ones, so a vertex that merely lies on a neighbor's edge can drift off it. The tool has to give both sides the same vertices.
+
+## Rules that must always hold
+1. **Borders stay joined.** Vertices that were identical are still exactly identical afterward, and so is a label that sat on one.
+2. **My outlines are still my outlines.** The number and order of vertices never change.
+3. **The map never folds.** A step that would turn a grid cell inside out is shortened or refused.
+4. **Success means success.** It's claimed only when every region is within the area tolerance.
+5. **The errors are true.** Each region's reported error is that of the map that I got back, whether or not it succeeded.
+6. **Bad input costs me nothing.** It's refused with a reason, and my map is left as it was.

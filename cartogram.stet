@@ -1,0 +1,1 @@
+// Resizes a map's regions so that each one's area shows its value.
