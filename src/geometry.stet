@@ -1,0 +1,31 @@
+// Points, and the closed outlines that run through them.
+
+pub data Point { x: F64, y: F64 }
+
+// One closed outline, which is `size` vertices in a row, beginning at `first`. It may wind either
+// way, and may repeat its first vertex at its end. Two rings may use the same vertices, as an
+// enclave and the hole around it do.
+pub data Ring {
+  first: Int,
+  size: Int,
+  // The index of the value of the region that it belongs to.
+  region: Int,
+  // Whether it's cut out of its region, as a lake or an enclave is.
+  is_hole: Bool = false,
+}
+
+pub fn Ring.outline(self, points: [Point]) -> [Point] { points[@first..@first + @size] }
+
+// Returns an outline's area, which is negative if it turns from the y axis toward the x axis.
+pub fn signed_area(outline: [Point]) -> F64 {
+  // Measuring from a vertex keeps the digits of a small outline that's far from the origin.
+  start = outline.first() else return 0.0
+  var twice_area = 0.0
+  for i in 2..outline.size { twice_area += turn(start, outline[i - 1], outline[i]) }
+  twice_area / 2.0
+}
+
+// Returns twice a triangle's signed area, whose sign says which side of the line a-b has c.
+pub fn turn(a: Point, b: Point, c: Point) -> F64 {
+  (b.x - a.x) * (c.y - a.y) - (b.y - a.y) * (c.x - a.x)
+}

@@ -1,0 +1,80 @@
+// Checks a caller's map, and measures how far each region is from the area that its value asks for.
+
+import ./geometry { Point, Ring, signed_area }
+
+// Why a map was refused. Each case holds the index of the first item that's wrong.
+pub type Problem =
+  // A coordinate isn't a number from -1e100 to 1e100.
+  | bad_vertex(Size)
+  // The same, for a label.
+  | bad_label(Size)
+  // The ring names vertices or a region that don't exist.
+  | bad_ring(Size)
+  // The value isn't positive and finite, or is so small beside the others that its share is lost.
+  | bad_value(Size)
+  // The region has no rings, or they enclose nothing once its holes are cut out.
+  | no_area(Size)
+
+// Areas multiply coordinates, and this leaves their sums plenty of room in an F64.
+const max_coordinate = 1e100
+
+// The rings of a map that has been checked, and the area that each region should have.
+pub type Regions { pub readonly rings: List<Ring>, pub readonly targets: List<F64> }
+
+// The regions share out the area that they cover now, so the map as a whole keeps its size.
+pub fn Regions.new(vertices: [Point], labels: [Point], rings: [Ring], values: [F64]) -> Regions
+    fails Problem {
+  if vertices.find_where(is_out_of_range) is some(i) { fail :bad_vertex(i) }
+  if labels.find_where(is_out_of_range) is some(i) { fail :bad_label(i) }
+  if rings.find_where(ring => not fits(ring, vertices.size, values.size)) is some(i) {
+    fail :bad_ring(i)
+  }
+
+  if values.find_where(value => not (value > 0.0 and value.is_finite())) is some(i) {
+    fail :bad_value(i)
+  }
+
+  areas = region_areas(vertices, rings, values.size)
+  if areas.find_where(area => area <= 0.0) is some(i) { fail :no_area(i) }
+
+  targets = share_out(areas.sum(), values)
+  for i, target in targets {
+    if not (areas[i] / target).is_finite() { fail :bad_value(i) }
+  }
+
+  Regions { rings, targets }
+}
+
+// Returns each region's relative error, where 0.02 is 2% too large, and -0.02 is 2% too small.
+pub fn Regions.errors(self, points: [Point]) -> List<F64> {
+  areas = region_areas(points, @rings, @targets.size)
+  List.filled_by(@targets.size, i => areas[i] / @targets[i] - 1.0)
+}
+
+fn is_out_of_range(point: Point) -> Bool {
+  not (point.x.abs() <= max_coordinate and point.y.abs() <= max_coordinate)
+}
+
+fn fits(ring: Ring, vertex_count: Size, region_count: Size) -> Bool {
+  0 <= ring.region < region_count
+    and 0 <= ring.first <= vertex_count
+    and 0 <= ring.size <= vertex_count - ring.first
+}
+
+fn region_areas(points: [Point], rings: [Ring], region_count: Size) -> List<F64> {
+  var areas = List.filled(region_count, 0.0)
+  for ring in rings {
+    area = signed_area(ring.outline(points)).abs()
+    areas[ring.region] += if ring.is_hole { -area } else { area }
+  }
+
+  areas
+}
+
+fn share_out(total: F64, values: [F64]) -> List<F64> {
+  // The values are scaled down first, since their plain sum could overflow.
+  largest = values.max() else return []
+  weights = values.map(value => value / largest)
+  total_weight = weights.sum()
+  weights.map(weight => weight / total_weight * total)
+}

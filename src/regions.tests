@@ -1,0 +1,56 @@
+import ./shapes { at, rectangle }
+
+// Two unit squares, side by side.
+const pair = rectangle(0.0, 0.0, 1.0, 1.0) + rectangle(1.0, 0.0, 2.0, 1.0)
+const left = Ring { first: 0, size: 4, region: 0 }
+const right = Ring { first: 4, size: 4, region: 1 }
+
+test "the regions share the map's area by their values" {
+  regions = Regions.new(pair, [], [left, right], [1.0, 3.0])
+  expect regions.targets == [0.5, 1.5]
+  expect regions.errors(pair) == [1.0, 1.0 / 1.5 - 1.0]
+}
+
+test "islands add and holes subtract, whichever way they wind" (is_reversed: Bool) {
+  enclave = rectangle(1.0, 1.0, 2.0, 2.0)
+  points = rectangle(0.0, 0.0, 3.0, 3.0)
+    + (if is_reversed { enclave.reversed() } else { enclave })
+    + rectangle(5.0, 0.0, 7.0, 1.0).reversed()
+  rings = [left, right, Ring { ..right, region: 0, is_hole: true }, Ring { ..left, first: 8 }]
+  expect region_areas(points, rings, 2) == [10.0, 1.0]
+}
+
+test "values may be as large as a float can be" {
+  expect Regions.new(pair, [], [left, right], [F64.max_value(); 2]).targets == [1.0, 1.0]
+}
+
+test "a coordinate that's out of range is refused" {
+  bad = each(F64.nan(), F64.infinity(), -1e101)
+  point = each(at(bad, 0.0), at(0.0, bad))
+  expect Regions.new(pair + [point], [], [left, right], [1.0, 1.0]) fails :bad_vertex(8)
+  expect Regions.new(pair, [at(0.0, 0.0), point], [left, right], [1.0, 1.0]) fails :bad_label(1)
+}
+
+test "a ring that names what doesn't exist is refused" {
+  ring = each(
+    Ring { ..right, first: -1 },
+    Ring { ..right, first: Int.max_value() },
+    Ring { ..right, size: -1 },
+    Ring { ..right, size: 5 },
+    Ring { ..right, size: Int.max_value() },
+    Ring { ..right, region: -1 },
+    Ring { ..right, region: 2 },
+  )
+
+  expect Regions.new(pair, [], [left, ring], [1.0, 1.0]) fails :bad_ring(1)
+}
+
+test "a value that no area could show is refused" {
+  value = each(0.0, -1.0, F64.nan(), F64.infinity(), 1e-300)
+  expect Regions.new(pair, [], [left, right], [1e300, value]) fails :bad_value(1)
+}
+
+test "a region that encloses nothing is refused" {
+  ring = each(left, Ring { ..right, size: 2 }, Ring { ..right, is_hole: true })
+  expect Regions.new(pair, [], [left, ring], [1.0, 1.0]) fails :no_area(1)
+}
