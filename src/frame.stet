@@ -1,0 +1,52 @@
+// Lays a grid of square cells over a map, with some sea around it for regions to grow into.
+
+import ./geometry { Point, Ring }
+
+// The number of cells along the longer side of a map.
+pub type GridSize = Int where 16 <= it <= 8192
+
+// The number of cells along one side of a grid, including its sea.
+pub type Side = Int where 1 <= it <= 1 << 14
+
+pub data Frame {
+  width: Side,
+  height: Side,
+  // The side of a cell, in the map's units.
+  cell: F64,
+  // The map's lowest corner, and where that is on the grid. They're kept apart because the grid's
+  // own corner could be lost to rounding, if the map is tiny and far from the origin.
+  corner: Point,
+  inset: Point,
+}
+
+// The rings have to enclose some area.
+pub fn Frame.around(points: [Point], rings: [Ring], size: GridSize) -> Frame {
+  var low = Point { x: F64.infinity(), y: F64.infinity() }
+  var high = Point { x: -F64.infinity(), y: -F64.infinity() }
+  for ring in rings {
+    for point in ring.outline(points) {
+      low = Point { x: min(low.x, point.x), y: min(low.y, point.y) }
+      high = Point { x: max(high.x, point.x), y: max(high.y, point.y) }
+    }
+  }
+
+  cell = max(high.x - low.x, high.y - low.y) / F64(size)
+  across = (high.x - low.x) / cell
+  up = (high.y - low.y) / cell
+  width = side_with_sea(across, size)
+  height = side_with_sea(up, size)
+  inset = Point { x: (F64(width) - across) / 2.0, y: (F64(height) - up) / 2.0 }
+  Frame { width, height, cell, corner: low, inset }
+}
+
+// Leaves a quarter of the map's length on each side.
+fn side_with_sea(land: F64, size: GridSize) -> Side {
+  cells = land.round().to_int(0, size) else panic("a map with some area has a finite extent")
+  cells + size / 2
+}
+
+// Returns where a point of the map is on the grid, in cells.
+pub fn Frame.locate(self, point: Point) -> Point {
+  scale = 1.0 / @cell
+  Point { x: (point.x - @corner.x) * scale + @inset.x, y: (point.y - @corner.y) * scale + @inset.y }
+}
