@@ -1,0 +1,141 @@
+// Lets density spread over a grid, a step at a time, and says how far that carries each corner.
+//
+// A step is implicit, and is solved along the rows and then the columns. So it can be of any
+// length, costs the same for each cell, keeps every density positive, and loses no mass at the
+// walls.
+
+import ./frame { Side }
+import ./geometry { Point }
+
+pub type Diffusion {
+  width: Side,
+  height: Side,
+  // Each cell's density, row by row.
+  pub readonly density: List<F64>,
+  // The densities that the proposed step would leave, if it only spread along the rows, only along
+  // the columns, or along both.
+  by_rows: List<F64>,
+  by_columns: List<F64>,
+  by_both: List<F64>,
+  // How far the proposed step would carry each corner, in cells, row by row.
+  pub readonly shifts: List<Point>,
+}
+
+// Every density has to be positive.
+pub fn Diffusion.new(width: Side, height: Side, take density: List<F64>) -> Diffusion {
+  require density.size == width * height
+
+  Diffusion {
+    width,
+    height,
+    density,
+    by_rows: List.filled(width * height, 0.0),
+    by_columns: List.filled(width * height, 0.0),
+    by_both: List.filled(width * height, 0.0),
+    shifts: List.filled((width + 1) * (height + 1), Point { x: 0.0, y: 0.0 }),
+  }
+}
+
+// Works out the shifts of a step, without taking it. In a time of t, density spreads by about the
+// square root of 2t cells.
+pub fn Diffusion.propose(edit self, time: F64) {
+  along_rows = pivots(@width, time)
+  along_columns = pivots(@height, time)
+  for y in 0..@height {
+    spread_row(@density.chunk(y, @width), edit @by_rows.chunk(y, @width), along_rows, time)
+  }
+
+  spread_columns(@density, edit @by_columns, @width, along_columns, time)
+  spread_columns(@by_rows, edit @by_both, @width, along_columns, time)
+  @find_shifts(time)
+}
+
+// Takes the step that was last proposed.
+pub fn Diffusion.accept(edit self) { swap(edit @density, edit @by_both) }
+
+// A corner moves by the mass that flows past it, divided by the density there. The flow is the mean
+// of that for rows first and that for columns first, so that the map has no favored axis. Beyond a
+// wall is a mirror image, so a corner on it can only slide along it.
+fn Diffusion.find_shifts(edit self, time: F64) {
+  for y in 0..=@height {
+    (below, above) = (max(y - 1, 0) * @width, min(y, @height - 1) * @width)
+    var left = @strip(below, above)
+    for x in 0..=@width {
+      column = min(x, @width - 1)
+      right = @strip(below + column, above + column)
+      speed = 2.0 * time / (left.mass + right.mass)
+      @shifts[y * (@width + 1) + x] = Point {
+        x: (left.level - right.level) * speed,
+        y: (left.drop + right.drop) * speed,
+      }
+
+      left = right
+    }
+  }
+}
+
+// Sums over the two cells on one side of a corner, each at two stages of the step. `level` drives
+// the flow along a row, and `drop` is how much denser the lower cell is, which drives the flow up.
+data Strip { mass: F64, level: F64, drop: F64 }
+
+inline fn Diffusion.strip(self, below: Int, above: Int) -> Strip {
+  after = @by_both[below] + @by_both[above]
+  Strip {
+    mass: @density[below] + @density[above] + after,
+    level: @by_rows[below] + @by_rows[above] + after,
+    drop: (@by_columns[below] - @by_columns[above]) + (@by_both[below] - @by_both[above]),
+  }
+}
+
+// Along a line of cells, a step solves new[i] + time * (2 new[i] - new[i - 1] - new[i + 1]) =
+// old[i] by Gaussian elimination. Every line has the same pivots, and this returns their
+// reciprocals.
+fn pivots(cells: Side, time: F64) -> List<F64> {
+  var inverses = List<F64>(), carried = 0.0
+  for i in 0..cells {
+    held = 1.0 + carried
+    inverse = 1.0 / (if i == cells - 1 { held } else { held + time })
+    inverses.push(inverse)
+    carried = held * time * inverse
+  }
+
+  inverses
+}
+
+fn spread_row(from: [F64], edit to: [F64], inverses: [F64], time: F64) {
+  require from.size == inverses.size, to.size == inverses.size
+
+  var last = 0.0
+  for x, inverse in inverses {
+    last = from[x] * inverse + time * inverse * last
+    to[x] = last
+  }
+
+  last = 0.0
+  for x, inverse in reverse inverses {
+    last = to[x] + time * inverse * last
+    to[x] = last
+  }
+}
+
+// Does as `spread_row` does, for all the columns side by side.
+simd fn spread_columns(from: [F64], edit to: [F64], width: Side, inverses: [F64], time: F64) {
+  var last = List.filled(width, 0.0)
+  for y, inverse in inverses {
+    source = from.chunk(y, width)
+    edit row = to.chunk(y, width)
+    for x in 0..width {
+      last[x] = source[x] * inverse + time * inverse * last[x]
+      row[x] = last[x]
+    }
+  }
+
+  last.fill(0.0)
+  for y, inverse in reverse inverses {
+    edit row = to.chunk(y, width)
+    for x in 0..width {
+      last[x] = row[x] + time * inverse * last[x]
+      row[x] = last[x]
+    }
+  }
+}
