@@ -1,0 +1,42 @@
+// One pass over a map, which lets a painted density spread until it's even and carries points
+// along.
+
+import ./diffusion { Diffusion }
+import ./frame { Frame }
+import ./geometry { Point }
+import ./warp { Warp, max_strain }
+
+// A step aims at this strain, which is low enough that few of them turn out to be too long.
+const wanted_strain = 0.75 * max_strain
+
+// The time of the first step, in which density spreads by about a cell.
+const first_step = 0.5
+
+// No positive density needs a step this short, so if one is still refused, the pass ends there.
+const shortest_step = 1e-3
+
+// Returns the number of steps that had to be shortened.
+pub fn even_out(edit points: [Point], frame: Frame, take density: List<F64>) -> Int {
+  var diffusion = Diffusion.new(frame.width, frame.height, density)
+  var step = first_step, elapsed = 0.0, shortened = 0
+  while elapsed < time_to_settle(frame) and step >= shortest_step {
+    diffusion.propose(step)
+    (warp, strain) = Warp.of(frame, diffusion.shifts) catch too_long {
+      step *= min(0.5, wanted_strain / too_long.strain)
+      shortened += 1
+      continue
+    }
+
+    warp.carry(edit points)
+    diffusion.accept()
+    elapsed += step
+
+    // A step that's much longer than all before it would spread along the axes, and not in circles.
+    step = min(step * wanted_strain / strain, 2.0 * elapsed)
+  }
+
+  shortened
+}
+
+// By then, under 1% is left of even the widest wave of density.
+fn time_to_settle(frame: Frame) -> F64 { F64(max(frame.width, frame.height)).powi(2) }
