@@ -1,1 +1,48 @@
 // Resizes a map's regions so that each one's area shows its value.
+
+import ./src/frame { GridSize }
+import ./src/geometry { Point, Ring }
+import ./src/problem { Problem }
+import ./src/regions { Regions }
+import ./src/solver { Outcome, solve }
+
+pub data Options {
+  // How far a region's area may be from its target, where 0.01 is 1%. It's finite and not negative.
+  tolerance: F64 = 0.01,
+  // The most times that density is painted and spread. With 0, the map is only measured.
+  max_passes: Int = 100,
+  // The most grid cells along the map's longer side, from 16 to 8,192.
+  max_grid_size: Int = 1024,
+}
+
+pub data Report {
+  outcome: Outcome,
+  // Each region's remaining error, where 0.02 is 2% too large, and -0.02 is 2% too small.
+  errors: List<F64>,
+  // The number of passes that were tried, including any that were undone.
+  passes: Int,
+}
+
+export fn default_options() -> Options { Options {} }
+
+// Moves the vertices and labels in place, until each region's share of the map's area is its share
+// of the values. There's one value for each region. Vertices that are in no ring, such as a
+// river's, are carried along too. If the input is refused, nothing has moved.
+export fn resize(
+  edit vertices: [Point],
+  edit labels: [Point],
+  rings: [Ring],
+  values: [F64],
+  options: Options,
+) -> Report fails Problem {
+  if not (options.tolerance >= 0.0 and options.tolerance.is_finite()) { fail :bad_tolerance }
+  if options.max_passes < 0 { fail :bad_max_passes }
+  max_grid_size = GridSize.of(options.max_grid_size) else fail :bad_max_grid_size
+  regions = Regions.new(vertices, labels, rings, values)
+
+  var points = vertices + labels
+  solution = solve(edit points, regions, options.tolerance, options.max_passes, max_grid_size)
+  vertices.copy_from(points[..vertices.size])
+  labels.copy_from(points[vertices.size..])
+  Report { outcome: solution.outcome, errors: solution.errors, passes: solution.passes }
+}

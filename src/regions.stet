@@ -1,19 +1,7 @@
 // Checks a caller's map, and measures how far each region is from the area that its value asks for.
 
 import ./geometry { Point, Ring, signed_area }
-
-// Why a map was refused. Each case holds the index of the first item that's wrong.
-pub type Problem =
-  // A coordinate isn't a number from -1e100 to 1e100.
-  | bad_vertex(Size)
-  // The same, for a label.
-  | bad_label(Size)
-  // The ring names vertices or a region that don't exist.
-  | bad_ring(Size)
-  // The value isn't positive and finite, or is so small beside the others that its share is lost.
-  | bad_value(Size)
-  // The region has no rings, or they enclose nothing once its holes are cut out.
-  | no_area(Size)
+import ./problem { Problem }
 
 // Areas multiply coordinates, and this leaves their sums plenty of room in an F64.
 const max_coordinate = 1e100
@@ -49,6 +37,19 @@ pub fn Regions.new(vertices: [Point], labels: [Point], rings: [Ring], values: [F
 pub fn Regions.errors(self, points: [Point]) -> List<F64> {
   areas = region_areas(points, @rings, @targets.size)
   List.filled_by(@targets.size, i => areas[i] / @targets[i] - 1.0)
+}
+
+// Returns true if a region has been turned inside out. Its errors wouldn't show that, since a ring
+// may wind either way.
+pub fn Regions.is_any_inverted(self, before: [Point], after: [Point]) -> Bool {
+  var areas = List.filled(@targets.size, 0.0)
+  for ring in @rings {
+    area = signed_area(ring.outline(after))
+    is_reversed = signed_area(ring.outline(before)) < 0.0
+    areas[ring.region] += if is_reversed == ring.is_hole { area } else { -area }
+  }
+
+  areas.any(area => area <= 0.0)
 }
 
 fn is_out_of_range(point: Point) -> Bool {

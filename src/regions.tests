@@ -54,3 +54,11 @@ test "a region that encloses nothing is refused" {
   ring = each(left, Ring { ..right, size: 2 }, Ring { ..right, is_hole: true })
   expect Regions.new(pair, [], [left, ring], [1.0, 1.0]) fails :no_area(1)
 }
+
+test "a mirror image has the same errors, but is inverted" {
+  regions = Regions.new(pair, [], [left, right], [1.0, 3.0])
+  mirrored = pair.map(point => at(-point.x, point.y))
+  expect regions.errors(mirrored) == regions.errors(pair)
+  expect regions.is_any_inverted(pair, mirrored)
+  expect not regions.is_any_inverted(pair, pair) and not regions.is_any_inverted(mirrored, mirrored)
+}

@@ -1,0 +1,139 @@
+import ./src/shapes { at, rectangle }
+
+type Sheet {
+  vertices: List<Point> = [],
+  labels: List<Point> = [],
+  rings: List<Ring> = [],
+  values: List<F64> = [],
+}
+
+fn Sheet.add_ring(edit self, outline: [Point], region: Int, is_hole: Bool = false) {
+  @rings.push(Ring { first: @vertices.size, size: outline.size, region, is_hole })
+  @vertices.extend(outline)
+}
+
+fn Sheet.add_region(edit self, outline: [Point], value: F64) {
+  @add_ring(outline, @values.size)
+  @values.push(value)
+}
+
+// A small grid keeps the tests quick.
+const quick = Options { max_grid_size: 32 }
+
+fn Sheet.resize(edit self, options: Options = quick) -> Report {
+  resize(edit @vertices, edit @labels, @rings, @values, options)
+}
+
+// Returns rows of unit squares, each with a label in its middle.
+fn squares(columns: Int, values: [F64], pieces: Size = 8) -> Sheet {
+  var sheet = Sheet {}
+  for i, value in values {
+    (x, y) = (F64(i % columns), F64(i / columns))
+    sheet.add_region(rectangle(x, y, x + 1.0, y + 1.0, pieces), value)
+    sheet.labels.push(at(x + 0.5, y + 0.5))
+  }
+
+  sheet
+}
+
+// Measures by trapezoids, and uses none of the library's code.
+fn Sheet.area(self, region: Int) -> F64 {
+  @rings.filter(ring => ring.region == region).sum(ring => {
+    var area = 0.0
+    for i in 0..ring.size {
+      (a, b) = (@vertices[ring.first + i], @vertices[ring.first + (i + 1) % ring.size])
+      area += (b.x - a.x) * (a.y + b.y) / 2.0
+    }
+
+    if ring.is_hole { -area.abs() } else { area.abs() }
+  })
+}
+
+fn Sheet.encloses(self, ring: Ring, point: Point) -> Bool {
+  var is_inside = false
+  for i in 0..ring.size {
+    (a, b) = (@vertices[ring.first + i], @vertices[ring.first + (i + 1) % ring.size])
+    if (a.y > point.y) != (b.y > point.y)
+        and point.x < a.x + (b.x - a.x) * (point.y - a.y) / (b.y - a.y) {
+      is_inside = not is_inside
+    }
+  }
+
+  is_inside
+}
+
+// Resizes a map, and checks the rules that hold however that ends.
+fn Sheet.resize_and_check(edit self, options: Options = quick) -> Report {
+  before = copy self
+  report = @resize(options)
+
+  (was, now) = (before.vertices + before.labels, @vertices + @labels)
+  for i, point in now {
+    expect point.x.is_finite() and point.y.is_finite()
+    expect was.find(was[i]) is some(twin) and now[twin] == point
+  }
+
+  total = List.filled_by(@values.size, region => before.area(region)).sum()
+  expect report.errors.size == @values.size
+  for region, error in report.errors {
+    ratio = @area(region) / (total * @values[region] / @values.sum())
+    expect ratio.is_near(1.0 + error, 1e-7 * (1.0 + ratio))
+  }
+
+  is_close = report.errors.all(error => error.abs() <= options.tolerance)
+  expect (report.outcome is :within_tolerance) == is_close
+  expect report.passes <= options.max_passes
+  report
+}
+
+test "regions take the areas of their values, and keep their labels" {
+  var sheet = squares(3, [1.0, 2.0, 1.0, 4.0, 12.0, 3.0, 0.5, 2.0, 1.5])
+  expect sheet.resize_and_check().outcome == :within_tolerance
+  expect sheet.area(4).is_near(4.0, 0.04)
+  for i, label in sheet.labels { expect sheet.encloses(sheet.rings[i], label) }
+}
+
+test "an enclave, a lake and an island are resized with their regions" {
+  var sheet = Sheet {}
+  enclave = rectangle(1.0, 1.0, 2.0, 2.0, 8)
+  sheet.add_region(rectangle(0.0, 0.0, 5.0, 4.0, 16), 1.0)
+  sheet.add_region(enclave, 1.0)
+  sheet.add_ring(enclave.reversed(), 0, is_hole: true)
+  sheet.add_ring(rectangle(3.0, 2.0, 4.0, 3.0, 8), 0, is_hole: true)
+  sheet.add_ring(rectangle(6.0, 0.0, 7.0, 1.0, 8).reversed(), 0)
+  expect sheet.resize_and_check().outcome == :within_tolerance
+  expect sheet.area(1).is_near(10.0, 0.1)
+}
+
+test "a map that's already close enough doesn't move" {
+  before = each(squares(2, [1.0, 1.01]), squares(1, [7.0]), Sheet {})
+  var sheet = copy before
+  report = sheet.resize_and_check()
+  expect (report.outcome, report.passes) == (:within_tolerance, 0)
+  expect sheet == before
+}
+
+test "running out of passes isn't a success" {
+  var sheet = squares(2, [1.0, 50.0])
+  expect sheet.resize_and_check(Options { ..quick, max_passes: each(0, 1) }).outcome
+    == :out_of_passes
+}
+
+test "a tolerance that can't be met stalls" {
+  // These are the same outline, so they can't have different areas.
+  var sheet = squares(1, [1.0])
+  sheet.add_region(copy sheet.vertices, 3.0)
+  expect sheet.resize_and_check().outcome == :stalled
+}
+
+test "input that's refused is left as it was" {
+  before = squares(2, [1.0, 5.0])
+  var sheet = copy before
+  tolerance = each(-0.01, F64.nan(), F64.infinity())
+  expect sheet.resize(Options { tolerance }) fails :bad_tolerance
+  expect sheet.resize(Options { max_passes: -1 }) fails :bad_max_passes
+  expect sheet.resize(Options { max_grid_size: each(15, 8193) }) fails :bad_max_grid_size
+  sheet.values[1] = 0.0
+  expect sheet.resize() fails :bad_value(1)
+  expect (sheet.vertices, sheet.labels) == (before.vertices, before.labels)
+}
