@@ -53,6 +53,21 @@ pub fn Diffusion.propose(edit self, time: F64) {
 // Takes the step that was last proposed.
 pub fn Diffusion.accept(edit self) { swap(edit @density, edit @by_both) }
 
+// Merges each block of four cells into one.
+pub fn Diffusion.coarser(self) -> Diffusion {
+  require @width % 2 == 0, @height % 2 == 0
+
+  var merged = List<F64>()
+  for y in 0..@height by 2 {
+    (below, above) = (@density.chunk(y, @width), @density.chunk(y + 1, @width))
+    for x in 0..@width by 2 {
+      merged.push((below[x] + below[x + 1] + above[x] + above[x + 1]) / 4.0)
+    }
+  }
+
+  Diffusion.new(@width / 2, @height / 2, merged)
+}
+
 // A corner moves by the mass that flows past it, divided by the density there. The flow is the mean
 // of that for rows first and that for columns first, so that the map has no favored axis. Beyond a
 // wall is a mirror image, so a corner on it can only slide along it.

@@ -56,3 +56,8 @@ test "a gentle wave fades and flows as the heat equation says" {
   expect ((diffusion.density[0] - 1.0) / (start[0] - 1.0)).is_near(left, 0.002)
   expect (traveled * wave / height).is_near(1.0 - left, 0.002)
 }
+
+test "a coarser grid has the mean of each block" {
+  fine = Diffusion.new(4, 2, [1.0, 2.0, 5.0, 5.0, 3.0, 6.0, 5.0, 9.0])
+  expect fine.coarser().density == [3.0, 6.0]
+}

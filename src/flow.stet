@@ -15,9 +15,12 @@ const first_step = 0.5
 // No positive density needs a step this short, so if one is still refused, the pass ends there.
 const shortest_step = 1e-3
 
+// By this time, density has spread over about four cells, and a coarser grid shows it as well.
+const time_to_blur = 8.0
+
 // Returns the number of steps that had to be shortened.
-pub fn even_out(edit points: [Point], frame: Frame, take density: List<F64>) -> Int {
-  var diffusion = Diffusion.new(frame.width, frame.height, density)
+pub fn even_out(edit points: [Point], finest: Frame, take density: List<F64>) -> Int {
+  var frame = finest, diffusion = Diffusion.new(frame.width, frame.height, density)
   var step = first_step, elapsed = 0.0, shortened = 0
   while elapsed < time_to_settle(frame) and step >= shortest_step {
     diffusion.propose(step)
@@ -33,6 +36,14 @@ pub fn even_out(edit points: [Point], frame: Frame, take density: List<F64>) -> 
 
     // A step that's much longer than all before it would spread along the axes, and not in circles.
     step = min(step * wanted_strain / strain, 2.0 * elapsed)
+
+    if elapsed >= time_to_blur and frame.coarser() is some(coarser) {
+      frame = coarser
+      diffusion = diffusion.coarser()
+
+      // Time is measured in square cells.
+      (step, elapsed) = (step / 4.0, elapsed / 4.0)
+    }
   }
 
   shortened

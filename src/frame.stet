@@ -39,10 +39,18 @@ pub fn Frame.around(points: [Point], rings: [Ring], size: GridSize) -> Frame {
   Frame { width, height, cell, corner: low, inset }
 }
 
-// Leaves a quarter of the map's length on each side.
+// Leaves a quarter of the map's length on each side, and rounds up so that it can be coarsened.
 fn side_with_sea(land: F64, size: GridSize) -> Side {
   cells = land.round().to_int(0, size) else panic("a map with some area has a finite extent")
-  cells + size / 2
+  (cells + size / 2).round_up(if size < 256 { 8 } else { 32 })
+}
+
+// Returns the same frame with cells that are twice as wide, if there's a whole number of those.
+pub fn Frame.coarser(self) -> Frame? {
+  if @width % 2 != 0 or @height % 2 != 0 { return none }
+
+  inset = Point { x: @inset.x / 2.0, y: @inset.y / 2.0 }
+  Frame { width: @width / 2, height: @height / 2, cell: @cell * 2.0, corner: @corner, inset }
 }
 
 // Returns where a point of the map is on the grid, in cells.

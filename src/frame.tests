@@ -18,3 +18,11 @@ test "a tiny map that's far from the origin is still in the middle" {
   frame = Frame.around(rectangle(1e16, 0.0, 1e16 + 2.0, 2.0), [box], 64)
   expect frame.locate(at(1e16, 0.0)) == at(16.0, 16.0)
 }
+
+test "a coarser frame covers the same ground" {
+  frame = Frame.around(rectangle(10.0, 20.0, 18.0, 24.0), [box], 64)
+  coarser = frame.coarser() else panic("its sides are even")
+  expect (coarser.width, coarser.height) == (48, 32)
+  expect coarser.locate(at(18.0, 24.0)) == at(40.0, 24.0)
+  expect each(Frame { ..frame, width: 95 }, Frame { ..frame, height: 63 }).coarser() is none
+}
