@@ -3,6 +3,7 @@
 import ./flow { even_out }
 import ./frame { Frame, GridSize }
 import ./geometry { Point }
+import ./pace { Pace }
 import ./paint { paint }
 import ./regions { Regions }
 
@@ -21,36 +22,31 @@ pub data Solution { outcome: Outcome, errors: List<F64>, passes: Int }
 // passes, which see the shapes that this one made.
 const max_factor = 100.0
 
-// A pass that does harm is undone. Unless it takes this much off the misfit, the next one has half
-// its strength, down to `min_strength`.
-const min_gain = 0.01
-const min_strength = 0.1
-
 pub fn solve(
   edit points: List<Point>,
   regions: Regions,
   tolerance: F64,
   max_passes: Int,
-  grid_size: GridSize,
+  max_grid_size: GridSize,
 ) -> Solution {
-  var errors = regions.errors(points), passes = 0, strength = 1.0
-  while not is_within(errors, tolerance) and passes < max_passes and strength >= min_strength {
+  var errors = regions.errors(points), passes = 0, pace = Pace.new(max_grid_size)
+  while not is_within(errors, tolerance) and passes < max_passes and not pace.is_stalled() {
     passes += 1
-    draft = after_pass(points, regions, errors, grid_size, strength)
+    draft = after_pass(points, regions, errors, pace)
     draft_errors = regions.errors(draft)
     gain = 1.0 - misfit(draft_errors) / misfit(errors)
-    is_kept = gain > 0.0 and not regions.is_any_inverted(points, draft)
-    if is_kept {
+    if gain > 0.0 and not regions.is_any_inverted(points, draft) {
       points = draft
       errors = draft_errors
+      pace.adjust(gain)
+    } else {
+      pace.adjust(0.0)
     }
-
-    strength = if is_kept and gain >= min_gain { min(2.0 * strength, 1.0) } else { strength / 2.0 }
   }
 
   outcome: Outcome = if is_within(errors, tolerance) {
     :within_tolerance
-  } else if strength < min_strength {
+  } else if pace.is_stalled() {
     :stalled
   } else {
     :out_of_passes
@@ -66,15 +62,9 @@ fn is_within(errors: [F64], tolerance: F64) -> Bool {
 // Half the right area counts the same as twice the right area.
 fn misfit(errors: [F64]) -> F64 { errors.sum(error => error.log1p().powi(2)) }
 
-fn after_pass(
-  points: [Point],
-  regions: Regions,
-  errors: [F64],
-  size: GridSize,
-  strength: F64,
-) -> List<Point> {
-  frame = Frame.around(points, regions.rings, size)
-  densities = errors.map(error => limited(1.0 / (1.0 + error)).pow(strength))
+fn after_pass(points: [Point], regions: Regions, errors: [F64], pace: Pace) -> List<Point> {
+  frame = Frame.around(points, regions.rings, pace.grid_size)
+  densities = errors.map(error => limited(1.0 / (1.0 + error)).pow(pace.strength))
   var cells = paint(frame, points, regions.rings, densities)
 
   // Where regions overlap, their shortfalls add up, and could leave a density that isn't positive.
