@@ -137,3 +137,23 @@ test "input that's refused is left as it was" {
   expect sheet.resize() fails :bad_value(1)
   expect (sheet.vertices, sheet.labels) == (before.vertices, before.labels)
 }
+
+test "a region that has to become narrower than a cell gets there" {
+  var sheet = squares(3, [1.0, 1.0, 1.0, 1.0, 0.005, 1.0, 1.0, 1.0, 1.0])
+  expect sheet.resize_and_check(Options { ..quick, max_passes: 30 }).outcome == :within_tolerance
+}
+
+test "a town that's far smaller than a cell grows to a third of the map" {
+  var sheet = squares(2, [1.0, 1.0], 16)
+  town = rectangle(0.4, 0.4, 0.4001, 0.4001, 8)
+  sheet.add_region(town, 1.0)
+  sheet.add_ring(town, 0, is_hole: true)
+  expect sheet.resize_and_check().outcome == :within_tolerance
+}
+
+test "a region that can't be fitted doesn't spoil the others" {
+  var sheet = squares(3, [1.0, 2.0, 3.0, 4.0, 1e-9, 3.0, 2.0, 1.0, 5.0])
+  report = sheet.resize_and_check()
+  expect report.outcome != :within_tolerance
+  expect report.errors.count(error => error.abs() > 0.01) == 1
+}

@@ -1,8 +1,9 @@
 // Repeats passes of the flow until the areas are close enough, or stop getting closer.
 
+import ./boosts { Boosts }
 import ./flow { even_out }
 import ./frame { Frame, GridSize }
-import ./geometry { Point }
+import ./geometry { Point, Ring }
 import ./pace { Pace }
 import ./paint { paint }
 import ./regions { Regions }
@@ -18,7 +19,7 @@ pub type Outcome =
 
 pub data Solution { outcome: Outcome, errors: List<F64>, passes: Int }
 
-// One pass asks no region to grow or shrink by more than this factor. The rest is left for later
+// One pass asks no cell to grow or shrink by more than this factor. The rest is left for later
 // passes, which see the shapes that this one made.
 const max_factor = 100.0
 
@@ -30,10 +31,13 @@ pub fn solve(
   max_grid_size: GridSize,
 ) -> Solution {
   var errors = regions.errors(points), passes = 0, pace = Pace.new(max_grid_size)
+  var boosts = Boosts.new(errors.size)
   while not is_within(errors, tolerance) and passes < max_passes and not pace.is_stalled() {
     passes += 1
-    draft = after_pass(points, regions, errors, pace)
+    draft =
+      after_pass(points, regions.rings, boosts.densities(errors, pace.strength), pace.grid_size)
     draft_errors = regions.errors(draft)
+    boosts.learn(errors, draft_errors)
     gain = 1.0 - misfit(draft_errors) / misfit(errors)
     if gain > 0.0 and not regions.is_any_inverted(points, draft) {
       points = draft
@@ -62,17 +66,12 @@ fn is_within(errors: [F64], tolerance: F64) -> Bool {
 // Half the right area counts the same as twice the right area.
 fn misfit(errors: [F64]) -> F64 { errors.sum(error => error.log1p().powi(2)) }
 
-fn after_pass(points: [Point], regions: Regions, errors: [F64], pace: Pace) -> List<Point> {
-  frame = Frame.around(points, regions.rings, pace.grid_size)
-  densities = errors.map(error => limited(1.0 / (1.0 + error)).pow(pace.strength))
-  var cells = paint(frame, points, regions.rings, densities)
-
-  // Where regions overlap, their shortfalls add up, and could leave a density that isn't positive.
-  for edit cell in cells { cell = limited(cell) }
+fn after_pass(points: [Point], rings: [Ring], densities: [F64], size: GridSize) -> List<Point> {
+  frame = Frame.around(points, rings, size)
+  var cells = paint(frame, points, rings, densities)
+  for edit cell in cells { cell = cell.clamp(1.0 / max_factor, max_factor) }
 
   var draft = copy points
   _ = even_out(edit draft, frame, cells)
   draft
 }
-
-fn limited(density: F64) -> F64 { density.clamp(1.0 / max_factor, max_factor) }
