@@ -5,6 +5,7 @@ import ./src/geometry { Point, Ring }
 import ./src/problem { Problem }
 import ./src/regions { Regions }
 import ./src/solver { Outcome, solve }
+import ./src/tangles { tangled_regions }
 
 pub data Options {
   // How far a region's area may be from its target, where 0.01 is 1%. It's finite and not negative.
@@ -19,6 +20,9 @@ pub data Report {
   outcome: Outcome,
   // Each region's remaining error, where 0.02 is 2% too large, and -0.02 is 2% too small.
   errors: List<F64>,
+  // The regions with a border that has come to cross another, in order. That can happen beside a
+  // long straight edge, whatever the outcome, and the cure is to give that edge more vertices.
+  tangled: List<Int>,
   // The number of passes that were tried, including any that were undone.
   passes: Int,
 }
@@ -42,7 +46,8 @@ export fn resize(
 
   var points = vertices + labels
   solution = solve(edit points, regions, options.tolerance, options.max_passes, max_grid_size)
+  tangled = tangled_regions(vertices, points, rings)
   vertices.copy_from(points[..vertices.size])
   labels.copy_from(points[vertices.size..])
-  Report { outcome: solution.outcome, errors: solution.errors, passes: solution.passes }
+  Report { outcome: solution.outcome, errors: solution.errors, tangled, passes: solution.passes }
 }

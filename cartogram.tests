@@ -157,3 +157,11 @@ test "a region that can't be fitted doesn't spoil the others" {
   expect report.outcome != :within_tolerance
   expect report.errors.count(error => error.abs() > 0.01) == 1
 }
+
+test "an island that grows across a long straight coast is reported, and more vertices cure it" {
+  (pieces, tangled) = each((1, [0, 1].list()), (32, List<Int>()))
+  var sheet = Sheet {}
+  sheet.add_region(rectangle(0.0, 0.0, 8.0, 4.0, pieces), 8.0)
+  sheet.add_region(rectangle(3.5, 4.2, 4.5, 5.2, 8), 2.0)
+  expect sheet.resize_and_check().tangled == tangled
+}

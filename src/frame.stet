@@ -1,6 +1,6 @@
 // Lays a grid of square cells over a map, with some sea around it for regions to grow into.
 
-import ./geometry { Point, Ring }
+import ./geometry { Bounds, Point, Ring }
 
 // The number of cells along the longer side of a map.
 pub type GridSize = Int where 16 <= it <= 8192
@@ -21,15 +21,13 @@ pub data Frame {
 
 // The rings have to enclose some area.
 pub fn Frame.around(points: [Point], rings: [Ring], size: GridSize) -> Frame {
-  var low = Point { x: F64.infinity(), y: F64.infinity() }
-  var high = Point { x: -F64.infinity(), y: -F64.infinity() }
+  first = rings.first_where(ring => ring.size > 0) else panic("a map with some area has a vertex")
+  var bounds = Bounds.of(points[first.first])
   for ring in rings {
-    for point in ring.outline(points) {
-      low = Point { x: min(low.x, point.x), y: min(low.y, point.y) }
-      high = Point { x: max(high.x, point.x), y: max(high.y, point.y) }
-    }
+    for point in ring.outline(points) { bounds = bounds.including(point) }
   }
 
+  Bounds { low, high } = bounds
   cell = max(high.x - low.x, high.y - low.y) / F64(size)
   across = (high.x - low.x) / cell
   up = (high.y - low.y) / cell

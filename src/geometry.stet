@@ -29,3 +29,22 @@ pub fn signed_area(outline: [Point]) -> F64 {
 pub fn turn(a: Point, b: Point, c: Point) -> F64 {
   (b.x - a.x) * (c.y - a.y) - (b.y - a.y) * (c.x - a.x)
 }
+
+// The smallest upright rectangle around some points.
+pub data Bounds { low: Point, high: Point }
+
+pub fn Bounds.of(point: Point) -> Bounds { Bounds { low: point, high: point } }
+
+pub fn Bounds.including(self, point: Point) -> Bounds {
+  Bounds {
+    low: Point { x: min(@low.x, point.x), y: min(@low.y, point.y) },
+    high: Point { x: max(@high.x, point.x), y: max(@high.y, point.y) },
+  }
+}
+
+pub fn Bounds.overlaps(self, other: Bounds) -> Bool {
+  @low.x <= other.high.x
+    and other.low.x <= @high.x
+    and @low.y <= other.high.y
+    and other.low.y <= @high.y
+}

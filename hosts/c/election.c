@@ -50,6 +50,9 @@ int main(void) {
     double error = report->errors.data[i];
     if (fabs(error) > options.tolerance) fprintf(stderr, "District %zu is off by %+.1f%%.\n", i, 100 * error);
   }
+  for (size_t i = 0; i < report->tangled.size; i++) {
+    fprintf(stderr, "District %d has a border that crosses another.\n", (int)report->tangled.data[i]);
+  }
   if (is_success) fprintf(stderr, "Every district is within %g%%.\n", 100 * options.tolerance);
 
   cartogram_drop_Report(report);

@@ -1,0 +1,77 @@
+// Finds borders that have come to cross. The flow never folds the plane, but an edge stays straight
+// while the ground under it bends, so a long one can be overtaken by a border that was beside it.
+
+import ./geometry { Bounds, Point, Ring, turn }
+
+// Some edges that follow each other in a ring, and so are close together.
+data Run { ring: Ring, start: Int, end: Int, bounds: Bounds }
+
+const run_size = 8
+
+// The indexes of an edge's two vertices.
+data Edge { from: Int, to: Int }
+
+// Returns, in order, the regions with an edge that crosses another one that it didn't cross before.
+pub fn tangled_regions(before: [Point], after: [Point], rings: [Ring]) -> List<Int> {
+  var runs = runs_of(after, rings), tangled = Set<Int>()
+  runs.sort_by(run => run.bounds.low.x)
+  for i, run in runs {
+    for other in runs[i..] {
+      if other.bounds.low.x > run.bounds.high.x { break }
+      if run.bounds.overlaps(other.bounds) and have_come_to_cross(run, other, before, after) {
+        tangled.add(run.ring.region)
+        tangled.add(other.ring.region)
+      }
+    }
+  }
+
+  tangled.keys().sorted()
+}
+
+fn runs_of(points: [Point], rings: [Ring]) -> List<Run> {
+  var runs = List<Run>()
+  for ring in rings {
+    for start in 0..ring.size by run_size {
+      end = min(start + run_size, ring.size)
+      var bounds = Bounds.of(points[ring.first + start])
+      for i in start..end { bounds = bounds.including(points[edge_of(ring, i).to]) }
+      runs.push(Run { ring, start, end, bounds })
+    }
+  }
+
+  runs
+}
+
+fn edge_of(ring: Ring, i: Int) -> Edge {
+  Edge { from: ring.first + i, to: ring.first + if i + 1 == ring.size { 0 } else { i + 1 } }
+}
+
+fn have_come_to_cross(one: Run, other: Run, before: [Point], after: [Point]) -> Bool {
+  for i in one.start..one.end {
+    first = edge_of(one.ring, i)
+    if not first.bounds(after).overlaps(other.bounds) { continue }
+
+    for j in other.start..other.end {
+      second = edge_of(other.ring, j)
+      if first.crosses(second, after) and not first.crosses(second, before) { return true }
+    }
+  }
+
+  false
+}
+
+fn Edge.bounds(self, points: [Point]) -> Bounds { Bounds.of(points[@from]).including(points[@to]) }
+
+// Edges that only touch don't cross. The bounds come first, since rounding can put the ends of two
+// edges of one straight border on either side of each other's lines.
+fn Edge.crosses(self, other: Edge, points: [Point]) -> Bool {
+  @bounds(points).overlaps(other.bounds(points))
+    and @separates(other, points)
+    and other.separates(self, points)
+}
+
+fn Edge.separates(self, other: Edge, points: [Point]) -> Bool {
+  start = turn(points[@from], points[@to], points[other.from])
+  end = turn(points[@from], points[@to], points[other.to])
+  (start < 0.0 and end > 0.0) or (start > 0.0 and end < 0.0)
+}
