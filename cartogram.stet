@@ -1,7 +1,7 @@
 // Resizes a map's regions so that each one's area shows its value.
 
 import ./src/frame { GridSize }
-import ./src/geometry { Point, Ring }
+import ./src/geometry { Point, Ring, stay_joined }
 import ./src/problem { Problem }
 import ./src/regions { Regions }
 import ./src/solver { Outcome, solve }
@@ -39,6 +39,29 @@ export fn resize(
   values: [F64],
   options: Options,
 ) -> Report fails Problem {
+  // Borders stay joined, and a label that sat on a vertex still does.
+  claim stay_joined(old vertices + old labels, vertices + labels)
+
+  // Success is claimed exactly when every region is within the tolerance.
+  claim if succeeds { result.errors.size == values.size }
+  claim if succeeds {
+    (result.outcome is :within_tolerance)
+      == every error in result.errors { error.abs() <= options.tolerance }
+  }
+
+  // The errors are those of the map that the caller gets back.
+  claim if succeeds {
+    identical(
+      result.errors,
+      Regions.new(old vertices, old labels, rings, values).errors(vertices + labels),
+    )
+  }
+
+  // Input that's refused is left as it was.
+  claim if fails {
+    identical(vertices, old vertices) and identical(labels, old labels)
+  }
+
   if not (options.tolerance >= 0.0 and options.tolerance.is_finite()) { fail :bad_tolerance }
   if options.max_passes < 0 { fail :bad_max_passes }
   max_grid_size = GridSize.of(options.max_grid_size) else fail :bad_max_grid_size

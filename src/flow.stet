@@ -3,7 +3,7 @@
 
 import ./diffusion { Diffusion }
 import ./frame { Frame }
-import ./geometry { Point }
+import ./geometry { Point, stay_joined }
 import ./warp { Warp, max_strain }
 
 // A step aims at this strain, which is low enough that few of them turn out to be too long.
@@ -20,9 +20,13 @@ const time_to_blur = 8.0
 
 // Returns the number of steps that had to be shortened.
 pub fn even_out(edit points: [Point], finest: Frame, take density: List<F64>) -> Int {
+  claim stay_joined(old points, points)
+
   var frame = finest, diffusion = Diffusion.new(frame.width, frame.height, density)
   var step = first_step, elapsed = 0.0, shortened = 0
   while elapsed < time_to_settle(frame) and step >= shortest_step {
+    invariant stay_joined(old points, points)
+
     diffusion.propose(step)
     (warp, strain) = Warp.of(frame, diffusion.shifts) catch too_long {
       step *= min(0.5, wanted_strain / too_long.strain)

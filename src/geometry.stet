@@ -48,3 +48,12 @@ pub fn Bounds.overlaps(self, other: Bounds) -> Bool {
     and @low.y <= other.high.y
     and other.low.y <= @high.y
 }
+
+// Says that no point was added or lost, and that any two that were identical still are.
+pub spec fn stay_joined(before: [Point], after: [Point]) -> Bool {
+  after.size == before.size and every i in 0..before.size {
+    every j in 0..before.size {
+      if identical(before[i], before[j]) { identical(after[i], after[j]) }
+    }
+  }
+}

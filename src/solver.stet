@@ -3,7 +3,7 @@
 import ./boosts { Boosts }
 import ./flow { even_out }
 import ./frame { Frame, GridSize }
-import ./geometry { Point, Ring }
+import ./geometry { Point, Ring, stay_joined }
 import ./pace { Pace }
 import ./paint { paint }
 import ./regions { Regions }
@@ -30,9 +30,16 @@ pub fn solve(
   max_passes: Int,
   max_grid_size: GridSize,
 ) -> Solution {
+  claim stay_joined(old points, points)
+  claim identical(result.errors, regions.errors(points))
+  claim (result.outcome is :within_tolerance)
+    == every error in result.errors { error.abs() <= tolerance }
+
   var errors = regions.errors(points), passes = 0, pace = Pace.new(max_grid_size)
   var boosts = Boosts.new(errors.size)
   while not is_within(errors, tolerance) and passes < max_passes and not pace.is_stalled() {
+    invariant stay_joined(old points, points) and identical(errors, regions.errors(points))
+
     passes += 1
     draft =
       after_pass(points, regions.rings, boosts.densities(errors, pace.strength), pace.grid_size)
@@ -67,6 +74,8 @@ fn is_within(errors: [F64], tolerance: F64) -> Bool {
 fn misfit(errors: [F64]) -> F64 { errors.sum(error => error.log1p().powi(2)) }
 
 fn after_pass(points: [Point], rings: [Ring], densities: [F64], size: GridSize) -> List<Point> {
+  claim stay_joined(points, result)
+
   frame = Frame.around(points, rings, size)
   var cells = paint(frame, points, rings, densities)
   for edit cell in cells { cell = cell.clamp(1.0 / max_factor, max_factor) }

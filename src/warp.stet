@@ -45,6 +45,9 @@ fn row_strain(below: [Point], above: [Point]) -> F64 {
 fn gap(a: Point, b: Point) -> F64 { max((b.x - a.x).abs(), (b.y - a.y).abs()) }
 
 pub fn Warp.carry(self, edit points: [Point]) {
+  // Each point keeps its place in the list, and where it goes depends only on where it was.
+  claim every i, point in points { identical(point, @moved((old points)[i])) }
+
   for edit point in points { point = @moved(point) }
 }
 
