@@ -2,7 +2,7 @@
 // the only code that moves a point, and a step that could fold the grid can't be built.
 
 import ./frame { Frame }
-import ./geometry { Point, turn }
+import ./geometry { Point }
 
 // The most that the two ends of a cell's side may move relative to each other, in cells, along
 // either axis. Anything under a half keeps the cell from turning inside out.
@@ -10,6 +10,29 @@ pub const max_strain = 0.4
 
 // `shifts` says how far each corner moves, in cells, row by row.
 pub type Warp { frame: Frame, shifts: [Point] }
+  claim @shifts.size == (@frame.width + 1) * (@frame.height + 1)
+  claim every y in 0..@frame.height {
+    no_cell_folds(@shifts.chunk(y, @frame.width + 1), @shifts.chunk(y + 1, @frame.width + 1))
+  }
+
+// Says that none of the cells between two rows of corners is inside out.
+spec fn no_cell_folds(below: [Point], above: [Point]) -> Bool {
+  above.size == below.size
+    and every x in 1..below.size { is_convex(below[x - 1], below[x], above[x - 1], above[x]) }
+}
+
+// Takes the shifts of a cell's lower corners and then its upper ones, each from left to right, and
+// says that it still turns the same way at all four.
+spec fn is_convex(a: Point, b: Point, c: Point, d: Point) -> Bool {
+  is_open(a, b, a, c) and is_open(a, b, b, d) and is_open(c, d, a, c) and is_open(c, d, b, d)
+}
+
+// Takes the shifts at the ends of a level side and an upright one, and says that those sides still
+// span a tenth of a cell's area, with the same sign.
+spec fn is_open(left: Point, right: Point, bottom: Point, top: Point) -> Bool {
+  (1.0 + (right.x - left.x)) * (1.0 + (top.y - bottom.y)) - (right.y - left.y) * (top.x - bottom.x)
+    >= 0.1
+}
 
 // A step was refused, and its strain says by how much it has to be shortened.
 pub data TooLong { strain: F64 }
@@ -32,8 +55,15 @@ pub fn Warp.of(frame: Frame, shifts: [Point]) -> (Warp, F64) fails TooLong {
 fn row_strain(below: [Point], above: [Point]) -> F64 {
   require above.size == below.size
 
+  claim if result <= max_strain { no_cell_folds(below, above) }
+
   var strain = 0.0
   for x in 1..below.size {
+    invariant if strain <= max_strain {
+      every k in 1..x { is_convex(below[k - 1], below[k], above[k - 1], above[k]) }
+    }
+
+    proof small_strain_keeps_convex(below[x - 1], below[x], above[x - 1], above[x])
     across = max(gap(below[x - 1], below[x]), gap(above[x - 1], above[x]))
     up = max(gap(below[x - 1], above[x - 1]), gap(below[x], above[x]))
     strain = max(strain, max(across, up))
@@ -43,6 +73,34 @@ fn row_strain(below: [Point], above: [Point]) -> F64 {
 }
 
 fn gap(a: Point, b: Point) -> F64 { max((b.x - a.x).abs(), (b.y - a.y).abs()) }
+
+proof fn small_strain_stays_open(left: Point, right: Point, bottom: Point, top: Point) {
+  claim if gap(left, right) <= max_strain and gap(bottom, top) <= max_strain {
+    is_open(left, right, bottom, top)
+  }
+
+  small_changes_span(right.x - left.x, right.y - left.y, top.x - bottom.x, top.y - bottom.y)
+}
+
+proof fn small_changes_span(a: F64, b: F64, c: F64, d: F64) {
+  claim if a.abs() <= max_strain
+      and b.abs() <= max_strain
+      and c.abs() <= max_strain
+      and d.abs() <= max_strain {
+    (1.0 + a) * (1.0 + d) - b * c >= 0.1
+  }
+}
+
+proof fn small_strain_keeps_convex(a: Point, b: Point, c: Point, d: Point) {
+  claim if max(max(gap(a, b), gap(c, d)), max(gap(a, c), gap(b, d))) <= max_strain {
+    is_convex(a, b, c, d)
+  }
+
+  small_strain_stays_open(a, b, a, c)
+  small_strain_stays_open(a, b, b, d)
+  small_strain_stays_open(c, d, a, c)
+  small_strain_stays_open(c, d, b, d)
+}
 
 pub fn Warp.carry(self, edit points: [Point]) {
   // Each point keeps its place in the list, and where it goes depends only on where it was.
