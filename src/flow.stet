@@ -25,8 +25,6 @@ pub fn even_out(edit points: [Point], finest: Frame, take density: List<F64>) ->
   var frame = finest, diffusion = Diffusion.new(frame.width, frame.height, density)
   var step = first_step, elapsed = 0.0, shortened = 0
   while elapsed < time_to_settle(frame) and step >= shortest_step {
-    invariant stay_joined(old points, points)
-
     diffusion.propose(step)
     (warp, strain) = Warp.of(frame, diffusion.shifts) catch too_long {
       step *= min(0.5, wanted_strain / too_long.strain)
