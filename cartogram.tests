@@ -165,3 +165,64 @@ test "an island that grows across a long straight coast is reported, and more ve
   sheet.add_region(rectangle(3.5, 4.2, 4.5, 5.2, 8), 2.0)
   expect sheet.resize_and_check().tangled == tangled
 }
+
+type Lattice = Int where 0 <= it <= 6
+type Weight = Int where 1 <= it <= 1000
+
+// Corners on a small lattice often coincide, and their outlines overlap, cross and double back.
+test "the rules hold for any scribble" (
+  outlines: [([(Lattice, Lattice); 5], Weight); 3],
+  hole: [(Lattice, Lattice); 3],
+) {
+  var sheet = Sheet { labels: [at(3.0, 3.0), at(-0.0, 0.0), at(-50.0, 1e100)] }
+  for (corners, weight) in outlines {
+    sheet.add_region(corners.map(((x, y)) => at(F64(x), F64(y))), F64(weight))
+  }
+
+  sheet.add_ring(hole.map(((x, y)) => at(F64(x), F64(y))), 0, is_hole: true)
+  options = Options { max_passes: 4, max_grid_size: 16 }
+  if [0, 1, 2].find_where(region => sheet.area(region) <= 0.0) is some(empty) {
+    expect sheet.resize(options) fails :no_area(empty)
+  } else {
+    _ = sheet.resize_and_check(options)
+  }
+}
+
+test "any numbers at all are refused or give a finite map" (
+  corners: [(F64, F64); 6],
+  values: [F64; 2],
+) {
+  var sheet = Sheet {}
+  sheet.add_region(corners[..3].map(((x, y)) => at(x, y)), values[0].abs())
+  sheet.add_region(corners[3..].map(((x, y)) => at(x, y)), values[1].abs())
+  _ = sheet.resize(Options { max_passes: 3, max_grid_size: 16 }) catch _ { return }
+  expect sheet.vertices.all(point => point.x.is_finite() and point.y.is_finite())
+}
+
+test "a map is resized in the same way whatever its units and its origin" {
+  (scale, offset) = each((1e-100, 0.0), (1e90, 0.0), (1000.0, 2e7), (-1.0, 0.0))
+  var plain = squares(2, [1.0, 2.0, 5.0, 3.0])
+  var other = copy plain
+  for edit point in other.vertices { point = at(point.x * scale + offset, point.y * scale.abs()) }
+
+  expect plain.resize().outcome == :within_tolerance
+  expect other.resize().outcome == :within_tolerance
+  for i, point in other.vertices {
+    expect ((point.x - offset) / scale).is_near(plain.vertices[i].x, 1e-6)
+    expect (point.y / scale.abs()).is_near(plain.vertices[i].y, 1e-6)
+  }
+}
+
+test "a river that's in no ring moves as a label does, and pushes nothing" {
+  var dry = squares(2, [1.0, 4.0])
+  var wet = Sheet { ..dry, vertices: dry.vertices + dry.labels }
+  expect wet.resize_and_check() == dry.resize_and_check()
+  expect wet.vertices == dry.vertices + dry.labels
+}
+
+test "small islands that are far apart are resized" {
+  var sheet = Sheet {}
+  sheet.add_region(rectangle(0.0, 0.0, 1.0, 1.0, 4), 1.0)
+  sheet.add_region(rectangle(100.0, 30.0, 101.0, 31.0, 4), 3.0)
+  expect sheet.resize_and_check().outcome == :within_tolerance
+}
