@@ -35,3 +35,5 @@ pub fn Pace.adjust(edit self, gain: F64) {
 }
 
 pub fn Pace.is_stalled(self) -> Bool { @strength < min_strength }
+
+pub fn Pace.restore_strength(edit self) { @strength = 1.0 }

@@ -8,7 +8,7 @@ import ./pace { Pace }
 import ./paint { paint }
 import ./regions { Regions }
 
-// Only `within_tolerance` is a success. After the others, the map is the closest that was reached.
+// Only `within_tolerance` is a success. After the others, the map is as far as it got.
 pub type Outcome =
   // Every region's error is within the tolerance.
   | within_tolerance
@@ -37,15 +37,29 @@ pub fn solve(
 
   var errors = regions.errors(points), passes = 0, pace = Pace.new(max_grid_size)
   var boosts = Boosts.new(errors.size)
-  while not is_within(errors, tolerance) and passes < max_passes and not pace.is_stalled() {
+  var abandoned = Set<Int>()
+  while passes < max_passes {
     invariant stay_joined(old points, points) and identical(errors, regions.errors(points))
 
+    // A region that can't be fitted keeps pulling its neighbors off their targets. So at the first
+    // stall the worst regions are left as they are, and the rest get another try.
+    if pace.is_stalled() {
+      if not abandoned.is_empty() { break }
+      abandoned = worst_regions(errors)
+      pace.restore_strength()
+      boosts = Boosts.new(errors.size)
+    }
+
+    before = without(errors, abandoned)
+    if is_within(before, tolerance) { break }
+
     passes += 1
-    draft =
-      after_pass(points, regions.rings, boosts.densities(errors, pace.strength), pace.grid_size)
+    densities = boosts.densities(before, pace.strength)
+    draft = after_pass(points, regions.rings, densities, pace.grid_size)
     draft_errors = regions.errors(draft)
-    boosts.learn(errors, draft_errors)
-    gain = 1.0 - misfit(draft_errors) / misfit(errors)
+    after = without(draft_errors, abandoned)
+    boosts.learn(before, after)
+    gain = 1.0 - misfit(after) / misfit(before)
     if gain > 0.0 and not regions.is_any_inverted(points, draft) {
       points = draft
       errors = draft_errors
@@ -57,7 +71,7 @@ pub fn solve(
 
   outcome: Outcome = if is_within(errors, tolerance) {
     :within_tolerance
-  } else if pace.is_stalled() {
+  } else if pace.is_stalled() or not abandoned.is_empty() {
     :stalled
   } else {
     :out_of_passes
@@ -72,6 +86,22 @@ fn is_within(errors: [F64], tolerance: F64) -> Bool {
 
 // Half the right area counts the same as twice the right area.
 fn misfit(errors: [F64]) -> F64 { errors.sum(error => error.log1p().powi(2)) }
+
+// Returns the regions that are at least a tenth as far off as the worst one.
+fn worst_regions(errors: [F64]) -> Set<Int> {
+  distances = errors.map(error => error.log1p().abs())
+  var worst = Set<Int>()
+  farthest = distances.max() else return worst
+  for region, distance in distances {
+    if distance >= farthest / 10.0 { worst.add(region) }
+  }
+
+  worst
+}
+
+fn without(errors: [F64], abandoned: Set<Int>) -> List<F64> {
+  List.filled_by(errors.size, region => if abandoned.has(region) { 0.0 } else { errors[region] })
+}
 
 fn after_pass(points: [Point], rings: [Ring], densities: [F64], size: GridSize) -> List<Point> {
   claim stay_joined(points, result)

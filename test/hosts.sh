@@ -10,3 +10,6 @@ compile() {
 compile election
 dist/election > dist/election.svg
 test "$(grep -c '<polygon' dist/election.svg)" = 162
+
+compile test_resize
+dist/test_resize
