@@ -36,17 +36,21 @@ fn squares(columns: Int, values: [F64], pieces: Size = 8) -> Sheet {
   sheet
 }
 
-// Measures by trapezoids, and uses none of the library's code.
-fn Sheet.area(self, region: Int) -> F64 {
-  @rings.filter(ring => ring.region == region).sum(ring => {
-    var area = 0.0
-    for i in 0..ring.size {
-      (a, b) = (@vertices[ring.first + i], @vertices[ring.first + (i + 1) % ring.size])
-      area += (b.x - a.x) * (a.y + b.y) / 2.0
-    }
+// Measures by trapezoids, and uses none of the library's code. The sign says how the ring winds.
+fn Sheet.ring_area(self, ring: Ring) -> F64 {
+  var area = 0.0
+  for i in 0..ring.size {
+    (a, b) = (@vertices[ring.first + i], @vertices[ring.first + (i + 1) % ring.size])
+    area += (b.x - a.x) * (a.y + b.y) / 2.0
+  }
 
-    if ring.is_hole { -area.abs() } else { area.abs() }
-  })
+  area
+}
+
+fn Sheet.area(self, region: Int) -> F64 {
+  @rings
+    .filter(ring => ring.region == region)
+    .sum(ring => if ring.is_hole { -@ring_area(ring).abs() } else { @ring_area(ring).abs() })
 }
 
 fn Sheet.encloses(self, ring: Ring, point: Point) -> Bool {
@@ -184,7 +188,11 @@ test "the rules hold for any scribble" (
   if [0, 1, 2].find_where(region => sheet.area(region) <= 0.0) is some(empty) {
     expect sheet.resize(options) fails :no_area(empty)
   } else {
+    before = copy sheet
     _ = sheet.resize_and_check(options)
+
+    // These regions have one ring each, so if that changed its winding they'd be inside out.
+    for ring in sheet.rings[1..3] { expect sheet.ring_area(ring) * before.ring_area(ring) > 0.0 }
   }
 }
 
@@ -225,4 +233,15 @@ test "small islands that are far apart are resized" {
   sheet.add_region(rectangle(0.0, 0.0, 1.0, 1.0, 4), 1.0)
   sheet.add_region(rectangle(100.0, 30.0, 101.0, 31.0, 4), 3.0)
   expect sheet.resize_and_check().outcome == :within_tolerance
+}
+
+test "a pass that would turn a thin region inside out is undone" {
+  // The town swells, and pushes the triangle's tip toward its base.
+  var sheet = Sheet {}
+  sheet.add_region([at(0.0, 0.0), at(8.0, 0.0), at(4.0, -0.3)], 1.0)
+  sheet.add_region(rectangle(3.5, -2.0, 4.5, -1.0, 8), 10.0)
+  sheet.add_region(rectangle(0.0, -9.0, 8.0, -5.0, 8), 30.0)
+  before = sheet.ring_area(sheet.rings[0])
+  expect sheet.resize_and_check().outcome == :stalled
+  expect sheet.ring_area(sheet.rings[0]) * before > 0.0
 }
