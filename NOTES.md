@@ -3,6 +3,7 @@
 ## Open questions about the spec
 - **What should a value of zero do?** No region can come within a relative tolerance of no area at all, so such a value is refused. The tool can leave that region's rings out, and its vertices are then carried along like the sea.
 - **Is a border shared if only one side has a vertex there?** The spec joins identical vertices and forbids new ones, so a vertex that merely lies on a neighbor's edge can drift off it. The tool has to give both sides the same vertices.
+- **Is it a success if the areas are right but two borders have come to cross?** The spec ties success to the areas alone, so it is, and the report lists those regions as `tangled`.
 
 ## Rules that must always hold
 1. **Borders stay joined.** Vertices that were identical are still exactly identical afterward, and so is a label that sat on one.
@@ -11,3 +12,11 @@
 4. **Success means success.** It's claimed only when every region is within the area tolerance.
 5. **The errors are true.** Each region's reported error is that of the map that I got back, whether or not it succeeded.
 6. **Bad input costs me nothing.** It's refused with a reason, and my map is left as it was.
+
+## Other rules that a user would notice
+- A label or a vertex that's in no ring is carried along, but pushes nothing. One that's far outside the map moves as the nearest part of the grid's edge does.
+- Lakes, gaps and the sea have the map's mean density, so they roughly keep their size.
+- A ring of fewer than three vertices is accepted, and encloses nothing. A region that encloses nothing is refused.
+- Regions that overlap are accepted, and each is measured by itself.
+- A map with no regions succeeds, and nothing moves. So does one that's already within the tolerance.
+- When passes first stop helping, the worst regions are no longer pushed, so that the rest can still be fitted.
