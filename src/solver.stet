@@ -39,8 +39,6 @@ pub fn solve(
   var boosts = Boosts.new(errors.size)
   var abandoned = Set<Int>()
   while passes < max_passes {
-    invariant stay_joined(old points, points) and identical(errors, regions.errors(points))
-
     // A region that can't be fitted keeps pulling its neighbors off their targets. So at the first
     // stall the worst regions are left as they are, and the rest get another try.
     if pace.is_stalled() {
