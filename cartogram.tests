@@ -142,6 +142,14 @@ test "input that's refused is left as it was" {
   expect (sheet.vertices, sheet.labels) == (before.vertices, before.labels)
 }
 
+test "a map that's too small to measure is refused, and isn't called a success" {
+  // These areas are a fifth off their targets, but both round to the smallest float there is.
+  var sheet = Sheet {}
+  sheet.add_region([at(0.0, 0.0), at(4e-162, 0.0), at(0.0, 2e-162)], 1.0)
+  sheet.add_region([at(0.0, 0.0), at(-4e-162, 0.0), at(0.0, -3e-162)], 1.0)
+  expect sheet.resize() fails :no_area(0)
+}
+
 test "a region that has to become narrower than a cell gets there" {
   var sheet = squares(3, [1.0, 1.0, 1.0, 1.0, 0.005, 1.0, 1.0, 1.0, 1.0])
   expect sheet.resize_and_check(Options { ..quick, max_passes: 30 }).outcome == :within_tolerance

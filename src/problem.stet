@@ -8,7 +8,7 @@ pub type Problem =
   | bad_ring(Size)
   // The value isn't positive and finite, or is so small beside the others that its share is lost.
   | bad_value(Size)
-  // The region has no rings, or they enclose nothing once its holes are cut out.
+  // The region has no rings, or once its holes are cut out, they enclose too little to measure.
   | no_area(Size)
   // The option of that name is out of its range.
   | bad_tolerance

@@ -6,6 +6,9 @@ import ./problem { Problem }
 // Areas multiply coordinates, and this leaves their sums plenty of room in an F64.
 const max_coordinate = 1e100
 
+// A float below this has lost digits, so two areas that are far apart could be measured as equal.
+const min_precise = F64.smallest_normal()
+
 // The rings of a map that has been checked, and the area that each region should have.
 pub type Regions { pub readonly rings: List<Ring>, pub readonly targets: List<F64> }
 
@@ -23,11 +26,13 @@ pub fn Regions.new(vertices: [Point], labels: [Point], rings: [Ring], values: [F
   }
 
   areas = region_areas(vertices, rings, values.size)
-  if areas.find_where(area => area <= 0.0) is some(i) { fail :no_area(i) }
+  if areas.find_where(area => area < min_precise) is some(i) { fail :no_area(i) }
 
-  targets = share_out(areas.sum(), values)
+  (total, shares) = (areas.sum(), shares_of(values))
+  targets = shares.map(share => share * total)
   for i, target in targets {
-    if not (areas[i] / target).is_finite() { fail :bad_value(i) }
+    is_precise = shares[i] >= min_precise and target >= min_precise
+    if not (is_precise and (areas[i] / target).is_finite()) { fail :bad_value(i) }
   }
 
   Regions { rings, targets }
@@ -72,10 +77,10 @@ fn region_areas(points: [Point], rings: [Ring], region_count: Size) -> List<F64>
   areas
 }
 
-fn share_out(total: F64, values: [F64]) -> List<F64> {
+fn shares_of(values: [F64]) -> List<F64> {
   // The values are scaled down first, since their plain sum could overflow.
   largest = values.max() else return []
   weights = values.map(value => value / largest)
   total_weight = weights.sum()
-  weights.map(weight => weight / total_weight * total)
+  weights.map(weight => weight / total_weight)
 }

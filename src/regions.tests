@@ -50,6 +50,12 @@ test "a value that no area could show is refused" {
   expect Regions.new(pair, [], [left, right], [1e300, value]) fails :bad_value(1)
 }
 
+test "a value is refused if its share or its target has lost digits" {
+  (large, small, values) = each((1e99, 1e-61, [1e300, 1e-20]), (1e-150, 1e-150, [1.0, 1e-20]))
+  points = rectangle(0.0, 0.0, large, large) + rectangle(-small, 0.0, 0.0, small)
+  expect Regions.new(points, [], [left, right], values) fails :bad_value(1)
+}
+
 test "a region that encloses nothing is refused" {
   ring = each(left, Ring { ..right, size: 2 }, Ring { ..right, is_hole: true })
   expect Regions.new(pair, [], [left, ring], [1.0, 1.0]) fails :no_area(1)
