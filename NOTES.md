@@ -16,7 +16,7 @@
 ## Other rules that a user would notice
 - A label or a vertex that's in no ring is carried along, but pushes nothing. One that's far outside the map moves as the nearest part of the grid's edge does.
 - Lakes, gaps and the sea have the map's mean density, so they roughly keep their size.
-- A ring of fewer than three vertices is accepted, and encloses nothing. A region that encloses nothing is refused.
+- A ring of fewer than three vertices is accepted, and encloses nothing. A region that encloses nothing is refused. So is one that fills under a billionth of the rectangles around its rings, since rounding would spoil its error.
 - An area, a target or a share of the values that's under about 2e-308 is refused, since a float that small has lost digits.
 - Regions that overlap are accepted, and each is measured by itself.
 - A map with no regions succeeds, and nothing moves. So does one that's already within the tolerance.

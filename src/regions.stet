@@ -1,6 +1,6 @@
 // Checks a caller's map, and measures how far each region is from the area that its value asks for.
 
-import ./geometry { Point, Ring, signed_area }
+import ./geometry { Bounds, Point, Ring, signed_area }
 import ./problem { Problem }
 
 // Areas multiply coordinates, and this leaves their sums plenty of room in an F64.
@@ -8,6 +8,10 @@ const max_coordinate = 1e100
 
 // A float below this has lost digits, so two areas that are far apart could be measured as equal.
 const min_precise = F64.smallest_normal()
+
+// Rounding can give some area to rings that enclose nothing. So a region has to fill this much of
+// the rectangles around its rings, which is far more than rounding could.
+const min_fill = 1e-9
 
 // The rings of a map that has been checked, and the area that each region should have.
 pub type Regions { pub readonly rings: List<Ring>, pub readonly targets: List<F64> }
@@ -26,7 +30,9 @@ pub fn Regions.new(vertices: [Point], labels: [Point], rings: [Ring], values: [F
   }
 
   areas = region_areas(vertices, rings, values.size)
-  if areas.find_where(area => area < min_precise) is some(i) { fail :no_area(i) }
+  for i, footprint in footprints(vertices, rings, values.size) {
+    if not (areas[i] >= min_precise and areas[i] >= min_fill * footprint) { fail :no_area(i) }
+  }
 
   (total, shares) = (areas.sum(), shares_of(values))
   targets = shares.map(share => share * total)
@@ -72,6 +78,19 @@ fn region_areas(points: [Point], rings: [Ring], region_count: Size) -> List<F64>
   for ring in rings {
     area = signed_area(ring.outline(points)).abs()
     areas[ring.region] += if ring.is_hole { -area } else { area }
+  }
+
+  areas
+}
+
+// Returns, for each region, the total area of the rectangles around its rings.
+fn footprints(points: [Point], rings: [Ring], region_count: Size) -> List<F64> {
+  var areas = List.filled(region_count, 0.0)
+  for ring in rings {
+    outline = ring.outline(points)
+    var bounds = Bounds.of(outline.first() else continue)
+    for point in outline { bounds = bounds.including(point) }
+    areas[ring.region] += (bounds.high.x - bounds.low.x) * (bounds.high.y - bounds.low.y)
   }
 
   areas

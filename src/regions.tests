@@ -61,6 +61,24 @@ test "a region that encloses nothing is refused" {
   expect Regions.new(pair, [], [left, ring], [1.0, 1.0]) fails :no_area(1)
 }
 
+test "a region whose area is only rounding error is refused" {
+  line = [at(0.1, 0.2), at(0.2, 0.5), at(0.4, 1.1)]
+  expect signed_area(line) != 0.0
+  expect Regions.new(line, [], [Ring { ..left, size: 3 }], [1.0]) fails :no_area(0)
+}
+
+test "a region that's all hole is refused, wherever each ring begins" {
+  land = [at(0.1, 0.2), at(0.7, 0.1), at(0.9, 0.7), at(0.3, 1.3)]
+  rings = [Ring { ..left, first: each(0..4) }, Ring { ..left, first: each(0..4), is_hole: true }]
+  expect Regions.new(land[..] + land, [], rings, [1.0]) fails :no_area(0)
+}
+
+test "a long thin region is accepted, whichever way it runs" {
+  // A strip that's a centimeter wide and a thousand kilometers long.
+  strip = [at(0.0, 0.0), at(0.01, 0.0), at(each(0.0, 1e6), 1e6)]
+  expect Regions.new(strip, [], [Ring { ..left, size: 3 }], [1.0]) succeeds
+}
+
 test "a mirror image has the same errors, but is inverted" {
   regions = Regions.new(pair, [], [left, right], [1.0, 3.0])
   mirrored = pair.map(point => at(-point.x, point.y))
