@@ -253,3 +253,15 @@ test "a pass that would turn a thin region inside out is undone" {
   expect sheet.resize_and_check().outcome == :stalled
   expect sheet.ring_area(sheet.rings[0]) * before > 0.0
 }
+
+test "a region isn't turned inside out over several passes either" {
+  // The small island flips while the large one outweighs it, and then the large one shrinks.
+  var sheet = Sheet {}
+  sheet.add_region([at(3.0, 0.0), at(3.0, 3.0), at(0.0, 2.0)], 1.0)
+  sheet.add_ring([at(4.0, 1.0), at(7.0, 3.0), at(5.0, 2.0)], 0)
+  sheet.add_region([at(3.0, 7.0), at(4.0, 4.0), at(2.0, 4.0)], 46.0)
+  before = copy sheet
+  _ = sheet.resize_and_check()
+  expect before.rings[..2].all(ring => before.ring_area(ring) < 0.0)
+  expect sheet.rings[..2].sum(ring => sheet.ring_area(ring)) < 0.0
+}

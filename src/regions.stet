@@ -14,7 +14,12 @@ const min_precise = F64.smallest_normal()
 const min_fill = 1e-9
 
 // The rings of a map that has been checked, and the area that each region should have.
-pub type Regions { pub readonly rings: List<Ring>, pub readonly targets: List<F64> }
+pub type Regions {
+  pub readonly rings: List<Ring>,
+  pub readonly targets: List<F64>,
+  // For each ring, whether its signed area was negative on the caller's map.
+  were_reversed: List<Bool>,
+}
 
 // The regions share out the area that they cover now, so the map as a whole keeps its size.
 pub fn Regions.new(vertices: [Point], labels: [Point], rings: [Ring], values: [F64]) -> Regions
@@ -41,7 +46,8 @@ pub fn Regions.new(vertices: [Point], labels: [Point], rings: [Ring], values: [F
     if not (is_precise and (areas[i] / target).is_finite()) { fail :bad_value(i) }
   }
 
-  Regions { rings, targets }
+  were_reversed = rings.map(ring => signed_area(ring.outline(vertices)) < 0.0)
+  Regions { rings, targets, were_reversed }
 }
 
 // Returns each region's relative error, where 0.02 is 2% too large, and -0.02 is 2% too small.
@@ -50,14 +56,13 @@ pub fn Regions.errors(self, points: [Point]) -> List<F64> {
   List.filled_by(@targets.size, i => areas[i] / @targets[i] - 1.0)
 }
 
-// Returns true if a region has been turned inside out. Its errors wouldn't show that, since a ring
-// may wind either way.
-pub fn Regions.is_any_inverted(self, before: [Point], after: [Point]) -> Bool {
+// Returns true if a region is inside out, compared with the caller's map. Its errors wouldn't show
+// that, since a ring may wind either way.
+pub fn Regions.is_any_inverted(self, points: [Point]) -> Bool {
   var areas = List.filled(@targets.size, 0.0)
-  for ring in @rings {
-    area = signed_area(ring.outline(after))
-    is_reversed = signed_area(ring.outline(before)) < 0.0
-    areas[ring.region] += if is_reversed == ring.is_hole { area } else { -area }
+  for i, ring in @rings {
+    area = signed_area(ring.outline(points))
+    areas[ring.region] += if @were_reversed[i] == ring.is_hole { area } else { -area }
   }
 
   areas.any(area => area <= 0.0)

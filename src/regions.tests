@@ -83,6 +83,6 @@ test "a mirror image has the same errors, but is inverted" {
   regions = Regions.new(pair, [], [left, right], [1.0, 3.0])
   mirrored = pair.map(point => at(-point.x, point.y))
   expect regions.errors(mirrored) == regions.errors(pair)
-  expect regions.is_any_inverted(pair, mirrored)
-  expect not regions.is_any_inverted(pair, pair) and not regions.is_any_inverted(mirrored, mirrored)
+  expect regions.is_any_inverted(mirrored) and not regions.is_any_inverted(pair)
+  expect not Regions.new(mirrored, [], [left, right], [1.0, 3.0]).is_any_inverted(mirrored)
 }
