@@ -20,4 +20,5 @@
 - An area, a target or a share of the values that's under about 2e-308 is refused, since a float that small has lost digits.
 - Regions that overlap are accepted, and each is measured by itself.
 - A map with no regions succeeds, and nothing moves. So does one that's already within the tolerance.
+- A pass is undone if it would leave a region inside out, or with so little area that it would be refused as input.
 - When passes first stop helping, the worst regions are no longer pushed, so that the rest can still be fitted.

@@ -1,3 +1,5 @@
+import math { ExactSum }
+import random { Rng }
 import ./src/shapes { at, rectangle }
 
 type Sheet {
@@ -36,21 +38,35 @@ fn squares(columns: Int, values: [F64], pieces: Size = 8) -> Sheet {
   sheet
 }
 
-// Measures by trapezoids, and uses none of the library's code. The sign says how the ring winds.
+// Rounds only once, and uses none of the library's code. The sign says how the ring winds.
 fn Sheet.ring_area(self, ring: Ring) -> F64 {
-  var area = 0.0
+  var twice_area = ExactSum.new()
   for i in 0..ring.size {
     (a, b) = (@vertices[ring.first + i], @vertices[ring.first + (i + 1) % ring.size])
-    area += (b.x - a.x) * (a.y + b.y) / 2.0
+    twice_area.add_product(b.x, a.y)
+    twice_area.add_product(-a.x, b.y)
   }
 
-  area
+  twice_area.value() / 2.0
 }
 
 fn Sheet.area(self, region: Int) -> F64 {
   @rings
     .filter(ring => ring.region == region)
     .sum(ring => if ring.is_hole { -@ring_area(ring).abs() } else { @ring_area(ring).abs() })
+}
+
+// Returns what a ring adds to its region, with the wrong sign if it's been turned inside out.
+fn Sheet.upright_area(self, ring: Ring, before: Sheet) -> F64 {
+  (was, now) = (before.ring_area(ring), @ring_area(ring))
+
+  // A line or a balanced figure of eight had no winding to keep.
+  outline = before.vertices[ring.first..ring.first + ring.size]
+  width = outline.sum(point => (point.x - outline[0].x).abs())
+  height = outline.sum(point => (point.y - outline[0].y).abs())
+  if was.abs() <= 1e-14 * width * height { return now.abs() }
+
+  if (was < 0.0) == ring.is_hole { now } else { -now }
 }
 
 fn Sheet.encloses(self, ring: Ring, point: Point) -> Bool {
@@ -80,8 +96,13 @@ fn Sheet.resize_and_check(edit self, options: Options = quick) -> Report {
   total = List.filled_by(@values.size, region => before.area(region)).sum()
   expect report.errors.size == @values.size
   for region, error in report.errors {
-    ratio = @area(region) / (total * @values[region] / @values.sum())
+    ratio = @area(region) / (total / @values.sum(value => value / @values[region]))
     expect ratio.is_near(1.0 + error, 1e-7 * (1.0 + ratio))
+  }
+
+  for region in 0..@values.size {
+    expect @rings.filter(ring => ring.region == region).sum(ring => @upright_area(ring, before))
+      > 0.0
   }
 
   is_close = report.errors.all(error => error.abs() <= options.tolerance)
@@ -215,6 +236,83 @@ test "any numbers at all are refused or give a finite map" (
   expect sheet.vertices.all(point => point.x.is_finite() and point.y.is_finite())
 }
 
+// Sizes at which a coordinate is refused, or a sum or a product of two loses its digits.
+const odd_sizes = [5e-324, 1e-300, 1e-162, 1e-153, 1e-100, 1e-16, 1e-8, 1e8, 1e16, 1e99]
+
+// Returns 1 half of the time.
+fn odd_size(edit rng: Rng) -> F64 {
+  match rng.below(4) {
+    0 => odd_sizes[rng.below(odd_sizes.size)]
+    1 => 10.0.pow(400.0 * rng.float() - 300.0)
+    else => 1.0
+  }
+}
+
+// Returns a scribble that may be tiny, huge, flat or far from the origin. It has islands, holes,
+// rings of too few vertices and rings that share them, and labels on it and far off it.
+fn odd_map(edit rng: Rng) -> Sheet {
+  width = odd_size(edit rng)
+  height = if rng.chance(0.5) { width } else { odd_size(edit rng) }
+  origin = if rng.chance(0.5) { at(0.0, -0.0) } else { at(width * 1e14, -odd_size(edit rng)) }
+
+  var sheet = Sheet {}
+  region_count = rng.between(1, 4)
+  for ring in 0..region_count + rng.below(4) {
+    (left, size) = (F64(rng.below(3)), if rng.chance(0.8) { 1.0 } else { 1e-7 })
+    is_on_lattice = rng.chance(0.5)
+    var outline = List<Point>()
+    for _ in 0..rng.between(if ring < region_count { 3 } else { 0 }, 7) {
+      var (x, y) = (4.0 * rng.float(), 4.0 * rng.float())
+      if is_on_lattice { (x, y) = (x.floor(), y.floor()) }
+      outline.push(at(origin.x + width * (left + size * x), origin.y + height * size * y))
+    }
+
+    if ring < region_count {
+      sheet.add_region(outline, (1.0 + 9.0 * rng.float()) / odd_size(edit rng).sqrt())
+    } else {
+      sheet.add_ring(outline, rng.below(region_count), is_hole: rng.chance(0.3))
+    }
+  }
+
+  if rng.chance(0.2) {
+    sheet.rings.push(Ring { ..sheet.rings[0], region: region_count - 1 })
+  }
+
+  sheet.labels = [
+    sheet.vertices[rng.below(sheet.vertices.size)],
+    at(origin.x + width, origin.y + height),
+    at(-1e100, odd_size(edit rng)),
+  ]
+
+  sheet
+}
+
+// Returns true if the map was resized, and false if it was refused or left as it was.
+fn try_odd_map(seed: Int) -> Bool {
+  var rng = random.new(seed)
+  before = odd_map(edit rng)
+  options = Options {
+    tolerance: if rng.chance(0.8) { 0.01 } else { 0.0 },
+    max_passes: rng.between(1, 8),
+    max_grid_size: rng.between(16, 40),
+  }
+
+  var sheet = copy before
+  _ = sheet.resize_and_check(options) catch problem {
+    expect problem is :no_area(_) | :bad_value(_) | :bad_vertex(_) | :bad_label(_)
+    expect sheet == before
+    return false
+  }
+
+  sheet != before
+}
+
+test "the rules hold for a map of any size and shape" (seed: Int) { _ = try_odd_map(seed) }
+
+test "many of those maps are resized, and not just refused" {
+  expect List.filled_by(2000, seed => try_odd_map(seed)).count(was_resized => was_resized) >= 250
+}
+
 test "a map is resized in the same way whatever its units and its origin" {
   (scale, offset) = each((1e-100, 0.0), (1e90, 0.0), (1000.0, 2e7), (-1.0, 0.0))
   var plain = squares(2, [1.0, 2.0, 5.0, 3.0])
@@ -264,4 +362,21 @@ test "a region isn't turned inside out over several passes either" {
   _ = sheet.resize_and_check()
   expect before.rings[..2].all(ring => before.ring_area(ring) < 0.0)
   expect sheet.rings[..2].sum(ring => sheet.ring_area(ring)) < 0.0
+}
+
+test "a pass that would make a hole larger than its region is undone" {
+  var sheet = Sheet {}
+  sheet.add_region([at(7.0, 5.0), at(4.0, 5.0), at(1.0, 0.0)], 1.0)
+  sheet.add_region([at(4.0, 5.0), at(5.0, 7.0), at(0.0, 7.0)], 1e5)
+  sheet.add_ring([at(4.0, 6.0), at(6.0, 7.0), at(1.0, 4.0)], 0, is_hole: true)
+  _ = sheet.resize_and_check()
+  expect sheet.area(0) > 0.0
+}
+
+test "a pass that would leave a region too thin to measure is undone" {
+  // These lie flat, so their areas are exact until the flow tilts them.
+  var sheet = Sheet {}
+  sheet.add_region([at(1.0, 6e-30), at(6.0, 6e-30), at(6.0, 0.0)], 1.0)
+  sheet.add_region([at(5.0, 3e-30), at(5.0, 7e-30), at(4.0, 2e-30)], 1e4)
+  expect sheet.resize_and_check().outcome == :stalled
 }

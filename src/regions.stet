@@ -34,11 +34,9 @@ pub fn Regions.new(vertices: [Point], labels: [Point], rings: [Ring], values: [F
     fail :bad_value(i)
   }
 
-  areas = region_areas(vertices, rings, values.size)
-  for i, footprint in footprints(vertices, rings, values.size) {
-    if not (areas[i] >= min_precise and areas[i] >= min_fill * footprint) { fail :no_area(i) }
-  }
+  if find_unmeasurable(vertices, rings, values.size) is some(i) { fail :no_area(i) }
 
+  areas = region_areas(vertices, rings, values.size)
   (total, shares) = (areas.sum(), shares_of(values))
   targets = shares.map(share => share * total)
   for i, target in targets {
@@ -56,9 +54,14 @@ pub fn Regions.errors(self, points: [Point]) -> List<F64> {
   List.filled_by(@targets.size, i => areas[i] / @targets[i] - 1.0)
 }
 
+// Returns true if no region has been so damaged that its error would mislead.
+pub fn Regions.are_intact(self, points: [Point]) -> Bool {
+  find_unmeasurable(points, @rings, @targets.size) is none and not @is_any_inverted(points)
+}
+
 // Returns true if a region is inside out, compared with the caller's map. Its errors wouldn't show
 // that, since a ring may wind either way.
-pub fn Regions.is_any_inverted(self, points: [Point]) -> Bool {
+fn Regions.is_any_inverted(self, points: [Point]) -> Bool {
   var areas = List.filled(@targets.size, 0.0)
   for i, ring in @rings {
     area = signed_area(ring.outline(points))
@@ -76,6 +79,16 @@ fn fits(ring: Ring, vertex_count: Size, region_count: Size) -> Bool {
   0 <= ring.region < region_count
     and 0 <= ring.first <= vertex_count
     and 0 <= ring.size <= vertex_count - ring.first
+}
+
+// Returns the first region that encloses nothing, or too little for its area to be trusted.
+fn find_unmeasurable(points: [Point], rings: [Ring], region_count: Size) -> Size? {
+  areas = region_areas(points, rings, region_count)
+  for i, footprint in footprints(points, rings, region_count) {
+    if not (areas[i] >= min_precise and areas[i] >= min_fill * footprint) { return i }
+  }
+
+  none
 }
 
 fn region_areas(points: [Point], rings: [Ring], region_count: Size) -> List<F64> {

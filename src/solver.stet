@@ -58,7 +58,7 @@ pub fn solve(
     after = without(draft_errors, abandoned)
     boosts.learn(before, after)
     gain = 1.0 - misfit(after) / misfit(before)
-    if gain > 0.0 and not regions.is_any_inverted(draft) {
+    if gain > 0.0 and regions.are_intact(draft) {
       points = draft
       errors = draft_errors
       pace.adjust(gain)
