@@ -4,6 +4,7 @@ import ./src/frame { GridSize }
 import ./src/geometry { Point, Ring, stay_joined }
 import ./src/problem { Problem }
 import ./src/regions { Regions }
+import ./src/route { carried_nowhere, were_carried }
 import ./src/solver { Outcome, solve }
 import ./src/tangles { tangled_regions }
 
@@ -42,6 +43,9 @@ export fn resize(
   // Borders stay joined, and a label that sat on a vertex still does.
   claim stay_joined(old vertices + old labels, vertices + labels)
 
+  // Every vertex and label keeps its index, and they all take the same steps, none of which folds.
+  claim were_carried(old vertices + old labels, vertices + labels)
+
   // Success is claimed exactly when every region is within the tolerance.
   claim if succeeds { result.errors.size == values.size }
   claim if succeeds {
@@ -62,6 +66,7 @@ export fn resize(
     identical(vertices, old vertices) and identical(labels, old labels)
   }
 
+  proof carried_nowhere(vertices + labels)
   if not (options.tolerance >= 0.0 and options.tolerance.is_finite()) { fail :bad_tolerance }
   if options.max_passes < 0 { fail :bad_max_passes }
   max_grid_size = GridSize.of(options.max_grid_size) else fail :bad_max_grid_size

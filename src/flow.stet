@@ -4,6 +4,7 @@
 import ./diffusion { Diffusion }
 import ./frame { Frame }
 import ./geometry { Point, stay_joined }
+import ./route { carried_nowhere, carried_one_step, were_carried }
 import ./warp { Warp, max_strain }
 
 // A step aims at this strain, which is low enough that few of them turn out to be too long.
@@ -21,10 +22,14 @@ const time_to_blur = 8.0
 // Returns the number of steps that had to be shortened.
 pub fn even_out(edit points: [Point], finest: Frame, take density: List<F64>) -> Int {
   claim stay_joined(old points, points)
+  claim were_carried(old points, points)
 
+  proof carried_nowhere(points)
   var frame = finest, diffusion = Diffusion.new(frame.width, frame.height, density)
   var step = first_step, elapsed = 0.0, shortened = 0
   while elapsed < time_to_settle(frame) and step >= shortest_step {
+    invariant were_carried(old points, points)
+
     diffusion.propose(step)
     (warp, strain) = Warp.of(frame, diffusion.shifts) catch too_long {
       step *= min(0.5, wanted_strain / too_long.strain)
@@ -32,7 +37,9 @@ pub fn even_out(edit points: [Point], finest: Frame, take density: List<F64>) ->
       continue
     }
 
+    spec before = points
     warp.carry(edit points)
+    proof carried_one_step(old points, before, warp, points)
     diffusion.accept()
     elapsed += step
 

@@ -7,6 +7,7 @@ import ./geometry { Point, Ring, stay_joined }
 import ./pace { Pace }
 import ./paint { paint }
 import ./regions { Regions }
+import ./route { carried_further, carried_nowhere, were_carried }
 
 // Only `within_tolerance` is a success. After the others, the map is as far as it got.
 pub type Outcome =
@@ -31,14 +32,18 @@ pub fn solve(
   max_grid_size: GridSize,
 ) -> Solution {
   claim stay_joined(old points, points)
+  claim were_carried(old points, points)
   claim identical(result.errors, regions.errors(points))
   claim (result.outcome is :within_tolerance)
     == every error in result.errors { error.abs() <= tolerance }
 
+  proof carried_nowhere(points)
   var errors = regions.errors(points), passes = 0, pace = Pace.new(max_grid_size)
   var boosts = Boosts.new(errors.size)
   var abandoned = Set<Int>()
   while passes < max_passes {
+    invariant were_carried(old points, points)
+
     // A region that can't be fitted keeps pulling its neighbors off their targets. So at the first
     // stall the worst regions are left as they are, and the rest get another try.
     if pace.is_stalled() {
@@ -59,6 +64,7 @@ pub fn solve(
     boosts.learn(before, after)
     gain = 1.0 - misfit(after) / misfit(before)
     if gain > 0.0 and regions.are_intact(draft) {
+      proof carried_further(old points, points, draft)
       points = draft
       errors = draft_errors
       pace.adjust(gain)
@@ -103,6 +109,7 @@ fn without(errors: [F64], abandoned: Set<Int>) -> List<F64> {
 
 fn after_pass(points: [Point], rings: [Ring], densities: [F64], size: GridSize) -> List<Point> {
   claim stay_joined(points, result)
+  claim were_carried(points, result)
 
   frame = Frame.around(points, rings, size)
   var cells = paint(frame, points, rings, densities)

@@ -1,0 +1,76 @@
+// Says, for claims, that points were moved by steps of the flow and by nothing else.
+
+import ./geometry { Point }
+import ./warp { Warp }
+
+// Some steps, in the order that they're taken. By Warp's own claims, none of them folds its grid.
+pub spec data Route { steps: List<Warp> }
+
+// Returns where some steps take a point.
+pub spec fn destination(steps: [Warp], start: Point) -> Point {
+  last = steps.last() else return start
+  last.moved(destination(steps[..steps.size - 1], start))
+}
+
+// Says that no point was added, lost or reordered: the one at each index is where the steps take
+// the one that was at that index.
+pub spec fn Route.takes(self, before: [Point], after: [Point]) -> Bool {
+  after.size == before.size
+    and every i in 0..before.size { identical(after[i], destination(@steps, before[i])) }
+}
+
+// Says that one route accounts for every point.
+pub spec fn were_carried(before: [Point], after: [Point]) -> Bool {
+  any route: Route { route.takes(before, after) }
+}
+
+pub proof fn carried_nowhere(points: [Point]) {
+  claim were_carried(points, points)
+
+  prove Route { steps: [] }.takes(points, points)
+}
+
+pub proof fn carried_one_step(start: [Point], before: [Point], warp: Warp, after: [Point]) {
+  require were_carried(start, before), after.size == before.size
+  require every i, point in after { identical(point, warp.moved(before[i])) }
+
+  claim were_carried(start, after)
+
+  prove every route: Route {
+    if route.takes(start, before) { were_carried(start, after) }
+  } by {
+    prove Route { steps: route.steps + [warp] }.takes(start, after)
+  }
+}
+
+proof fn routes_join(first: [Warp], second: [Warp], start: Point) {
+  claim identical(
+    destination(first + second, start),
+    destination(second, destination(first, start)),
+  )
+}
+
+pub proof fn carried_further(start: [Point], middle: [Point], end: [Point]) {
+  require were_carried(start, middle), were_carried(middle, end)
+
+  claim were_carried(start, end)
+
+  prove every first: Route {
+    if first.takes(start, middle) { were_carried(start, end) }
+  } by {
+    prove every second: Route {
+      if second.takes(middle, end) { were_carried(start, end) }
+    } by {
+      prove every point in start {
+        identical(
+          destination(first.steps + second.steps, point),
+          destination(second.steps, destination(first.steps, point)),
+        )
+      } by {
+        routes_join(first.steps, second.steps, point)
+      }
+
+      prove Route { steps: first.steps + second.steps }.takes(start, end)
+    }
+  }
+}
