@@ -1,6 +1,8 @@
 // One step of the flow, which moves the corners of a grid's cells and carries points along. This is
 // the only code that moves a point, and a step that could fold the grid can't be built.
 
+part warp_proofs
+
 import ./frame { Frame }
 import ./geometry { Point }
 
@@ -13,6 +15,9 @@ pub type Warp { frame: Frame, shifts: [Point] }
   claim @shifts.size == (@frame.width + 1) * (@frame.height + 1)
   claim every y in 0..@frame.height {
     no_cell_folds(@shifts.chunk(y, @frame.width + 1), @shifts.chunk(y + 1, @frame.width + 1))
+  }
+  claim every y in 0..@frame.height {
+    no_cell_is_strained(@shifts.chunk(y, @frame.width + 1), @shifts.chunk(y + 1, @frame.width + 1))
   }
 
 // Says that none of the cells between two rows of corners is inside out.
@@ -32,6 +37,19 @@ spec fn is_convex(a: Point, b: Point, c: Point, d: Point) -> Bool {
 spec fn is_open(left: Point, right: Point, bottom: Point, top: Point) -> Bool {
   (1.0 + (right.x - left.x)) * (1.0 + (top.y - bottom.y)) - (right.y - left.y) * (top.x - bottom.x)
     >= 0.1
+}
+
+spec fn no_cell_is_strained(below: [Point], above: [Point]) -> Bool {
+  above.size == below.size
+    and every x in 1..below.size { is_gentle(below[x - 1], below[x], above[x - 1], above[x]) }
+}
+
+// Takes the same shifts as `is_convex`, and says that no side's strain is over the limit.
+spec fn is_gentle(a: Point, b: Point, c: Point, d: Point) -> Bool {
+  gap(a, b) <= max_strain
+    and gap(c, d) <= max_strain
+    and gap(a, c) <= max_strain
+    and gap(b, d) <= max_strain
 }
 
 // A step was refused, and its strain says by how much it has to be shortened.
@@ -56,11 +74,16 @@ fn row_strain(below: [Point], above: [Point]) -> F64 {
   require above.size == below.size
 
   claim if result <= max_strain { no_cell_folds(below, above) }
+  claim if result <= max_strain { no_cell_is_strained(below, above) }
 
   var strain = 0.0
   for x in 1..below.size {
     invariant if strain <= max_strain {
       every k in 1..x { is_convex(below[k - 1], below[k], above[k - 1], above[k]) }
+    }
+
+    invariant if strain <= max_strain {
+      every k in 1..x { is_gentle(below[k - 1], below[k], above[k - 1], above[k]) }
     }
 
     proof small_strain_keeps_convex(below[x - 1], below[x], above[x - 1], above[x])
@@ -109,21 +132,23 @@ pub fn Warp.carry(self, edit points: [Point]) {
   for edit point in points { point = @moved(point) }
 }
 
-// Blends the shifts of the four corners around a point. One that's off the grid, such as the label
-// of a legend, moves as the nearest part of the grid's edge does.
 pub fn Warp.moved(self, point: Point) -> Point {
-  place = @frame.locate(point)
+  shift = @shift_at(@frame.locate(point))
+  Point { x: point.x + shift.x * @frame.cell, y: point.y + shift.y * @frame.cell }
+}
+
+// Blends the shifts of the four corners around a place on the grid. One that's off the grid, such
+// as the label of a legend, moves as the nearest part of the grid's edge does.
+inline fn Warp.shift_at(self, place: Point) -> Point {
   (x, right) = split(place.x, @frame.width)
   (y, up) = split(place.y, @frame.height)
   below = y * (@frame.width + 1) + x
   above = below + @frame.width + 1
-  shift = blend(
+  blend(
     blend(@shifts[below], @shifts[below + 1], right),
     blend(@shifts[above], @shifts[above + 1], right),
     up,
   )
-
-  Point { x: point.x + shift.x * @frame.cell, y: point.y + shift.y * @frame.cell }
 }
 
 // Returns the nearest cell to a position, and how far into that cell it is, from 0 to 1.

@@ -47,3 +47,52 @@ test "no part of a cell is turned inside out by a step that's allowed" (moves: [
     }
   }
 }
+
+// Three cells by two, in units and at a place that differ from the grid's own.
+const field = Frame { width: 3, height: 2, cell: 4.0, corner: at(-7.0, 100.0), inset: at(1.0, 0.5) }
+
+fn on_field(x: F64, y: F64) -> Point { at(4.0 * x - 11.0, 4.0 * y + 98.0) }
+
+// These are never too long, since no two of them are more than 0.4 apart.
+fn gentle_shifts(moves: [(i8, i8)]) -> List<Point> {
+  moves.map(((x, y)) => at(F64(x) / 640.0, F64(y) / 640.0))
+}
+
+test "each corner pulls a point by how near it is, on and around a grid of two rows" (
+  moves: [(i8, i8); 12],
+) {
+  shifts = gentle_shifts(moves)
+  (warp, _) = Warp.of(field, shifts)
+  for column in -2..=14 {
+    for row in -2..=10 {
+      (x, y) = (F64(column) / 4.0, F64(row) / 4.0)
+      var end = at(x, y)
+      for i, shift in shifts {
+        pull = max(1.0 - (x.clamp(0.0, 3.0) - F64(i % 4)).abs(), 0.0)
+          * max(1.0 - (y.clamp(0.0, 2.0) - F64(i / 4)).abs(), 0.0)
+        end = at(end.x + pull * shift.x, end.y + pull * shift.y)
+      }
+
+      expect gap(warp.moved(on_field(x, y)), on_field(end.x, end.y)) < 1e-12
+    }
+  }
+}
+
+test "a patch that lies across the sides of cells isn't turned inside out" (moves: [(i8, i8); 12]) {
+  shifts = gentle_shifts(moves)
+  (warp, _) = Warp.of(field, shifts)
+  for column in 0..=12 {
+    for row in 0..=8 {
+      middle = on_field(F64(column) / 4.0, F64(row) / 4.0)
+      var patch = rectangle(middle.x - 0.5, middle.y - 0.5, middle.x + 0.5, middle.y + 0.5, 2)
+      warp.carry(edit patch)
+      expect signed_area(patch) > 0.19
+    }
+  }
+}
+
+test "a step that could fold a cell is refused in any row" {
+  (corner, shift) = (each(0..12), each(at(0.41, 0.0), at(0.0, -0.41), at(F64.nan(), 0.0)))
+  shifts = List.filled_by(12, i => if i == corner { shift } else { at(0.0, 0.0) })
+  expect Warp.of(field, shifts) fails TooLong { .. }
+}
