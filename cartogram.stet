@@ -1,6 +1,6 @@
 // Resizes a map's regions so that each one's area shows its value.
 
-import ./src/frame { GridSize }
+import ./src/frame { GridSize, off_the_grid }
 import ./src/geometry { Point, Ring, stay_joined }
 import ./src/problem { Problem }
 import ./src/regions { Regions }
@@ -65,6 +65,9 @@ export fn resize(
   claim if fails {
     identical(vertices, old vertices) and identical(labels, old labels)
   }
+
+  // A panic would abort the caller's tool. The one that's left rests on rounding, and is tested.
+  claim never panics except [off_the_grid]
 
   proof carried_nowhere(vertices + labels)
   if not (options.tolerance >= 0.0 and options.tolerance.is_finite()) { fail :bad_tolerance }

@@ -8,8 +8,8 @@ import ./frame { Side }
 import ./geometry { Point }
 
 pub type Diffusion {
-  width: Side,
-  height: Side,
+  pub readonly width: Side,
+  pub readonly height: Side,
   // Each cell's density, row by row.
   pub readonly density: List<F64>,
   // The densities that the proposed step would leave, if it only spread along the rows, only along
@@ -20,6 +20,9 @@ pub type Diffusion {
   // How far the proposed step would carry each corner, in cells, row by row.
   pub readonly shifts: List<Point>,
 }
+  claim @density.size == @width * @height and @by_both.size == @width * @height
+  claim @by_rows.size == @width * @height and @by_columns.size == @width * @height
+  claim @shifts.size == (@width + 1) * (@height + 1)
 
 // Every density has to be positive.
 pub fn Diffusion.new(width: Side, height: Side, take density: List<F64>) -> Diffusion {
@@ -57,15 +60,18 @@ pub fn Diffusion.accept(edit self) { swap(edit @density, edit @by_both) }
 pub fn Diffusion.coarser(self) -> Diffusion {
   require @width % 2 == 0, @height % 2 == 0
 
+  (width, height) = (@width / 2, @height / 2)
   var merged = List<F64>()
-  for y in 0..@height by 2 {
-    (below, above) = (@density.chunk(y, @width), @density.chunk(y + 1, @width))
-    for x in 0..@width by 2 {
-      merged.push((below[x] + below[x + 1] + above[x] + above[x + 1]) / 4.0)
+  for y in 0..height {
+    invariant merged.size == y * width
+
+    (below, above) = (@density.chunk(2 * y, @width), @density.chunk(2 * y + 1, @width))
+    for x in 0..width {
+      merged.push((below[2 * x] + below[2 * x + 1] + above[2 * x] + above[2 * x + 1]) / 4.0)
     }
   }
 
-  Diffusion.new(@width / 2, @height / 2, merged)
+  Diffusion.new(width, height, merged)
 }
 
 // A corner moves by the mass that flows past it, divided by the density there. The flow is the mean

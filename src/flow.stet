@@ -19,21 +19,24 @@ const shortest_step = 1e-3
 // By this time, density has spread over about four cells, and a coarser grid shows it as well.
 const time_to_blur = 8.0
 
-// Returns the number of steps that had to be shortened.
-pub fn even_out(edit points: [Point], finest: Frame, take density: List<F64>) -> Int {
+// Returns true if any step had to be shortened.
+pub fn even_out(edit points: [Point], finest: Frame, take density: List<F64>) -> Bool {
+  proved require density.size == finest.width * finest.height
+
   claim stay_joined(old points, points)
   claim were_carried(old points, points)
 
   proof carried_nowhere(points)
   var frame = finest, diffusion = Diffusion.new(frame.width, frame.height, density)
-  var step = first_step, elapsed = 0.0, shortened = 0
+  var step = first_step, elapsed = 0.0, was_shortened = false
   while elapsed < time_to_settle(frame) and step >= shortest_step {
     invariant were_carried(old points, points)
+    invariant diffusion.width == frame.width and diffusion.height == frame.height
 
     diffusion.propose(step)
     (warp, strain) = Warp.of(frame, diffusion.shifts) catch too_long {
       step *= min(0.5, wanted_strain / too_long.strain)
-      shortened += 1
+      was_shortened = true
       continue
     }
 
@@ -55,7 +58,7 @@ pub fn even_out(edit points: [Point], finest: Frame, take density: List<F64>) ->
     }
   }
 
-  shortened
+  was_shortened
 }
 
 // By then, under 1% is left of even the widest wave of density.

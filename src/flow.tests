@@ -12,7 +12,7 @@ fn painted(outline: [Point], density: F64) -> List<F64> {
 test "an even density moves nothing" {
   before = rectangle(10.0, 10.0, 30.0, 20.0)
   var points = copy before
-  expect even_out(edit points, grid, painted(before, 1.0)) == 0
+  expect not even_out(edit points, grid, painted(before, 1.0))
   for i, point in points {
     expect point.x.is_near(before[i].x, 1e-9) and point.y.is_near(before[i].y, 1e-9)
   }
@@ -38,6 +38,6 @@ test "steps are shortened around a crowded town, and no cell is turned inside ou
   var points = List
     .filled_by(48 * 48, i => at(F64(i % 48), F64(i / 48)))
     .flat_map(p => rectangle(p.x, p.y, p.x + 1.0, p.y + 1.0, 4))
-  expect even_out(edit points, grid, painted(rectangle(20.3, 20.1, 22.0, 23.0), 300.0)) > 0
+  expect even_out(edit points, grid, painted(rectangle(20.3, 20.1, 22.0, 23.0), 300.0))
   for cell in points.chunks(16) { expect signed_area(cell) > 0.0 }
 }

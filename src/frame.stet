@@ -21,7 +21,10 @@ pub data Frame {
 
 // The rings have to enclose some area.
 pub fn Frame.around(points: [Point], rings: [Ring], size: GridSize) -> Frame {
-  first = rings.first_where(ring => ring.size > 0) else panic("a map with some area has a vertex")
+  proved require every ring in rings { ring.is_within(points.size) }
+  proved require any ring in rings { ring.size > 0 }
+
+  first = rings.first_where(ring => ring.size > 0) else never
   var bounds = Bounds.of(points[first.first])
   for ring in rings {
     for point in ring.outline(points) { bounds = bounds.including(point) }
@@ -39,9 +42,13 @@ pub fn Frame.around(points: [Point], rings: [Ring], size: GridSize) -> Frame {
 
 // Leaves a quarter of the map's length on each side, and rounds up so that it can be coarsened.
 fn side_with_sea(land: F64, size: GridSize) -> Side {
-  cells = land.round().to_int(0, size) else panic("a map with some area has a finite extent")
+  cells = land.round().to_int(0, size) else off_the_grid()
   (cells + size / 2).round_up(if size < 256 { 8 } else { 32 })
 }
+
+// A map that can be measured has an extent that's finite and not tiny, so rounding moves it by far
+// less than the sea around it. The prover can't follow floats of such a range, so that's tested.
+pub fn off_the_grid() -> never { panic("every ring is inside its frame") }
 
 // Returns the same frame with cells that are twice as wide, if there's a whole number of those.
 pub fn Frame.coarser(self) -> Frame? {

@@ -14,7 +14,19 @@ pub data Ring {
   is_hole: Bool = false,
 }
 
-pub fn Ring.outline(self, points: [Point]) -> [Point] { points[@first..@first + @size] }
+pub fn Ring.is_within(self, point_count: Size) -> Bool {
+  0 <= @first <= point_count and 0 <= @size <= point_count - @first
+}
+
+pub fn Ring.fits(self, point_count: Size, region_count: Size) -> Bool {
+  0 <= @region < region_count and @is_within(point_count)
+}
+
+pub fn Ring.outline(self, points: [Point]) -> [Point] {
+  proved require @is_within(points.size)
+
+  points[@first..@first + @size]
+}
 
 // Returns an outline's area, which is negative if it turns from the y axis toward the x axis.
 pub fn signed_area(outline: [Point]) -> F64 {

@@ -15,18 +15,22 @@ const min_fill = 1e-9
 
 // The rings of a map that has been checked, and the area that each region should have.
 pub type Regions {
+  pub readonly vertex_count: Size,
   pub readonly rings: List<Ring>,
   pub readonly targets: List<F64>,
   // For each ring, whether its signed area was negative on the caller's map.
   were_reversed: List<Bool>,
 }
+  claim every ring in @rings { ring.fits(@vertex_count, @targets.size) }
+  claim @targets.size == 0 or any ring in @rings { ring.size > 0 }
+  claim @were_reversed.size == @rings.size
 
 // The regions share out the area that they cover now, so the map as a whole keeps its size.
 pub fn Regions.new(vertices: [Point], labels: [Point], rings: [Ring], values: [F64]) -> Regions
     fails Problem {
   if vertices.find_where(is_out_of_range) is some(i) { fail :bad_vertex(i) }
   if labels.find_where(is_out_of_range) is some(i) { fail :bad_label(i) }
-  if rings.find_where(ring => not fits(ring, vertices.size, values.size)) is some(i) {
+  if rings.find_where(ring => not ring.fits(vertices.size, values.size)) is some(i) {
     fail :bad_ring(i)
   }
 
@@ -45,23 +49,29 @@ pub fn Regions.new(vertices: [Point], labels: [Point], rings: [Ring], values: [F
   }
 
   were_reversed = rings.map(ring => signed_area(ring.outline(vertices)) < 0.0)
-  Regions { rings, targets, were_reversed }
+  Regions { vertex_count: vertices.size, rings, targets, were_reversed }
 }
 
 // Returns each region's relative error, where 0.02 is 2% too large, and -0.02 is 2% too small.
 pub fn Regions.errors(self, points: [Point]) -> List<F64> {
+  proved require points.size >= @vertex_count
+
   areas = region_areas(points, @rings, @targets.size)
   List.filled_by(@targets.size, i => areas[i] / @targets[i] - 1.0)
 }
 
 // Returns true if no region has been so damaged that its error would mislead.
 pub fn Regions.are_intact(self, points: [Point]) -> Bool {
+  proved require points.size >= @vertex_count
+
   find_unmeasurable(points, @rings, @targets.size) is none and not @is_any_inverted(points)
 }
 
 // Returns true if a region is inside out, compared with the caller's map. Its errors wouldn't show
 // that, since a ring may wind either way.
 fn Regions.is_any_inverted(self, points: [Point]) -> Bool {
+  proved require points.size >= @vertex_count
+
   var areas = List.filled(@targets.size, 0.0)
   for i, ring in @rings {
     area = signed_area(ring.outline(points))
@@ -75,14 +85,14 @@ fn is_out_of_range(point: Point) -> Bool {
   not (point.x.abs() <= max_coordinate and point.y.abs() <= max_coordinate)
 }
 
-fn fits(ring: Ring, vertex_count: Size, region_count: Size) -> Bool {
-  0 <= ring.region < region_count
-    and 0 <= ring.first <= vertex_count
-    and 0 <= ring.size <= vertex_count - ring.first
-}
-
 // Returns the first region that encloses nothing, or too little for its area to be trusted.
 fn find_unmeasurable(points: [Point], rings: [Ring], region_count: Size) -> Size? {
+  proved require every ring in rings { ring.fits(points.size, region_count) }
+
+  claim if region_count > 0 and result is none {
+    any ring in rings { ring.size > 0 }
+  }
+
   areas = region_areas(points, rings, region_count)
   for i, footprint in footprints(points, rings, region_count) {
     if not (areas[i] >= min_precise and areas[i] >= min_fill * footprint) { return i }
@@ -92,8 +102,19 @@ fn find_unmeasurable(points: [Point], rings: [Ring], region_count: Size) -> Size
 }
 
 fn region_areas(points: [Point], rings: [Ring], region_count: Size) -> List<F64> {
+  proved require every ring in rings { ring.fits(points.size, region_count) }
+
+  claim result.size == region_count
+  claim if every ring in rings { ring.size == 0 } {
+    every area in result { area == 0.0 }
+  }
+
   var areas = List.filled(region_count, 0.0)
   for ring in rings {
+    invariant if every other in rings { other.size == 0 } {
+      every sum in areas { sum == 0.0 }
+    }
+
     area = signed_area(ring.outline(points)).abs()
     areas[ring.region] += if ring.is_hole { -area } else { area }
   }
@@ -103,6 +124,8 @@ fn region_areas(points: [Point], rings: [Ring], region_count: Size) -> List<F64>
 
 // Returns, for each region, the total area of the rectangles around its rings.
 fn footprints(points: [Point], rings: [Ring], region_count: Size) -> List<F64> {
+  proved require every ring in rings { ring.fits(points.size, region_count) }
+
   var areas = List.filled(region_count, 0.0)
   for ring in rings {
     outline = ring.outline(points)

@@ -31,6 +31,8 @@ pub fn solve(
   max_passes: Int,
   max_grid_size: GridSize,
 ) -> Solution {
+  proved require points.size >= regions.vertex_count
+
   claim stay_joined(old points, points)
   claim were_carried(old points, points)
   claim identical(result.errors, regions.errors(points))
@@ -43,6 +45,8 @@ pub fn solve(
   var abandoned = Set<Int>()
   while passes < max_passes {
     invariant were_carried(old points, points)
+    invariant points.size == old points.size and errors.size == regions.targets.size
+    invariant boosts.size() == errors.size
 
     // A region that can't be fitted keeps pulling its neighbors off their targets. So at the first
     // stall the worst regions are left as they are, and the rest get another try.
@@ -108,6 +112,9 @@ fn without(errors: [F64], abandoned: Set<Int>) -> List<F64> {
 }
 
 fn after_pass(points: [Point], rings: [Ring], densities: [F64], size: GridSize) -> List<Point> {
+  proved require every ring in rings { ring.fits(points.size, densities.size) }
+  proved require any ring in rings { ring.size > 0 }
+
   claim stay_joined(points, result)
   claim were_carried(points, result)
 

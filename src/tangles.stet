@@ -13,6 +13,8 @@ data Edge { from: Int, to: Int }
 
 // Returns, in order, the regions with an edge that crosses another one that it didn't cross before.
 pub fn tangled_regions(before: [Point], after: [Point], rings: [Ring]) -> List<Int> {
+  proved require every ring in rings { ring.is_within(before.size) and ring.is_within(after.size) }
+
   var runs = runs_of(after, rings), tangled = Set<Int>()
   runs.sort_by(run => run.bounds.low.x)
   for i, run in runs {
@@ -29,6 +31,11 @@ pub fn tangled_regions(before: [Point], after: [Point], rings: [Ring]) -> List<I
 }
 
 fn runs_of(points: [Point], rings: [Ring]) -> List<Run> {
+  proved require every ring in rings { ring.is_within(points.size) }
+  claim every run in result {
+    rings.has(run.ring) and 0 <= run.start and run.end <= run.ring.size
+  }
+
   var runs = List<Run>()
   for ring in rings {
     for start in 0..ring.size by run_size {
