@@ -61,6 +61,43 @@ export fn resize(
     )
   }
 
+  // It keeps to the limit on passes, and only blames that limit if it was reached.
+  claim if succeeds { 0 <= result.passes <= options.max_passes }
+  claim if succeeds and result.outcome is :out_of_passes { result.passes == options.max_passes }
+
+  // A map that's already close enough takes no pass, and without a pass nothing moves.
+  claim if succeeds {
+    spec errors =
+      Regions.new(old vertices, old labels, rings, values).errors(old vertices + old labels)
+    if every error in errors { error.abs() <= options.tolerance } { result.passes == 0 }
+  }
+
+  claim if succeeds and result.passes == 0 {
+    identical(vertices, old vertices) and identical(labels, old labels)
+  }
+
+  // Bad input is always refused.
+  claim if succeeds {
+    (every point in old vertices + old labels { is_good_point(point) })
+      and (every ring in rings { is_good_ring(ring, vertices.size, values.size) })
+      and (every value in values { 0.0 < value < F64.infinity() })
+      and 0.0 <= options.tolerance < F64.infinity()
+      and 16 <= options.max_grid_size <= 8192
+  }
+
+  // The reason is true. Whether a region or its share is too small to measure is only tested.
+  claim if fails :bad_vertex(i) { i < vertices.size and not is_good_point(vertices[i]) }
+  claim if fails :bad_label(i) { i < labels.size and not is_good_point(labels[i]) }
+  claim if fails :bad_ring(i) {
+    i < rings.size and not is_good_ring(rings[i], vertices.size, values.size)
+  }
+
+  claim if fails :bad_value(i) { i < values.size }
+  claim if fails :no_area(i) { i < values.size }
+  claim if fails :bad_tolerance { not (0.0 <= options.tolerance < F64.infinity()) }
+  claim if fails :bad_max_passes { options.max_passes < 0 }
+  claim if fails :bad_max_grid_size { not (16 <= options.max_grid_size <= 8192) }
+
   // Input that's refused is left as it was.
   claim if fails {
     identical(vertices, old vertices) and identical(labels, old labels)
@@ -81,4 +118,15 @@ export fn resize(
   vertices.copy_from(points[..vertices.size])
   labels.copy_from(points[vertices.size..])
   Report { outcome: solution.outcome, errors: solution.errors, tangled, passes: solution.passes }
+}
+
+spec fn is_good_point(point: Point) -> Bool {
+  -1e100 <= point.x <= 1e100 and -1e100 <= point.y <= 1e100
+}
+
+spec fn is_good_ring(ring: Ring, vertex_count: Int, region_count: Int) -> Bool {
+  ring.first >= 0
+    and ring.size >= 0
+    and ring.first + ring.size <= vertex_count
+    and 0 <= ring.region < region_count
 }

@@ -38,6 +38,13 @@ pub fn solve(
   claim identical(result.errors, regions.errors(points))
   claim (result.outcome is :within_tolerance)
     == every error in result.errors { error.abs() <= tolerance }
+  claim 0 <= result.passes <= max(max_passes, 0)
+  claim if result.outcome is :out_of_passes { result.passes >= max_passes }
+  claim if every error in regions.errors(old points) { error.abs() <= tolerance } {
+    result.passes == 0
+  }
+
+  claim if result.passes == 0 { identical(points, old points) }
 
   proof carried_nowhere(points)
   var errors = regions.errors(points), passes = 0, pace = Pace.new(max_grid_size)
