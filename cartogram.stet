@@ -105,6 +105,7 @@ export fn resize(
 
   // A panic would abort the caller's tool. The one that's left rests on rounding, and is tested.
   claim never panics except [off_the_grid]
+  claim terminates
 
   proof carried_nowhere(vertices + labels)
   if not (options.tolerance >= 0.0 and options.tolerance.is_finite()) { fail :bad_tolerance }
