@@ -43,3 +43,74 @@ test "the sweep finds what trying every pair of edges does" (seed: u16, shake: u
   expect Set.of(tangled_regions(before, after, rings))
     == Set.of(crossed.map(edge => edge.from / 20))
 }
+
+data Dot { x: Int, y: Int }
+
+fn Dot.point(self) -> Point { at(F64(@x), F64(@y)) }
+
+// Solves a + s (b - a) = c + t (d - c) in whole numbers, with none of the library's code, and says
+// whether that has one answer, which is inside both edges.
+fn meet_inside(a: Dot, b: Dot, c: Dot, d: Dot) -> Bool {
+  whole = (b.x - a.x) * (d.y - c.y) - (b.y - a.y) * (d.x - c.x)
+  s = (c.x - a.x) * (d.y - c.y) - (c.y - a.y) * (d.x - c.x)
+  t = (c.x - a.x) * (b.y - a.y) - (c.y - a.y) * (b.x - a.x)
+  0 < s * whole.sign() < whole.abs() and 0 < t * whole.sign() < whole.abs()
+}
+
+test "edges cross exactly when they meet inside both, for every pair on a small lattice" {
+  dots = List.filled_by(16, i => Dot { x: i % 4, y: i / 4 })
+  (points, edges) = (dots.map(dot => dot.point()), List.filled_by(256, i => (i / 16, i % 16)))
+  for (a, b) in edges {
+    for (c, d) in edges {
+      expect Edge { from: a, to: b }.crosses(Edge { from: c, to: d }, points)
+        == meet_inside(dots[a], dots[b], dots[c], dots[d])
+    }
+  }
+}
+
+test "separate edges of one straight border don't cross, however they're rounded" {
+  points = [1.0, 2.0, 11.0, 34.0].map(along => at(0.1 * along, 0.3 * along))
+  (near, far) = (Edge { from: 0, to: 1 }, Edge { from: 2, to: 3 })
+  expect near.separates(far, points) and far.separates(near, points)
+  expect not near.crosses(far, points)
+}
+
+test "the tangled regions are those that whole numbers say" (seed: Int) {
+  // The rings are random walks, some of several runs, and a few of their vertices then jump.
+  var rng = random.new(seed), before = List<Dot>(), rings = List<Ring>()
+  for _ in 0..10 {
+    (size, region) = (rng.below(3 * run_size), rng.below(8))
+    rings.push(Ring { first: before.size, size, region, is_hole: rng.chance(0.3) })
+    var dot = Dot { x: rng.below(30), y: rng.below(30) }
+    for _ in 0..size {
+      dot = Dot { x: dot.x + rng.between(-2, 2), y: dot.y + rng.between(-2, 2) }
+      before.push(dot)
+    }
+  }
+
+  rings.push(Ring { ..rings[0], region: 8 })
+  after = before.map(dot => if rng.chance(0.95) {
+    dot
+  } else {
+    Dot { x: dot.x + rng.between(-6, 6), y: dot.y + rng.between(-6, 6) }
+  })
+
+  edges = rings.flat_map(
+    ring => List.filled_by(
+      ring.size,
+      i => (ring.region, ring.first + i, ring.first + (i + 1) % ring.size),
+    )
+  )
+  var tangled = Set<Int>()
+  for (region, a, b) in edges {
+    for (_, c, d) in edges {
+      if meet_inside(after[a], after[b], after[c], after[d])
+          and not meet_inside(before[a], before[b], before[c], before[d]) {
+        tangled.add(region)
+      }
+    }
+  }
+
+  expect tangled_regions(before.map(dot => dot.point()), after.map(dot => dot.point()), rings)
+    == tangled.keys().sorted()
+}
