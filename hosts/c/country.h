@@ -5,9 +5,9 @@
 #include "cartogram.h"
 
 typedef struct {
-  size_t district_count, vertex_count;
+  size_t district_count, ring_count, vertex_count;
   cartogram_Point *vertices;
-  // Each district has one of each of these.
+  // Each ring has a label inside it. The districts' own outlines come first, in order.
   cartogram_Point *labels;
   cartogram_Ring *rings;
   double *voters;
@@ -41,6 +41,7 @@ static Country make_country(int side, int pieces, double spread) {
   size_t count = (size_t)side * side;
   Country country = {
     .district_count = count,
+    .ring_count = count,
     .vertices = calloc(count * 4 * pieces, sizeof(cartogram_Point)),
     .labels = calloc(count, sizeof(cartogram_Point)),
     .rings = calloc(count, sizeof(cartogram_Ring)),

@@ -1,71 +1,56 @@
-// Calls the built library as a tool would, at real sizes, and checks it with none of its own code.
-#include <stdio.h>
-#include <string.h>
+// Calls the built library as a tool would, at real sizes.
 #include "cartogram.h"
-#include "country.h"
-
-#define CHECK(condition) \
-  if (!(condition)) fprintf(stderr, "%s:%d: failed: %s\n", __FILE__, __LINE__, #condition), exit(1)
+#include "checks.h"
 
 static cartogram_ReportOrProblem resize(Country *country, cartogram_Options options) {
   return cartogram_resize(
       (cartogram_MutablePointSlice){country->vertices, country->vertex_count},
-      (cartogram_MutablePointSlice){country->labels, country->district_count},
-      (cartogram_RingSlice){country->rings, country->district_count},
+      (cartogram_MutablePointSlice){country->labels, country->ring_count},
+      (cartogram_RingSlice){country->rings, country->ring_count},
       (cartogram_F64Slice){country->voters, country->district_count}, &options);
 }
 
-// It keeps its sign, so that a district that's inside out would be noticed.
-static double area(const Country *country, size_t district) {
-  cartogram_Ring ring = country->rings[district];
-  long double sum = 0;
-  for (int64_t i = 0; i < ring.size; i++) {
-    cartogram_Point a = country->vertices[ring.first + i];
-    cartogram_Point b = country->vertices[ring.first + (i + 1) % ring.size];
-    sum += (long double)a.x * b.y - (long double)b.x * a.y;
+// Adds a wavy ring around a point of the checkerboard, and a label at that point.
+static void add_ring(Country *country, int side, double column, double row, int region, bool is_hole) {
+  enum { size = 32 };
+  size_t i = country->ring_count++, first = country->vertex_count;
+  country->vertex_count += size;
+  country->vertices = realloc(country->vertices, country->vertex_count * sizeof(cartogram_Point));
+  country->labels = realloc(country->labels, country->ring_count * sizeof(cartogram_Point));
+  country->rings = realloc(country->rings, country->ring_count * sizeof(cartogram_Ring));
+  CHECK(country->vertices && country->labels && country->rings);
+
+  country->labels[i] = place(column, row, side);
+  country->rings[i] = (cartogram_Ring){.first = first, .size = size, .region = region, .is_hole = is_hole};
+  for (int k = 0; k < size; k++) {
+    // Holes and land both come in each winding.
+    double angle = ((int)row % 2 ? k : size - 1 - k) * 2 * M_PI / size, radius = 0.15 + 0.02 * sin(3 * angle);
+    country->vertices[first + k] = place(column + radius * cos(angle), row + radius * sin(angle), side);
   }
-  return sum / 2;
 }
 
-typedef struct { cartogram_Point before, after; } Move;
+// A third of the districts get a lake, and a third an enclave that belongs to the next district.
+// Those on the west coast get an island.
+static Country make_rugged_country(int side, int pieces, double spread) {
+  Country country = make_country(side, pieces, spread);
+  for (int i = 0; i < side * side; i++) {
+    int column = i % side, row = i / side;
+    if (column == 0) add_ring(&country, side, -0.6, row + 0.5, i, false);
+    if (i % 3 == 0) continue;
+    add_ring(&country, side, column + 0.28, row + 0.28, i, true);
+    if (i % 3 == 1) continue;
+    add_ring(&country, side, column + 0.28, row + 0.28, column + 1 < side ? i + 1 : i - 1, false);
 
-static int by_start(const void *a, const void *b) { return memcmp(a, b, sizeof(cartogram_Point)); }
-
-static void check_borders(const Country *before, const Country *after) {
-  size_t count = before->vertex_count, shared = 0;
-  Move *moves = calloc(count, sizeof(Move));
-  CHECK(moves);
-  for (size_t i = 0; i < count; i++) moves[i] = (Move){before->vertices[i], after->vertices[i]};
-  qsort(moves, count, sizeof(Move), by_start);
-  for (size_t i = 1; i < count; i++) {
-    if (by_start(&moves[i - 1], &moves[i]) != 0) continue;
-    shared++;
-    CHECK(memcmp(&moves[i - 1], &moves[i], sizeof(Move)) == 0);
+    // Half of the enclaves have their own copy of the hole's vertices, and half share them.
+    if (i % 2) country.rings[country.ring_count - 1].first = country.rings[country.ring_count - 2].first;
   }
-  CHECK(shared > count / 3);
-  free(moves);
+  return country;
 }
 
-// Returns the number of districts that miss the tolerance.
-static size_t check_errors(const Country *before, const Country *after, cartogram_F64List errors, double tolerance) {
-  double land = 0, voters = 0;
-  for (size_t i = 0; i < before->district_count; i++) {
-    land += area(before, i);
-    voters += before->voters[i];
-  }
+typedef Country Maker(int side, int pieces, double spread);
 
-  size_t misses = 0;
-  CHECK(errors.size == before->district_count);
-  for (size_t i = 0; i < errors.size; i++) {
-    double ratio = area(after, i) / (land * before->voters[i] / voters);
-    CHECK(fabs(ratio - 1 - errors.data[i]) < 1e-7 * ratio);
-    misses += fabs(ratio - 1) > tolerance;
-  }
-  return misses;
-}
-
-static void test_success(int side, int pieces, double spread, double tolerance) {
-  Country before = make_country(side, pieces, spread), after = make_country(side, pieces, spread);
+static void test_success(Maker make, int side, int pieces, double spread, double tolerance) {
+  Country before = make(side, pieces, spread), after = make(side, pieces, spread);
   cartogram_Options options = cartogram_default_options();
   options.tolerance = tolerance;
   cartogram_ReportOrProblem result = resize(&after, options);
@@ -74,6 +59,7 @@ static void test_success(int side, int pieces, double spread, double tolerance) 
   CHECK(result.ok.tangled.size == 0);
   CHECK(check_errors(&before, &after, result.ok.errors, tolerance) == 0);
   check_borders(&before, &after);
+  check_rings(&before, &after);
   cartogram_drop_Report(&result.ok);
   free_country(&before);
   free_country(&after);
@@ -100,6 +86,7 @@ static void test_refusal(void) {
   cartogram_ReportOrProblem result = resize(&after, cartogram_default_options());
   CHECK(result.kind == cartogram_ReportOrProblem_failed);
   CHECK(result.failed.kind == cartogram_Problem_bad_value && result.failed.bad_value == 7);
+  CHECK(memcmp(before.labels, after.labels, before.ring_count * sizeof(cartogram_Point)) == 0);
   CHECK(memcmp(before.vertices, after.vertices, before.vertex_count * sizeof(cartogram_Point)) == 0);
   free_country(&before);
   free_country(&after);
@@ -112,9 +99,12 @@ static void test_null_pointers_of_an_empty_map(void) {
 }
 
 int main(void) {
-  test_success(7, 50, 70, 1e-6);   // 49 states, to a millionth
-  test_success(25, 24, 2, 0.01);   // 625 constituencies
-  test_success(56, 80, 10, 0.01);  // 3,136 counties, with a million vertices
+  test_success(make_country, 7, 50, 70, 1e-6);   // 49 states, to a millionth
+  test_success(make_country, 25, 24, 2, 0.01);   // 625 constituencies
+  test_success(make_country, 56, 80, 10, 0.01);  // 3,136 counties, with a million vertices
+  test_success(make_rugged_country, 7, 50, 70, 1e-6);
+  test_success(make_rugged_country, 25, 24, 2, 0.01);
+  test_success(make_rugged_country, 56, 80, 10, 0.01);
   test_district_with_one_voter();
   test_refusal();
   test_null_pointers_of_an_empty_map();

@@ -1,0 +1,95 @@
+// Checks a resized country against the one that it began as, with none of the library's code.
+#include <stdio.h>
+#include <string.h>
+#include "country.h"
+
+#define CHECK(condition) \
+  if (!(condition)) fprintf(stderr, "%s:%d: failed: %s\n", __FILE__, __LINE__, #condition), exit(1)
+
+// Going past a ring's last vertex comes back to its first.
+static cartogram_Point vertex(const Country *country, cartogram_Ring ring, int64_t i) {
+  return country->vertices[ring.first + i % ring.size];
+}
+
+static double signed_area(const Country *country, cartogram_Ring ring) {
+  long double sum = 0;
+  for (int64_t i = 0; i < ring.size; i++) {
+    cartogram_Point a = vertex(country, ring, i), b = vertex(country, ring, i + 1);
+    sum += (long double)a.x * b.y - (long double)b.x * a.y;
+  }
+  return sum / 2;
+}
+
+// A ring that's been turned inside out counts with the wrong sign, so that it would be noticed.
+static double area(const Country *before, const Country *after, size_t district) {
+  double sum = 0;
+  for (size_t i = 0; i < before->ring_count; i++) {
+    cartogram_Ring ring = before->rings[i];
+    if (ring.region != (int64_t)district) continue;
+    sum += ((signed_area(before, ring) < 0) == ring.is_hole ? 1 : -1) * signed_area(after, ring);
+  }
+  return sum;
+}
+
+// Returns the number of districts that miss the tolerance.
+static size_t check_errors(const Country *before, const Country *after, cartogram_F64List errors, double tolerance) {
+  double land = 0, voters = 0;
+  for (size_t i = 0; i < before->district_count; i++) {
+    land += area(before, before, i);
+    voters += before->voters[i];
+  }
+
+  size_t misses = 0;
+  CHECK(errors.size == before->district_count);
+  for (size_t i = 0; i < errors.size; i++) {
+    double ratio = area(before, after, i) / (land * before->voters[i] / voters);
+    CHECK(fabs(ratio - 1 - errors.data[i]) < 1e-7 * ratio);
+    misses += fabs(ratio - 1) > tolerance;
+  }
+  return misses;
+}
+
+typedef struct { cartogram_Point from, to; } Move;
+
+static int by_start(const void *a, const void *b) { return memcmp(a, b, sizeof(cartogram_Point)); }
+
+// Checks that vertices that are identical on one map are identical on the other.
+static void check_joined(const Country *one, const Country *other) {
+  size_t count = one->vertex_count, shared = 0;
+  Move *moves = calloc(count, sizeof(Move));
+  CHECK(moves);
+  for (size_t i = 0; i < count; i++) moves[i] = (Move){one->vertices[i], other->vertices[i]};
+  qsort(moves, count, sizeof(Move), by_start);
+  for (size_t i = 1; i < count; i++) {
+    if (by_start(&moves[i - 1], &moves[i]) != 0) continue;
+    shared++;
+    CHECK(memcmp(&moves[i - 1], &moves[i], sizeof(Move)) == 0);
+  }
+  CHECK(shared > count / 3);
+  free(moves);
+}
+
+// No border has come apart, and no two vertices have merged.
+static void check_borders(const Country *before, const Country *after) {
+  check_joined(before, after);
+  check_joined(after, before);
+}
+
+static bool encloses(const Country *country, cartogram_Ring ring, cartogram_Point point) {
+  bool is_inside = false;
+  for (int64_t i = 0; i < ring.size; i++) {
+    cartogram_Point a = vertex(country, ring, i), b = vertex(country, ring, i + 1);
+    if ((a.y > point.y) == (b.y > point.y)) continue;
+    is_inside ^= point.x < a.x + (b.x - a.x) * (point.y - a.y) / (b.y - a.y);
+  }
+  return is_inside;
+}
+
+// Every ring still winds the same way, around its own label.
+static void check_rings(const Country *before, const Country *after) {
+  for (size_t i = 0; i < before->ring_count; i++) {
+    cartogram_Ring ring = before->rings[i];
+    CHECK(signed_area(before, ring) * signed_area(after, ring) > 0);
+    CHECK(encloses(before, ring, before->labels[i]) && encloses(after, ring, after->labels[i]));
+  }
+}
