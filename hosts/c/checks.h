@@ -93,3 +93,63 @@ static void check_rings(const Country *before, const Country *after) {
     CHECK(encloses(before, ring, before->labels[i]) && encloses(after, ring, after->labels[i]));
   }
 }
+
+// Solves for where two edges' lines meet, and says whether that's inside both edges.
+static bool meet_inside(const Country *country, cartogram_Ring one, int64_t i, cartogram_Ring other, int64_t j) {
+  cartogram_Point a = vertex(country, one, i), b = vertex(country, one, i + 1);
+  cartogram_Point c = vertex(country, other, j), d = vertex(country, other, j + 1);
+  if (!by_start(&a, &c) || !by_start(&a, &d) || !by_start(&b, &c) || !by_start(&b, &d)) return false;
+
+  double whole = (b.x - a.x) * (d.y - c.y) - (b.y - a.y) * (d.x - c.x);
+  double s = ((c.x - a.x) * (d.y - c.y) - (c.y - a.y) * (d.x - c.x)) / whole;
+  double t = ((c.x - a.x) * (b.y - a.y) - (c.y - a.y) * (b.x - a.x)) / whole;
+  return 0 < s && s < 1 && 0 < t && t < 1;
+}
+
+typedef struct { double left, right, bottom, top; } Box;
+
+static Box box_around(const Country *country, cartogram_Ring ring, int64_t first, int64_t last) {
+  Box box = {INFINITY, -INFINITY, INFINITY, -INFINITY};
+  for (int64_t i = first; i <= last; i++) {
+    cartogram_Point p = vertex(country, ring, i);
+    box = (Box){fmin(box.left, p.x), fmax(box.right, p.x), fmin(box.bottom, p.y), fmax(box.top, p.y)};
+  }
+  return box;
+}
+
+static bool are_apart(Box a, Box b) {
+  return a.right < b.left || b.right < a.left || a.top < b.bottom || b.top < a.bottom;
+}
+
+static bool rings_cross(const Country *country, cartogram_Ring one, cartogram_Ring other, Box around_other) {
+  for (int64_t i = 0; i < one.size; i++) {
+    if (are_apart(box_around(country, one, i, i + 1), around_other)) continue;
+    for (int64_t j = 0; j < other.size; j++) {
+      if (meet_inside(country, one, i, other, j)) return true;
+    }
+  }
+  return false;
+}
+
+// Checks the list against every pair of rings. No borders crossed at first, so any crossing is new.
+static void check_tangles(const Country *after, cartogram_IntList tangled) {
+  Box *boxes = calloc(after->ring_count, sizeof(Box));
+  bool *is_tangled = calloc(after->district_count, sizeof(bool));
+  CHECK(boxes && is_tangled);
+  for (size_t i = 0; i < after->ring_count; i++) {
+    cartogram_Ring one = after->rings[i];
+    boxes[i] = box_around(after, one, 0, one.size);
+    for (size_t j = 0; j <= i; j++) {
+      if (are_apart(boxes[i], boxes[j]) || !rings_cross(after, one, after->rings[j], boxes[j])) continue;
+      is_tangled[one.region] = is_tangled[after->rings[j].region] = true;
+    }
+  }
+
+  size_t count = 0;
+  for (size_t i = 0; i < after->district_count; i++) {
+    if (is_tangled[i]) CHECK(count < tangled.size && tangled.data[count++] == (int64_t)i);
+  }
+  CHECK(count == tangled.size);
+  free(boxes);
+  free(is_tangled);
+}

@@ -60,6 +60,26 @@ static void test_success(Maker make, int side, int pieces, double spread, double
   CHECK(check_errors(&before, &after, result.ok.errors, tolerance) == 0);
   check_borders(&before, &after);
   check_rings(&before, &after);
+  check_tangles(&after, result.ok.tangled);
+  cartogram_drop_Report(&result.ok);
+  free_country(&before);
+  free_country(&after);
+}
+
+// Values that differ widely, and few vertices, tangle some districts and not others.
+static void test_tangles(Maker make, int side, int pieces, double spread) {
+  Country before = make(side, pieces, spread), after = make(side, pieces, spread);
+  check_tangles(&before, (cartogram_IntList){0});
+  cartogram_Options options = cartogram_default_options();
+  options.max_passes = 30;
+  options.max_grid_size = 256;
+  cartogram_ReportOrProblem result = resize(&after, options);
+  CHECK(result.kind == cartogram_ReportOrProblem_ok);
+  CHECK(0 < result.ok.tangled.size && result.ok.tangled.size < after.district_count);
+  check_tangles(&after, result.ok.tangled);
+  size_t misses = check_errors(&before, &after, result.ok.errors, options.tolerance);
+  CHECK((misses == 0) == (result.ok.outcome == cartogram_Outcome_within_tolerance));
+  check_borders(&before, &after);
   cartogram_drop_Report(&result.ok);
   free_country(&before);
   free_country(&after);
@@ -105,6 +125,8 @@ int main(void) {
   test_success(make_rugged_country, 7, 50, 70, 1e-6);
   test_success(make_rugged_country, 25, 24, 2, 0.01);
   test_success(make_rugged_country, 56, 80, 10, 0.01);
+  test_tangles(make_country, 25, 24, 100);
+  test_tangles(make_rugged_country, 56, 12, 100);
   test_district_with_one_voter();
   test_refusal();
   test_null_pointers_of_an_empty_map();
