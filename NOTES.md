@@ -4,6 +4,7 @@
 - **What should a value of zero do?** No region can come within a relative tolerance of no area at all, so such a value is refused. The tool can leave that region's rings out, and its vertices are then carried along like the sea.
 - **Is a border shared if only one side has a vertex there?** The spec joins identical vertices and forbids new ones, so a vertex that merely lies on a neighbor's edge can drift off it. The tool has to give both sides the same vertices.
 - **Is it a success if the areas are right but two borders have come to cross?** The spec ties success to the areas alone, so it is, and the report lists those regions as `tangled`.
+- **Should a small lake keep its size?** The spec only sizes regions, so nothing corrects a lake. On a map of 3,136 districts, lakes ended at 0.1 to 30 times their area. To control one, make it a region with a value.
 
 ## Rules that must always hold
 1. **Borders stay joined.** Vertices that were identical are still exactly identical afterward, and so is a label that sat on one.
@@ -15,7 +16,7 @@
 
 ## Other rules that a user would notice
 - A label or a vertex that's in no ring is carried along, but pushes nothing. One that's far outside the map moves as the nearest part of the grid's edge does.
-- Lakes, gaps and the sea have the map's mean density, so they roughly keep their size.
+- Lakes, gaps and the sea have the map's mean density, so those that are several grid cells wide roughly keep their size. A narrower one grows or shrinks with the land around it.
 - A ring of fewer than three vertices is accepted, and encloses nothing. A region that encloses nothing is refused. So is one that fills under a billionth of the rectangles around its rings, since rounding would spoil its error.
 - An area, a target or a share of the values that's under about 2e-308 is refused, since a float that small has lost digits.
 - Regions that overlap are accepted, and each is measured by itself.

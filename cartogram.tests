@@ -130,6 +130,30 @@ test "an enclave, a lake and an island are resized with their regions" {
   expect sheet.area(1).is_near(10.0, 0.1)
 }
 
+test "a lake that's several cells wide keeps its size, and a pond follows the land around it" {
+  var sheet = Sheet {}
+  sheet.add_region(rectangle(0.0, 0.0, 4.0, 4.0, 16), each(0.25, 4.0))
+  sheet.add_region(rectangle(4.0, 0.0, 8.0, 4.0, 16), 1.0)
+  sheet.add_ring(rectangle(2.0, 2.0, 3.0, 3.0, 8), 0, is_hole: true)
+  sheet.add_ring(rectangle(1.0, 1.0, 1.01, 1.01, 8), 0, is_hole: true)
+  before = copy sheet
+  expect sheet.resize_and_check().outcome == :within_tolerance
+
+  growth = sheet.rings.map(ring => sheet.ring_area(ring) / before.ring_area(ring))
+  expect growth[2].is_near(1.0, 0.1)
+  expect (growth[3] / (sheet.area(0) / before.area(0))).is_near(1.0, 0.2)
+}
+
+test "a ring of fewer than three vertices is accepted, and changes nothing" {
+  var plain = squares(2, [1.0, 4.0])
+  var marked = copy plain
+  marked.rings.insert(0, Ring { first: 3, size: each(0..3), region: 1, is_hole: each(true, false) })
+  expect marked.resize_and_check() == plain.resize_and_check()
+  for i, point in marked.vertices {
+    expect point.x.is_near(plain.vertices[i].x, 1e-9) and point.y.is_near(plain.vertices[i].y, 1e-9)
+  }
+}
+
 test "a map that's already close enough doesn't move" {
   before = each(squares(2, [1.0, 1.01]), squares(1, [7.0]), Sheet {})
   var sheet = copy before
@@ -149,6 +173,12 @@ test "a tolerance that can't be met stalls" {
   var sheet = squares(1, [1.0])
   sheet.add_region(copy sheet.vertices, 3.0)
   expect sheet.resize_and_check().outcome == :stalled
+}
+
+test "passes end by themselves if no error at all is tolerated" {
+  var sheet = squares(3, [1.0, 2.0, 1.0, 4.0, 12.0, 3.0, 0.5, 2.0, 1.5])
+  report = sheet.resize_and_check(Options { ..quick, tolerance: 0.0, max_passes: Int.max_value() })
+  expect report.outcome == :stalled and report.passes < 1000
 }
 
 test "input that's refused is left as it was" {
