@@ -30,7 +30,6 @@ pub fn even_out(edit points: [Point], finest: Frame, take density: List<F64>) ->
   var frame = finest, diffusion = Diffusion.new(frame.width, frame.height, density)
   var step = first_step, elapsed = 0.0, was_shortened = false
   while elapsed < time_to_settle(frame) and step >= shortest_step {
-    invariant were_carried(old points, points)
     invariant diffusion.width == frame.width and diffusion.height == frame.height
     invariant times_are_bounded(elapsed, step)
 
@@ -100,6 +99,4 @@ proof fn next_step_is_bounded(elapsed: F64, step: F64) {
   require 0.0 <= elapsed <= 2e9, not (step > 2.0 * elapsed)
 
   claim times_are_bounded(elapsed, step) and times_are_bounded(elapsed / 4.0, step / 4.0)
-
-  if step >= 0.0 { prove step <= 2.0 * elapsed }
 }

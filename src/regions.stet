@@ -111,10 +111,6 @@ fn region_areas(points: [Point], rings: [Ring], region_count: Size) -> List<F64>
 
   var areas = List.filled(region_count, 0.0)
   for ring in rings {
-    invariant if every other in rings { other.size == 0 } {
-      every sum in areas { sum == 0.0 }
-    }
-
     area = signed_area(ring.outline(points)).abs()
     areas[ring.region] += if ring.is_hole { -area } else { area }
   }

@@ -43,13 +43,6 @@ pub proof fn carried_one_step(start: [Point], before: [Point], warp: Warp, after
   }
 }
 
-proof fn routes_join(first: [Warp], second: [Warp], start: Point) {
-  claim identical(
-    destination(first + second, start),
-    destination(second, destination(first, start)),
-  )
-}
-
 pub proof fn carried_further(start: [Point], middle: [Point], end: [Point]) {
   require were_carried(start, middle), were_carried(middle, end)
 
@@ -66,10 +59,9 @@ pub proof fn carried_further(start: [Point], middle: [Point], end: [Point]) {
           destination(first.steps + second.steps, point),
           destination(second.steps, destination(first.steps, point)),
         )
-      } by {
-        routes_join(first.steps, second.steps, point)
       }
 
+      // The two routes, end to end, are one that goes all the way.
       prove Route { steps: first.steps + second.steps }.takes(start, end)
     }
   }

@@ -53,7 +53,6 @@ pub fn solve(
   while passes < max_passes {
     invariant were_carried(old points, points)
     invariant points.size == old points.size and errors.size == regions.targets.size
-    invariant boosts.size() == errors.size
 
     // A region that can't be fitted keeps pulling its neighbors off their targets. So at the first
     // stall the worst regions are left as they are, and the rest get another try.

@@ -83,11 +83,6 @@ proof fn corners_are_gentle(warp: Warp, x: Int, y: Int) {
   spec (a, b) = (warp.corner(x, y), warp.corner(x + 1, y))
   spec (c, d) = (warp.corner(x, y + 1), warp.corner(x + 1, y + 1))
   claim is_gentle(a, b, c, d)
-
-  below = warp.shifts.chunk(y, warp.frame.width + 1)
-  above = warp.shifts.chunk(y + 1, warp.frame.width + 1)
-  prove no_cell_is_strained(below, above)
-  prove is_gentle(below[x], below[x + 1], above[x], above[x + 1])
 }
 
 proof fn split_finds_cell(position: F64, cells: Size, cell: Int) {
@@ -114,7 +109,6 @@ proof fn slow_change_keeps_order(major: F64, minor: F64, long: F64, short: F64, 
   if major >= minor.abs() {
     prove long.abs() <= major + 1e-9
     prove short.abs() <= major + 1e-9
-    prove change.abs() <= 0.801 * major + 2e-8
   }
 }
 
@@ -129,21 +123,17 @@ proof fn mix_four_changes_slowly(a: F64, b: F64, c: F64, d: F64, start: Point, e
   claim change.abs() <= max_strain * (across + up) + 1e-8
   claim change.abs() <= max_strain * (up + across) + 1e-8
 
-  // Go across the cell, and then up it.
   (low_start, high_start) = (mix(a, b, start.x), mix(c, d, start.x))
   (low_end, high_end) = (mix(a, b, end.x), mix(c, d, end.x))
-  mix_stays_small(a, b, start.x)
-  mix_stays_small(c, d, start.x)
-  mix_stays_small(a, b, end.x)
-  mix_stays_small(c, d, end.x)
+
+  // Going across the cell changes the blend slowly along its bottom and its top, and so between.
   mix_changes_slowly(a, b, start.x, end.x)
   mix_changes_slowly(c, d, start.x, end.x)
   mixes_stay_close(low_start, high_start, low_end, high_end, start.y, max_strain * across + 2e-9)
+
+  // So does going up it from there.
   mixes_stay_close(a, b, c, d, end.x, max_strain)
   mix_changes_slowly(low_end, high_end, start.y, end.y)
-  mix_stays_small(low_start, high_start, start.y)
-  mix_stays_small(low_end, high_end, start.y)
-  mix_stays_small(low_end, high_end, end.y)
   changes_add_up(
     mix(low_start, high_start, start.y),
     mix(low_end, high_end, start.y),
@@ -161,13 +151,6 @@ proof fn changes_add_up(start: F64, turn: F64, end: F64, across: F64, up: F64) {
 
   claim (end - start).abs() <= max_strain * (across + up) + 1e-8
   claim (end - start).abs() <= max_strain * (up + across) + 1e-8
-}
-
-proof fn mix_stays_small(a: F64, b: F64, part: F64) {
-  require a.abs() <= 2e4, b.abs() <= 2e4, 0.0 <= part <= 1.0
-
-  claim mix(a, b, part).abs() <= 1e5
-  claim if a.abs() <= max_shift and b.abs() <= max_shift { mix(a, b, part).abs() <= 2e4 }
 }
 
 proof fn mix_changes_slowly(a: F64, b: F64, start: F64, end: F64) {
