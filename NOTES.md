@@ -13,6 +13,7 @@
 4. **Success means success.** It's claimed only when every region is within the area tolerance.
 5. **The errors are true.** Each region's reported error is that of the map that I got back, whether or not it succeeded.
 6. **Bad input costs me nothing.** It's refused with a reason, and my map is left as it was.
+7. **It doesn't take my tool down.** No map makes it panic or loop forever.
 
 ## Other rules that a user would notice
 - A label or a vertex that's in no ring is carried along, but pushes nothing. One that's far outside the map moves as the nearest part of the grid's edge does.

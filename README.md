@@ -54,15 +54,19 @@ The report has each region's remaining error, and one of three outcomes. After t
 On one core, 625 districts with 60,000 vertices took 0.1 s, and 3,136 with a million took 3 s. The grid needs up to about 130 MB at the default size, and 6 GB and minutes at the largest. Running out of memory, or passing `vertices` and `labels` that overlap another argument, aborts the process unless the call is inside `cartogram_TRY`.
 
 ## What's proved
-These hold for every call that returns.
-- Vertices and labels that were identical are still identical, bit for bit.
-- No step of the flow turns a grid cell inside out. Blending a point's move from its cell's corners is only tested.
-- Each step leaves every point at its own place in the list, moved by where it was and nothing else. That they're copied back in the same order is only tested.
-- There's an error for each region, measured on the map that you get back, and the outcome is `within_tolerance` exactly when all of them are within the tolerance. The arithmetic of areas and targets is only tested, against separate code in Stet and in C.
-- When input is refused, nothing has moved.
+These hold for every call of `resize`, unless memory runs out or its arguments overlap.
+- **Borders stay joined.** Vertices and labels that were identical are still identical, bit for bit.
+- **Points only move by steps that don't fold.** There's one series of steps that takes every vertex and label to where it ends, at its own index, and none of them turns a grid cell inside out. The proof doesn't say which steps those are. That they follow the density is only tested.
+- **The inside of a cell doesn't fold or collapse.** A point moves by a blend of its own cell's corners. Of two points in a cell, the one that was mainly to the right of the other, or mainly above it, still is after a step, by at least 0.19 as much, less a ten-millionth of a cell. This is proved in the grid's units, for a step that moves no corner by over 10,000 cells. The conversion from and to the map's units, the join between cells, and the still walls that keep a step that short are only tested.
+- **The report is honest.** There's an error for each region, measured on the map that you get back, and the outcome is `within_tolerance` exactly when all of them are within the tolerance. The arithmetic of areas and targets is only tested, against separate code in Stet and in C.
+- **It keeps to `max_passes`,** and only says `out_of_passes` if it used them all. A map that's already within the tolerance doesn't move.
+- **Bad input is refused, and nothing has moved.** That covers a coordinate, a ring, a value or an option that's out of range. The reason is true, except that `no_area` and `bad_value` are only proved to name a region that exists. Accepting a good map is therefore only tested.
+- **It ends, and doesn't panic,** with one assumption: that rounding never puts a ring outside the grid that was laid around it. That's tested on a grid of every size, with maps from 1e-154 to 1e150 across, and a call that broke it would abort. The proof puts no limit on time.
 
 ## What's only tested or checked
-- Tested: that maps do reach the tolerance, which input is refused, the painting (against clipping), the diffusion (against the heat equation), the search for tangles (against trying every pair), and that odd input doesn't panic.
-- Checked on every pass: one that would turn a region inside out, taking its rings together, is undone.
+- Checked on every pass: one that would leave a region inside out, taking its rings together, or with too little area to measure, is undone. A single island can still flip if the rest of its region outweighs it.
+- Tested on generated maps of odd sizes and shapes, with holes, islands and labels: that the results are finite, and that the errors agree with areas that are summed exactly.
+- Tested from C, on up to 3,136 districts with lakes, enclaves, islands and a million vertices: that maps reach the tolerance, that no two vertices merge, and that each ring keeps its winding and its label. Neither of the last two is promised on every map, since an edge stays straight while the ground under it bends.
+- Tested against separate code: the painting (clipping), the diffusion (the heat equation), and the list of tangles (trying every pair of edges, in Stet and in C).
 
-The tests are in the .tests files, and in hosts/c/test_resize.c, which test/hosts.sh runs.
+The main claims are at the top of `resize` in cartogram.stet. The tests are in the .tests files, and in hosts/c/test_resize.c, which test/hosts.sh runs.
