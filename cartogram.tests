@@ -154,6 +154,12 @@ test "a ring of fewer than three vertices is accepted, and changes nothing" {
   }
 }
 
+test "a stray point that's far away doesn't stop a map from being resized" {
+  var sheet = squares(2, [1.0, 3.0])
+  sheet.add_ring([at(1e6, 1e6)], 0)
+  expect sheet.resize_and_check().outcome == :within_tolerance
+}
+
 test "a map that's already close enough doesn't move" {
   before = each(squares(2, [1.0, 1.01]), squares(1, [7.0]), Sheet {})
   var sheet = copy before
