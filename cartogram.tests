@@ -160,6 +160,20 @@ test "a stray point that's far away doesn't stop a map from being resized" {
   expect sheet.resize_and_check().outcome == :within_tolerance
 }
 
+// Simplifying a map can collapse an islet to a point or a line, and leave its vertices repeated.
+test "a ring of fewer than three different vertices changes nothing, wherever it is" (
+  ends: [(i16, i16); 2],
+  path: List<Bool>,
+  is_hole: Bool,
+) {
+  outline = path.map(is_first => ends[if is_first { 0 } else { 1 }])
+  var marked = squares(2, [1.0, 4.0])
+  marked.add_ring(outline.map(((x, y)) => at(F64(x) / 4.0, F64(y) / 4.0)), 1, is_hole)
+  var plain = Sheet { ..marked, rings: marked.rings[..2] }
+  expect marked.resize() == plain.resize()
+  expect (marked.vertices, marked.labels) == (plain.vertices, plain.labels)
+}
+
 test "a map that's already close enough doesn't move" {
   before = each(squares(2, [1.0, 1.01]), squares(1, [7.0]), Sheet {})
   var sheet = copy before
