@@ -115,7 +115,7 @@ export fn resize(
 
   var points = vertices + labels
   solution = solve(edit points, regions, options.tolerance, options.max_passes, max_grid_size)
-  tangled = tangled_regions(vertices, points, rings)
+  tangled = tangled_regions(vertices, points, regions.rings)
   vertices.copy_from(points[..vertices.size])
   labels.copy_from(points[vertices.size..])
   Report { outcome: solution.outcome, errors: solution.errors, tangled, passes: solution.passes }

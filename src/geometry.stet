@@ -28,6 +28,14 @@ pub fn Ring.outline(self, points: [Point]) -> [Point] {
   points[@first..@first + @size]
 }
 
+// Returns true if an outline has fewer than three different vertices. Identical vertices move
+// together, so it can never come to enclose anything.
+pub fn is_collapsed(outline: [Point]) -> Bool {
+  first = outline.first() else return true
+  second = outline.first_where(point => point != first) else return true
+  outline.all(point => point == first or point == second)
+}
+
 // Returns an outline's area, which is negative if it turns from the y axis toward the x axis.
 pub fn signed_area(outline: [Point]) -> F64 {
   // Measuring from a vertex keeps the digits of a small outline that's far from the origin.

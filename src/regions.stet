@@ -1,6 +1,6 @@
 // Checks a caller's map, and measures how far each region is from the area that its value asks for.
 
-import ./geometry { Bounds, Point, Ring, signed_area }
+import ./geometry { Bounds, Point, Ring, is_collapsed, signed_area }
 import ./problem { Problem }
 
 // Areas multiply coordinates, and this leaves their sums plenty of room in an F64.
@@ -38,9 +38,10 @@ pub fn Regions.new(vertices: [Point], labels: [Point], rings: [Ring], values: [F
     fail :bad_value(i)
   }
 
-  if find_unmeasurable(vertices, rings, values.size) is some(i) { fail :no_area(i) }
+  kept = without_collapsed(vertices, rings, values.size)
+  if find_unmeasurable(vertices, kept, values.size) is some(i) { fail :no_area(i) }
 
-  areas = region_areas(vertices, rings, values.size)
+  areas = region_areas(vertices, kept, values.size)
   (total, shares) = (areas.sum(), shares_of(values))
   targets = shares.map(share => share * total)
   for i, target in targets {
@@ -48,8 +49,8 @@ pub fn Regions.new(vertices: [Point], labels: [Point], rings: [Ring], values: [F
     if not (is_precise and (areas[i] / target).is_finite()) { fail :bad_value(i) }
   }
 
-  were_reversed = rings.map(ring => signed_area(ring.outline(vertices)) < 0.0)
-  Regions { vertex_count: vertices.size, rings, targets, were_reversed }
+  were_reversed = kept.map(ring => signed_area(ring.outline(vertices)) < 0.0)
+  Regions { vertex_count: vertices.size, rings: kept, targets, were_reversed }
 }
 
 // Returns each region's relative error, where 0.02 is 2% too large, and -0.02 is 2% too small.
@@ -79,6 +80,20 @@ fn Regions.is_any_inverted(self, points: [Point]) -> Bool {
   }
 
   areas.any(area => area <= 0.0)
+}
+
+// A stray point that's far from the map would stretch the grid, and leave few cells for the land.
+fn without_collapsed(points: [Point], rings: [Ring], region_count: Size) -> List<Ring> {
+  proved require every ring in rings { ring.fits(points.size, region_count) }
+
+  claim every ring in result { ring.fits(points.size, region_count) }
+
+  var kept = List<Ring>()
+  for ring in rings {
+    if not is_collapsed(ring.outline(points)) { kept.push(ring) }
+  }
+
+  kept
 }
 
 fn is_out_of_range(point: Point) -> Bool {
