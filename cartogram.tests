@@ -188,6 +188,15 @@ test "running out of passes isn't a success" {
     == :out_of_passes
 }
 
+test "a map that more passes would help hasn't stalled" {
+  var sheet = squares(2, [1.0, 1.0, 1e-9, 1e-9, 1.0, 10.0])
+  var patient = copy sheet
+  report = sheet.resize_and_check(Options { ..quick, max_passes: 14 })
+  expect patient.resize_and_check().errors.count(error => error.abs() > 0.01)
+    < report.errors.count(error => error.abs() > 0.01)
+  expect report.outcome == :out_of_passes
+}
+
 test "a tolerance that can't be met stalls" {
   // These are the same outline, so they can't have different areas.
   var sheet = squares(1, [1.0])
