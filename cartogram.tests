@@ -197,6 +197,24 @@ test "a map that more passes would help hasn't stalled" {
   expect report.outcome == :out_of_passes
 }
 
+test "a map is out of passes exactly when a higher limit would have tried another" (seed: Int) {
+  var rng = random.new(seed)
+  before = squares(2, List.filled_by(4, _ => [1.0, 2.0, 10.0, 1e-9][rng.below(4)]), 4)
+  var patient = copy before
+  last = patient.resize(Options { max_passes: Int.max_value(), max_grid_size: 16 })
+  expect last.outcome != :out_of_passes
+
+  for max_passes in max(last.passes - 6, 0)..=last.passes {
+    var sheet = copy before
+    report = sheet.resize(Options { max_passes, max_grid_size: 16 })
+    if max_passes < last.passes {
+      expect report.outcome == :out_of_passes
+    } else {
+      expect (report, sheet) == (last, patient)
+    }
+  }
+}
+
 test "a tolerance that can't be met stalls" {
   // These are the same outline, so they can't have different areas.
   var sheet = squares(1, [1.0])
