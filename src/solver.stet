@@ -49,10 +49,11 @@ pub fn solve(
   proof carried_nowhere(points)
   var errors = regions.errors(points), passes = 0, pace = Pace.new(max_grid_size)
   var boosts = Boosts.new(errors.size)
-  var abandoned = Set<Int>()
-  while passes < max_passes {
+  var abandoned = Set<Int>(), is_cut_short = false
+  loop {
     invariant were_carried(old points, points)
     invariant points.size == old points.size and errors.size == regions.targets.size
+    decreases max_passes - passes
 
     // A region that can't be fitted keeps pulling its neighbors off their targets. So at the first
     // stall the worst regions are left as they are, and the rest get another try.
@@ -65,6 +66,10 @@ pub fn solve(
 
     before = without(errors, abandoned)
     if is_within(before, tolerance) { break }
+    if passes >= max_passes {
+      is_cut_short = true
+      break
+    }
 
     passes += 1
     densities = boosts.densities(before, pace.strength)
@@ -85,10 +90,10 @@ pub fn solve(
 
   outcome: Outcome = if is_within(errors, tolerance) {
     :within_tolerance
-  } else if pace.is_stalled() or not abandoned.is_empty() {
-    :stalled
-  } else {
+  } else if is_cut_short {
     :out_of_passes
+  } else {
+    :stalled
   }
 
   Solution { outcome, errors, passes }
