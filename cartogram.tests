@@ -276,6 +276,17 @@ test "an island that grows across a long straight coast is reported, and more ve
   expect sheet.resize_and_check().tangled == tangled
 }
 
+test "a region that's twisted into a figure of eight is judged by both of its loops" {
+  var sheet = squares(3, [1.0, 1.0, 50.0, 1.0, 1.0, 1.0], 1)
+  report = sheet.resize_and_check()
+  expect report.tangled.has(4)
+
+  // Counts the dots that it covers, of 10,000 to each unit of area.
+  dots = List.filled_by(500 * 400, i => at(F64(i % 500) / 100.0 - 1.0, F64(i / 500) / 100.0 - 1.0))
+  area = F64(dots.count(dot => sheet.encloses(sheet.rings[4], dot))) / 1e4
+  expect report.errors[4].is_near(area / (6.0 / 55.0) - 1.0, 0.02)
+}
+
 type Lattice = Int where 0 <= it <= 6
 type Weight = Int where 1 <= it <= 1000
 
