@@ -1,6 +1,6 @@
 import math { ExactSum }
 import random { Rng }
-import ./src/shapes { at, rectangle }
+import ./src/shapes { area_in_strips, at, rectangle }
 
 type Sheet {
   vertices: List<Point> = [],
@@ -56,6 +56,11 @@ fn Sheet.area(self, region: Int) -> F64 {
     .sum(ring => if ring.is_hole { -@ring_area(ring).abs() } else { @ring_area(ring).abs() })
 }
 
+// Returns what's colored in when a region is drawn, even if its rings cross.
+fn Sheet.drawn_area(self, region: Int) -> F64 {
+  area_in_strips(@vertices, @rings.filter(ring => ring.region == region))
+}
+
 // Returns what a ring adds to its region, with the wrong sign if it's been turned inside out.
 fn Sheet.upright_area(self, ring: Ring, before: Sheet) -> F64 {
   (was, now) = (before.ring_area(ring), @ring_area(ring))
@@ -93,10 +98,10 @@ fn Sheet.resize_and_check(edit self, options: Options = quick) -> Report {
     expect was.find(was[i]) is some(twin) and now[twin] == point
   }
 
-  total = List.filled_by(@values.size, region => before.area(region)).sum()
+  total = List.filled_by(@values.size, region => before.drawn_area(region)).sum()
   expect report.errors.size == @values.size
   for region, error in report.errors {
-    ratio = @area(region) / (total / @values.sum(value => value / @values[region]))
+    ratio = @drawn_area(region) / (total / @values.sum(value => value / @values[region]))
     expect ratio.is_near(1.0 + error, 1e-7 * (1.0 + ratio))
   }
 

@@ -1,6 +1,6 @@
-// Outlines that several tests use.
+// Outlines that several tests use, and a slow way to measure them.
 
-import ./geometry { Point }
+import ./geometry { Point, Ring }
 
 pub fn at(x: F64, y: F64) -> Point { Point { x, y } }
 
@@ -17,4 +17,81 @@ pub fn rectangle(left: F64, bottom: F64, right: F64, top: F64, pieces: Size = 1)
   }
 
   outline
+}
+
+data Side { ring: Int, from: Point, to: Point }
+
+// Returns the area that's inside more land rings than holes, with none of the library's code. It
+// cuts the plane into upright strips in which no sides meet, and tries each gap between two sides.
+pub fn area_in_strips(points: [Point], rings: [Ring]) -> F64 {
+  sides = sides_of(points, rings)
+  var cuts = sides.map(side => side.from.x), area = 0.0
+  for i, one in sides {
+    for other in sides[..i] {
+      if one.crossing(other) is some(x) { cuts.push(x) }
+    }
+  }
+
+  cuts.sort()
+  cuts.dedup()
+  for i in 1..cuts.size {
+    (left, right) = (cuts[i - 1], cuts[i])
+    stack = sides
+      .filter(side => (side.from.x <= left) != (side.to.x <= left))
+      .sorted_by(side => side.height(left) + side.height(right))
+    for gap in 1..stack.size {
+      if is_land_above(stack[..gap], rings) {
+        area += [left, right].sum(x => stack[gap].height(x) - stack[gap - 1].height(x))
+          * ((right - left) / 2.0)
+      }
+    }
+  }
+
+  area
+}
+
+// They're moved to the origin, to keep their digits.
+fn sides_of(points: [Point], rings: [Ring]) -> List<Side> {
+  var sides = List<Side>()
+  for i, ring in rings {
+    outline = points[ring.first..ring.first + ring.size]
+    var corners = outline.sorted_by(point => (point.x, point.y))
+    corners.dedup()
+    if corners.size < 3 { continue }
+
+    for k, from in outline {
+      sides.push(Side { ring: i, from, to: outline[(k + 1) % ring.size] })
+    }
+  }
+
+  origin = (sides.first() else return []).from
+  sides.map(side => Side {
+    ring: side.ring,
+    from: at(side.from.x - origin.x, side.from.y - origin.y),
+    to: at(side.to.x - origin.x, side.to.y - origin.y),
+  })
+}
+
+fn Side.crossing(self, other: Side) -> F64? {
+  (a, b, c, d) = (@from, @to, other.from, other.to)
+  whole = (b.x - a.x) * (d.y - c.y) - (b.y - a.y) * (d.x - c.x)
+  s = ((c.x - a.x) * (d.y - c.y) - (c.y - a.y) * (d.x - c.x)) / whole
+  t = ((c.x - a.x) * (b.y - a.y) - (c.y - a.y) * (b.x - a.x)) / whole
+  if 0.0 < s < 1.0 and 0.0 < t < 1.0 { a.x + s * (b.x - a.x) } else { none }
+}
+
+fn Side.height(self, x: F64) -> F64 {
+  @from.y + (@to.y - @from.y) * ((x - @from.x) / (@to.x - @from.x))
+}
+
+fn is_land_above(below: [Side], rings: [Ring]) -> Bool {
+  var depth = 0
+  for i, ring in rings {
+    own = below.filter(side => side.ring == i)
+    if 2 * own.count(side => side.from.x < side.to.x) != own.size {
+      depth += if ring.is_hole { -1 } else { 1 }
+    }
+  }
+
+  depth > 0
 }

@@ -31,18 +31,73 @@ static double area(const Country *before, const Country *after, size_t district)
   return sum;
 }
 
+typedef struct { cartogram_Point from, to; size_t ring; double height; } Side;
+
+static int by_value(const void *a, const void *b) { return (*(double *)a > *(double *)b) - (*(double *)a < *(double *)b); }
+static int by_height(const void *a, const void *b) { return by_value(&((Side *)a)->height, &((Side *)b)->height); }
+
+// Returns what's inside more of a district's land rings than holes, even if they cross. It cuts the
+// plane into upright strips in which no sides meet, and goes up the middle of each.
+static double drawn_area(const Country *country, size_t district) {
+  enum { max_sides = 256 };
+  static Side sides[max_sides], stack[max_sides];
+  static double cuts[max_sides * max_sides];
+  size_t side_count = 0, cut_count = 0;
+  for (size_t i = 0; i < country->ring_count; i++) {
+    cartogram_Ring ring = country->rings[i];
+    for (int64_t k = 0; ring.region == (int64_t)district && k < ring.size; k++) {
+      CHECK(side_count < max_sides);
+      cartogram_Point a = vertex(country, ring, k), b = vertex(country, ring, k + 1);
+      cuts[cut_count++] = a.x;
+      for (size_t j = 0; j < side_count; j++) {
+        cartogram_Point c = sides[j].from, d = sides[j].to;
+        double s = ((c.x - a.x) * (d.y - c.y) - (c.y - a.y) * (d.x - c.x)) /
+                   ((b.x - a.x) * (d.y - c.y) - (b.y - a.y) * (d.x - c.x));
+        if (0 < s && s < 1) cuts[cut_count++] = a.x + s * (b.x - a.x);
+      }
+      sides[side_count++] = (Side){a, b, i, 0};
+    }
+  }
+
+  int *windings = calloc(country->ring_count, sizeof(int));
+  CHECK(windings);
+  qsort(cuts, cut_count, sizeof(double), by_value);
+  double sum = 0;
+  for (size_t i = 1; i < cut_count; i++) {
+    double x = (cuts[i - 1] + cuts[i]) / 2;
+    size_t count = 0;
+    for (size_t j = 0; j < side_count; j++) {
+      cartogram_Point a = sides[j].from, b = sides[j].to;
+      if ((a.x > x) != (b.x > x)) stack[count++] = (Side){a, b, sides[j].ring, a.y + (b.y - a.y) * (x - a.x) / (b.x - a.x)};
+    }
+    qsort(stack, count, sizeof(Side), by_height);
+    int depth = 0;
+    for (size_t j = 0; j < count; j++) {
+      if (depth > 0) sum += (stack[j].height - stack[j - 1].height) * (cuts[i] - cuts[i - 1]);
+      int *winding = &windings[stack[j].ring], was_inside = *winding != 0;
+      *winding += stack[j].from.x < stack[j].to.x ? 1 : -1;
+      depth += ((*winding != 0) - was_inside) * (country->rings[stack[j].ring].is_hole ? -1 : 1);
+    }
+  }
+  free(windings);
+  return sum;
+}
+
 // Returns the number of districts that miss the tolerance.
-static size_t check_errors(const Country *before, const Country *after, cartogram_F64List errors, double tolerance) {
+static size_t check_errors(const Country *before, const Country *after, const cartogram_Report *report, double tolerance) {
+  cartogram_F64List errors = report->errors;
   double land = 0, voters = 0;
   for (size_t i = 0; i < before->district_count; i++) {
     land += area(before, before, i);
     voters += before->voters[i];
   }
 
-  size_t misses = 0;
+  size_t misses = 0, tangles = 0;
   CHECK(errors.size == before->district_count);
   for (size_t i = 0; i < errors.size; i++) {
-    double ratio = area(before, after, i) / (land * before->voters[i] / voters);
+    bool is_tangled = tangles < report->tangled.size && report->tangled.data[tangles] == (int64_t)i;
+    tangles += is_tangled;
+    double ratio = (is_tangled ? drawn_area(after, i) : area(before, after, i)) / (land * before->voters[i] / voters);
     CHECK(fabs(ratio - 1 - errors.data[i]) < 1e-7 * ratio);
     misses += fabs(ratio - 1) > tolerance;
   }

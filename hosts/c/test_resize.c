@@ -57,7 +57,7 @@ static void test_success(Maker make, int side, int pieces, double spread, double
   CHECK(result.kind == cartogram_ReportOrProblem_ok);
   CHECK(result.ok.outcome == cartogram_Outcome_within_tolerance);
   CHECK(result.ok.tangled.size == 0);
-  CHECK(check_errors(&before, &after, result.ok.errors, tolerance) == 0);
+  CHECK(check_errors(&before, &after, &result.ok, tolerance) == 0);
   check_borders(&before, &after);
   check_rings(&before, &after);
   check_tangles(&after, result.ok.tangled);
@@ -77,7 +77,7 @@ static void test_tangles(Maker make, int side, int pieces, double spread) {
   CHECK(result.kind == cartogram_ReportOrProblem_ok);
   CHECK(0 < result.ok.tangled.size && result.ok.tangled.size < after.district_count);
   check_tangles(&after, result.ok.tangled);
-  size_t misses = check_errors(&before, &after, result.ok.errors, options.tolerance);
+  size_t misses = check_errors(&before, &after, &result.ok, options.tolerance);
   CHECK((misses == 0) == (result.ok.outcome == cartogram_Outcome_within_tolerance));
   check_borders(&before, &after);
   cartogram_drop_Report(&result.ok);
@@ -93,7 +93,7 @@ static void test_district_with_one_voter(void) {
   cartogram_ReportOrProblem result = resize(&after, options);
   CHECK(result.kind == cartogram_ReportOrProblem_ok);
   CHECK(result.ok.outcome != cartogram_Outcome_within_tolerance);
-  CHECK(check_errors(&before, &after, result.ok.errors, options.tolerance) == 1);
+  CHECK(check_errors(&before, &after, &result.ok, options.tolerance) == 1);
   check_borders(&before, &after);
   cartogram_drop_Report(&result.ok);
   free_country(&before);
