@@ -36,7 +36,7 @@ int main(void) {
 }
 ```
 
-A region may have several rings, for its islands and its holes (`is_hole`), and they may wind either way. Its target is its value's share of the area that all the regions began with. dist/c/cartogram.h describes every field.
+A region may have several rings, for its islands and its holes (`is_hole`), and they may wind either way. Its area is the ground that more of its land rings than its holes wind around, so both loops of a figure of eight count, and a hole only cuts out the land that's under it. Its target is its value's share of the area that all the regions began with. dist/c/cartogram.h describes every field.
 
 | Option | Default | Meaning |
 |-|-|-|

@@ -292,6 +292,13 @@ test "a region that's twisted into a figure of eight is judged by both of its lo
   expect report.errors[4].is_near(area / (6.0 / 55.0) - 1.0, 0.02)
 }
 
+test "ground that two of a region's rings cover is counted once, and fitted" {
+  var sheet = squares(2, [1.0, 3.0])
+  sheet.add_ring(rectangle(0.25, 0.25, 0.75, 0.75, 4), 0)
+  expect sheet.resize_and_check().outcome == :within_tolerance
+  expect sheet.ring_area(sheet.rings[0]).abs().is_near(0.5, 0.005)
+}
+
 type Lattice = Int where 0 <= it <= 6
 type Weight = Int where 1 <= it <= 1000
 

@@ -2,6 +2,8 @@
 
 pub data Point { x: F64, y: F64 }
 
+pub fn Point.minus(self, other: Point) -> Point { Point { x: @x - other.x, y: @y - other.y } }
+
 // One closed outline, which is `size` vertices in a row, beginning at `first`. It may wind either
 // way, and may repeat its first vertex at its end. Two rings may use the same vertices, as an
 // enclave and the hole around it do.
@@ -55,12 +57,22 @@ pub data Bounds { low: Point, high: Point }
 
 pub fn Bounds.of(point: Point) -> Bounds { Bounds { low: point, high: point } }
 
+pub fn Bounds.around(points: [Point]) -> Bounds? {
+  var bounds = Bounds.of(try points.first())
+  for point in points { bounds = bounds.including(point) }
+  bounds
+}
+
 pub fn Bounds.including(self, point: Point) -> Bounds {
   Bounds {
     low: Point { x: min(@low.x, point.x), y: min(@low.y, point.y) },
     high: Point { x: max(@high.x, point.x), y: max(@high.y, point.y) },
   }
 }
+
+pub fn Bounds.joined(self, other: Bounds) -> Bounds { @including(other.low).including(other.high) }
+
+pub fn Bounds.extent(self) -> Point { @high.minus(@low) }
 
 pub fn Bounds.overlaps(self, other: Bounds) -> Bool {
   @low.x <= other.high.x

@@ -1,5 +1,6 @@
 // Checks a caller's map, and measures how far each region is from the area that its value asks for.
 
+import ./cover { Outline, covered_area }
 import ./geometry { Bounds, Point, Ring, is_collapsed, signed_area }
 import ./problem { Problem }
 
@@ -12,6 +13,13 @@ const min_precise = F64.smallest_normal()
 // Rounding can give some area to rings that enclose nothing. So a region has to fill this much of
 // the rectangles around its rings, which is far more than rounding could.
 const min_fill = 1e-9
+
+// The two agree while none of a region's rings cross, overlap or leave each other.
+pub type Measure =
+  // The areas of its rings, less those of its holes. It's quick, and it's what painting weighs.
+  | net
+  // The ground that it covers when it's drawn. This is what the caller is told.
+  | covered
 
 // The rings of a map that has been checked, and the area that each region should have.
 pub type Regions {
@@ -28,6 +36,8 @@ pub type Regions {
 // The regions share out the area that they cover now, so the map as a whole keeps its size.
 pub fn Regions.new(vertices: [Point], labels: [Point], rings: [Ring], values: [F64]) -> Regions
     fails Problem {
+  claim if succeeds { result.targets.size == values.size }
+
   if vertices.find_where(is_out_of_range) is some(i) { fail :bad_vertex(i) }
   if labels.find_where(is_out_of_range) is some(i) { fail :bad_label(i) }
   if rings.find_where(ring => not ring.fits(vertices.size, values.size)) is some(i) {
@@ -39,9 +49,9 @@ pub fn Regions.new(vertices: [Point], labels: [Point], rings: [Ring], values: [F
   }
 
   kept = without_collapsed(vertices, rings, values.size)
-  if find_unmeasurable(vertices, kept, values.size) is some(i) { fail :no_area(i) }
+  areas = covered_areas(vertices, kept, values.size)
+  if find_unmeasurable(vertices, kept, areas) is some(i) { fail :no_area(i) }
 
-  areas = region_areas(vertices, kept, values.size)
   (total, shares) = (areas.sum(), shares_of(values))
   targets = shares.map(share => share * total)
   for i, target in targets {
@@ -49,23 +59,37 @@ pub fn Regions.new(vertices: [Point], labels: [Point], rings: [Ring], values: [F
     if not (is_precise and (areas[i] / target).is_finite()) { fail :bad_value(i) }
   }
 
-  were_reversed = kept.map(ring => signed_area(ring.outline(vertices)) < 0.0)
+  were_reversed = List.filled_by(kept.size, i => signed_area(kept[i].outline(vertices)) < 0.0)
   Regions { vertex_count: vertices.size, rings: kept, targets, were_reversed }
+}
+
+pub fn Regions.areas(self, points: [Point], measure: Measure) -> List<F64> {
+  proved require points.size >= @vertex_count
+
+  match measure {
+    :net => net_areas(points, @rings, @targets.size)
+    :covered => covered_areas(points, @rings, @targets.size)
+  }
 }
 
 // Returns each region's relative error, where 0.02 is 2% too large, and -0.02 is 2% too small.
 pub fn Regions.errors(self, points: [Point]) -> List<F64> {
   proved require points.size >= @vertex_count
 
-  areas = region_areas(points, @rings, @targets.size)
+  @errors_of(@areas(points, :covered))
+}
+
+pub fn Regions.errors_of(self, areas: [F64]) -> List<F64> {
+  proved require areas.size == @targets.size
+
   List.filled_by(@targets.size, i => areas[i] / @targets[i] - 1.0)
 }
 
-// Returns true if no region has been so damaged that its error would mislead.
-pub fn Regions.are_intact(self, points: [Point]) -> Bool {
-  proved require points.size >= @vertex_count
+// Takes a map and its areas, and returns true if no region is inside out or too thin to measure.
+pub fn Regions.are_intact(self, points: [Point], areas: [F64]) -> Bool {
+  proved require points.size >= @vertex_count and areas.size == @targets.size
 
-  find_unmeasurable(points, @rings, @targets.size) is none and not @is_any_inverted(points)
+  find_unmeasurable(points, @rings, areas) is none and not @is_any_inverted(points)
 }
 
 // Returns true if a region is inside out, compared with the caller's map. Its errors wouldn't show
@@ -101,22 +125,40 @@ fn is_out_of_range(point: Point) -> Bool {
 }
 
 // Returns the first region that encloses nothing, or too little for its area to be trusted.
-fn find_unmeasurable(points: [Point], rings: [Ring], region_count: Size) -> Size? {
-  proved require every ring in rings { ring.fits(points.size, region_count) }
+fn find_unmeasurable(points: [Point], rings: [Ring], areas: [F64]) -> Size? {
+  proved require every ring in rings { ring.fits(points.size, areas.size) }
 
-  claim if region_count > 0 and result is none {
+  claim if areas.size > 0 and result is none {
     any ring in rings { ring.size > 0 }
   }
 
-  areas = region_areas(points, rings, region_count)
-  for i, footprint in footprints(points, rings, region_count) {
-    if not (areas[i] >= min_precise and areas[i] >= min_fill * footprint) { return i }
+  // If a region's loops or holes cancel its land, painting can't push it either way.
+  nets = net_areas(points, rings, areas.size)
+  for i, footprint in footprints(points, rings, areas.size) {
+    if not (is_enough(areas[i], footprint) and is_enough(nets[i], footprint)) { return i }
   }
 
   none
 }
 
-fn region_areas(points: [Point], rings: [Ring], region_count: Size) -> List<F64> {
+fn is_enough(area: F64, footprint: F64) -> Bool {
+  area >= min_precise and area >= min_fill * footprint
+}
+
+fn covered_areas(points: [Point], rings: [Ring], region_count: Size) -> List<F64> {
+  proved require every ring in rings { ring.fits(points.size, region_count) }
+
+  claim result.size == region_count
+
+  var outlines = List.filled(region_count, List<Outline>())
+  for ring in rings {
+    outlines[ring.region].push(Outline { points: copy ring.outline(points), is_hole: ring.is_hole })
+  }
+
+  outlines.map(own => covered_area(own))
+}
+
+fn net_areas(points: [Point], rings: [Ring], region_count: Size) -> List<F64> {
   proved require every ring in rings { ring.fits(points.size, region_count) }
 
   claim result.size == region_count
@@ -133,16 +175,23 @@ fn region_areas(points: [Point], rings: [Ring], region_count: Size) -> List<F64>
   areas
 }
 
-// Returns, for each region, the total area of the rectangles around its rings.
+// Returns, for each region, the area that rounding is in proportion to. For one ring that's the
+// rectangle around it. With more, each ring's sides are taken with those of the whole region.
 fn footprints(points: [Point], rings: [Ring], region_count: Size) -> List<F64> {
   proved require every ring in rings { ring.fits(points.size, region_count) }
 
-  var areas = List.filled(region_count, 0.0)
+  claim result.size == region_count
+
+  var wholes = List<Bounds?>.filled(region_count, none), areas = List.filled(region_count, 0.0)
   for ring in rings {
-    outline = ring.outline(points)
-    var bounds = Bounds.of(outline.first() else continue)
-    for point in outline { bounds = bounds.including(point) }
-    areas[ring.region] += (bounds.high.x - bounds.low.x) * (bounds.high.y - bounds.low.y)
+    bounds = Bounds.around(ring.outline(points)) else continue
+    wholes[ring.region] = (wholes[ring.region] else bounds).joined(bounds)
+  }
+
+  for ring in rings {
+    own = (Bounds.around(ring.outline(points)) else continue).extent()
+    whole = (wholes[ring.region] else continue).extent()
+    areas[ring.region] += (own.x * whole.y + own.y * whole.x) / 2.0
   }
 
   areas

@@ -17,7 +17,8 @@ test "islands add and holes subtract, whichever way they wind" (is_reversed: Boo
     + (if is_reversed { enclave.reversed() } else { enclave })
     + rectangle(5.0, 0.0, 7.0, 1.0).reversed()
   rings = [left, right, Ring { ..right, region: 0, is_hole: true }, Ring { ..left, first: 8 }]
-  expect region_areas(points, rings, 2) == [10.0, 1.0]
+  expect net_areas(points, rings, 2) == [10.0, 1.0]
+  expect covered_areas(points, rings, 2) == [10.0, 1.0]
 }
 
 test "values may be as large as a float can be" {
@@ -71,6 +72,24 @@ test "a region that's all hole is refused, wherever each ring begins" {
   land = [at(0.1, 0.2), at(0.7, 0.1), at(0.9, 0.7), at(0.3, 1.3)]
   rings = [Ring { ..left, first: each(0..4) }, Ring { ..left, first: each(0..4), is_hole: true }]
   expect Regions.new(land[..] + land, [], rings, [1.0]) fails :no_area(0)
+}
+
+test "a region is refused if its holes cover all of its land, even if their loops cancel" {
+  eight = [at(-9.0, -9.0), at(9.0, 9.0), at(9.0, -9.0), at(-9.0, 9.0)]
+  rings = [left, Ring { ..left, first: 4, is_hole: true }]
+  expect Regions.new(rectangle(5.0, 0.0, 6.0, 1.0) + eight, [], rings, [1.0]) fails :no_area(0)
+}
+
+test "islets that are far apart are measured truly, or refused if rounding would spoil that" {
+  size = each(1e-6, 1e-8, 1e-10, 1e-14)
+  points = rectangle(1.0, 1.0, 1.0 + size, 1.0 + size) + rectangle(0.0, 0.0, size, size)
+  rings = [left, Ring { ..left, first: 4 }]
+  if size < 1e-9 {
+    expect Regions.new(points, [], rings, [1.0]) fails :no_area(0)
+  } else {
+    area = ((1.0 + size) - 1.0).powi(2) + size * size
+    expect Regions.new(points, [], rings, [1.0]).targets[0].is_near(area, 1e-7 * area)
+  }
 }
 
 test "a long thin region is accepted, whichever way it runs" {

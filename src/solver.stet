@@ -6,7 +6,7 @@ import ./frame { Frame, GridSize }
 import ./geometry { Point, Ring, stay_joined }
 import ./pace { Pace }
 import ./paint { paint }
-import ./regions { Regions }
+import ./regions { Measure, Regions }
 import ./route { carried_further, carried_nowhere, were_carried }
 
 // Only `within_tolerance` is a success. After the others, the map is as far as it got.
@@ -35,6 +35,7 @@ pub fn solve(
 
   claim stay_joined(old points, points)
   claim were_carried(old points, points)
+  claim result.errors.size == regions.targets.size
   claim identical(result.errors, regions.errors(points))
   claim (result.outcome is :within_tolerance)
     == every error in result.errors { error.abs() <= tolerance }
@@ -47,7 +48,43 @@ pub fn solve(
   claim if result.passes == 0 { identical(points, old points) }
 
   proof carried_nowhere(points)
-  var errors = regions.errors(points), passes = 0, pace = Pace.new(max_grid_size)
+  errors = regions.errors(points)
+  if is_within(errors, tolerance) {
+    return Solution { outcome: :within_tolerance, errors, passes: 0 }
+  }
+
+  // Net areas do nearly all of the work, since they're quick, and steer well even while a region is
+  // twisted. If that's left none twisted, and they're all within the tolerance, no more is needed.
+  rough = fit(edit points, regions, :net, tolerance, max_passes, max_grid_size)
+  spec middle = points
+  exact = fit(edit points, regions, :covered, tolerance, max_passes - rough.passes, max_grid_size)
+  proof carried_further(old points, middle, points)
+  Solution { ..exact, passes: rough.passes + exact.passes }
+}
+
+fn fit(
+  edit points: List<Point>,
+  regions: Regions,
+  measure: Measure,
+  tolerance: F64,
+  max_passes: Int,
+  max_grid_size: GridSize,
+) -> Solution {
+  proved require points.size >= regions.vertex_count
+
+  claim stay_joined(old points, points)
+  claim were_carried(old points, points)
+  claim identical(result.errors, regions.errors_of(regions.areas(points, measure)))
+  claim (result.outcome is :within_tolerance)
+    == every error in result.errors { error.abs() <= tolerance }
+  claim 0 <= result.passes <= max(max_passes, 0)
+  claim if result.outcome is :out_of_passes { result.passes >= max_passes }
+  claim if result.passes == 0 { identical(points, old points) }
+
+  proof carried_nowhere(points)
+  var errors = regions.errors_of(regions.areas(points, measure))
+  var passes = 0
+  var pace = Pace.new(max_grid_size)
   var boosts = Boosts.new(errors.size)
   var abandoned = Set<Int>(), is_cut_short = false
   loop {
@@ -74,11 +111,12 @@ pub fn solve(
     passes += 1
     densities = boosts.densities(before, pace.strength)
     draft = after_pass(points, regions.rings, densities, pace.grid_size)
-    draft_errors = regions.errors(draft)
+    draft_areas = regions.areas(draft, measure)
+    draft_errors = regions.errors_of(draft_areas)
     after = without(draft_errors, abandoned)
     boosts.learn(before, after)
     gain = 1.0 - misfit(after) / misfit(before)
-    if gain > 0.0 and regions.are_intact(draft) {
+    if gain > 0.0 and regions.are_intact(draft, draft_areas) {
       proof carried_further(old points, points, draft)
       points = draft
       errors = draft_errors

@@ -1,0 +1,44 @@
+import random
+import ./geometry { Ring }
+import ./shapes { area_in_strips, at, rectangle }
+
+fn land(take points: List<Point>) -> Outline { Outline { points, is_hole: false } }
+
+fn hole(take points: List<Point>) -> Outline { Outline { points, is_hole: true } }
+
+const square = rectangle(0.0, 0.0, 4.0, 4.0)
+
+test "both loops of a figure of eight count" {
+  expect covered_area([land([at(0.0, 0.0), at(2.0, 2.0), at(2.0, 0.0), at(0.0, 2.0)])]) == 2.0
+}
+
+test "ground that's wound around twice counts once" {
+  expect covered_area([land(square[..] + square)]) == 16.0
+  expect covered_area([land(square), land(rectangle(2.0, 2.0, 6.0, 6.0).reversed())]) == 28.0
+}
+
+test "a hole only cuts out the land that's under it, and an island in it counts" {
+  expect covered_area([land(square), hole(rectangle(3.0, 1.0, 6.0, 2.0))]) == 15.0
+  island = land(rectangle(1.5, 1.5, 2.5, 2.5))
+  expect covered_area([island, hole(rectangle(1.0, 1.0, 3.0, 3.0)), land(square)]) == 13.0
+}
+
+// On a lattice, edges often overlap, and cross exactly at a vertex.
+test "the area is that of a slow model, for any scribbles" (seed: Int, is_on_lattice: Bool) {
+  var rng = random.new(seed), outlines = List<Outline>()
+  var points = List<Point>(), rings = List<Ring>()
+  for _ in 0..rng.between(1, 5) {
+    var walk = List<Point>(), place = at(8.0 * rng.float(), 8.0 * rng.float())
+    for _ in 0..rng.between(1, 50) {
+      place = at(place.x + 4.0 * rng.float() - 2.0, place.y + 4.0 * rng.float() - 2.0)
+      walk.push(if is_on_lattice { at(place.x.floor(), place.y.floor()) } else { place })
+    }
+
+    is_hole = rng.chance(0.3)
+    rings.push(Ring { first: points.size, size: walk.size, region: 0, is_hole })
+    points.extend(walk)
+    outlines.push(Outline { points: walk, is_hole })
+  }
+
+  expect covered_area(outlines).is_near(area_in_strips(points, rings), 1e-9)
+}
