@@ -8,8 +8,93 @@ pub data Outline { points: List<Point>, is_hole: Bool }
 // An edge that isn't level. `direction` is 1 if its outline goes up it, and -1 if it goes down.
 data Edge { low: Point, high: Point, outline: Size, direction: Int where -1 <= it <= 1 }
 
+// A sweep slows down faster than its edges grow in number, so more than this many are cut in two.
+const max_swept = 128
+
+// This is far more halvings than a real map needs, and what's left after them is swept as it is.
+const max_cuts = 64
+
 // Returns the area that more land outlines than holes wind around.
 pub fn covered_area(outlines: [Outline]) -> F64 {
+  // Measuring from a vertex keeps the digits of a small region that's far from the origin.
+  origin = outlines.first()?.points.first() else return 0.0
+  moved = outlines.map(outline => Outline {
+    points: outline.points.map(point => point.minus(origin)),
+    is_hole: outline.is_hole,
+  })
+
+  var area = 0.0, parts: List<List<Outline>> = [moved]
+  for _ in 0..max_cuts {
+    for whole in replace(edit parts, []) {
+      match useful_halves(whole) {
+        some(cut) => parts.extend([cut.low, cut.high])
+        none => area += swept_area(whole)
+      }
+    }
+  }
+
+  area + parts.sum(rest => swept_area(rest))
+}
+
+// Returns none if the outlines are small, or most of their edges would be in both halves.
+fn useful_halves(outlines: [Outline]) -> Halves? {
+  if vertex_count(outlines) <= F64(max_swept) { return none }
+
+  (by_x, by_y) = (halves(outlines, :x), halves(outlines, :y))
+  best = if by_x.work() < by_y.work() { by_x } else { by_y }
+  if best.work() < work(outlines) { best } else { none }
+}
+
+fn vertex_count(outlines: [Outline]) -> F64 { outlines.sum(outline => F64(outline.points.size)) }
+
+// At worst, each pair of edges crosses, and each crossing makes a band that they all pass through.
+fn work(outlines: [Outline]) -> F64 { vertex_count(outlines).powi(3) }
+
+type Axis = x | y
+
+fn Axis.of(self, point: Point) -> F64 {
+  if self is :x { point.x } else { point.y }
+}
+
+data Halves { low: List<Outline>, high: List<Outline> }
+
+fn Halves.work(self) -> F64 { work(@low) + work(@high) }
+
+// Cuts outlines at the mean of their vertices. On its own side of the cut, each half winds around
+// just what the whole did.
+fn halves(outlines: [Outline], axis: Axis) -> Halves {
+  cut = outlines.sum(outline => outline.points.sum(point => axis.of(point)))
+    / vertex_count(outlines)
+  var parts = Halves { low: [], high: [] }
+  for outline in outlines {
+    var from = outline.points.last() else continue
+    var low = List<Point>(), high = List<Point>()
+    for to in outline.points {
+      (start, end) = (axis.of(from) - cut, axis.of(to) - cut)
+      if start < 0.0 < end or end < 0.0 < start {
+        crossing = from.toward(to, start / (start - end))
+        low.push(crossing)
+        high.push(crossing)
+      }
+
+      if end <= 0.0 { low.push(to) }
+      if end >= 0.0 { high.push(to) }
+      from = to
+    }
+
+    if low.size >= 3 {
+      parts.low.push(Outline { points: low, is_hole: outline.is_hole })
+    }
+
+    if high.size >= 3 {
+      parts.high.push(Outline { points: high, is_hole: outline.is_hole })
+    }
+  }
+
+  parts
+}
+
+fn swept_area(outlines: [Outline]) -> F64 {
   edges = edges_of(outlines)
   heights = heights_of(edges)
 
@@ -61,13 +146,10 @@ fn covered_width(edges: [Edge], y: F64, outlines: [Outline], edit windings: [Int
 fn edges_of(outlines: [Outline]) -> List<Edge> {
   claim every edge in result { edge.outline < outlines.size }
 
-  // Measuring from a vertex keeps the digits of a small region that's far from the origin.
-  origin = outlines.first()?.points.first() else return []
   var edges = List<Edge>()
   for i, outline in outlines {
-    var from = (outline.points.last() else continue).minus(origin)
-    for point in outline.points {
-      to = point.minus(origin)
+    var from = outline.points.last() else continue
+    for to in outline.points {
       if from.y < to.y {
         edges.push(Edge { low: from, high: to, outline: i, direction: 1 })
       }

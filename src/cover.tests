@@ -40,5 +40,22 @@ test "the area is that of a slow model, for any scribbles" (seed: Int, is_on_lat
     outlines.push(Outline { points: walk, is_hole })
   }
 
-  expect covered_area(outlines).is_near(area_in_strips(points, rings), 1e-9)
+  area = area_in_strips(points, rings)
+  expect covered_area(outlines).is_near(area, 1e-9)
+
+  // Most of these are too small to be cut otherwise.
+  for axis in Axis.all {
+    parts = halves(outlines, axis)
+    expect (swept_area(parts.low) + swept_area(parts.high)).is_near(area, 1e-9)
+  }
+}
+
+test "a large region is measured in parts" {
+  // These squares are in a chain, and each overlaps a quarter of the one before it.
+  chain = List.filled_by(2000, i => land(rectangle(F64(i), F64(i), F64(i + 2), F64(i + 2), 3)))
+  expect covered_area(chain).is_near(4.0 + 1999.0 * 3.0, 1e-9)
+}
+
+test "outlines that no cut would help are measured whole" {
+  expect covered_area(List.filled(200, land([at(0.0, 0.0), at(2.0, 0.0), at(0.0, 2.0)]))) == 2.0
 }

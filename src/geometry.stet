@@ -4,6 +4,10 @@ pub data Point { x: F64, y: F64 }
 
 pub fn Point.minus(self, other: Point) -> Point { Point { x: @x - other.x, y: @y - other.y } }
 
+pub fn Point.toward(self, other: Point, part: F64) -> Point {
+  Point { x: @x + (other.x - @x) * part, y: @y + (other.y - @y) * part }
+}
+
 // One closed outline, which is `size` vertices in a row, beginning at `first`. It may wind either
 // way, and may repeat its first vertex at its end. Two rings may use the same vertices, as an
 // enclave and the hole around it do.
