@@ -281,6 +281,27 @@ test "an island that grows across a long straight coast is reported, and more ve
   expect sheet.resize_and_check().tangled == tangled
 }
 
+test "an islet that ends up wholly inside its neighbor is reported" {
+  var sheet = Sheet {}
+  sheet.add_region(rectangle(0.0, 0.0, 8.0, 4.0), 8.0)
+  sheet.add_region(rectangle(3.0, 5.0, 5.0, 7.0, 8), 2.0)
+  sheet.add_ring(rectangle(3.9, 4.05, 4.1, 4.15, 2), 1)
+  report = sheet.resize_and_check()
+  expect sheet.rings[2].outline(sheet.vertices).all(point => sheet.encloses(sheet.rings[0], point))
+  expect report.tangled == [0, 1]
+}
+
+test "an island that's turned inside out is reported" {
+  var sheet = Sheet {}
+  sheet.add_region(rectangle(0.0, -9.0, 8.0, -5.0, 8), 30.0)
+  sheet.add_ring([at(2.0, 0.0), at(6.0, 0.0), at(4.0, -0.1)], 0)
+  sheet.add_region(rectangle(3.5, -2.0, 4.5, -1.0, 8), 5.0)
+  before = sheet.ring_area(sheet.rings[1])
+  report = sheet.resize_and_check()
+  expect sheet.ring_area(sheet.rings[1]) * before < 0.0
+  expect report.tangled == [0]
+}
+
 test "a region that's twisted into a figure of eight is judged by both of its loops" {
   var sheet = squares(3, [1.0, 1.0, 50.0, 1.0, 1.0, 1.0], 1)
   report = sheet.resize_and_check()
