@@ -57,6 +57,64 @@ fn meet_inside(a: Dot, b: Dot, c: Dot, d: Dot) -> Bool {
   0 < s * whole.sign() < whole.abs() and 0 < t * whole.sign() < whole.abs()
 }
 
+// Returns 1 if a dot is inside an outline, -1 if it's outside, and 0 if it's on it. The ray that it
+// casts is too nearly level to meet another dot.
+fn side_of(dot: Dot, outline: [Dot]) -> Int {
+  var side = -1
+  for i, a in outline {
+    b = outline[(i + 1) % outline.size]
+    is_in_line = (a.x - dot.x) * (b.y - dot.y) == (a.y - dot.y) * (b.x - dot.x)
+    if is_in_line and (a.x - dot.x) * (b.x - dot.x) + (a.y - dot.y) * (b.y - dot.y) <= 0 {
+      return 0
+    }
+
+    if meet_inside(dot, Dot { x: dot.x + 1009, y: dot.y + 1 }, a, b) { side = -side }
+  }
+
+  side
+}
+
+fn twice_area(outline: [Dot]) -> Int {
+  List
+    .filled_by(outline.size, i => (outline[i], outline[(i + 1) % outline.size]))
+    .sum(((a, b)) => a.x * b.y - b.x * a.y)
+}
+
+// Tries every ring, every pair of rings and every pair of edges.
+fn slowly_tangled(before: [Dot], after: [Dot], rings: [Ring]) -> List<Int> {
+  var tangled = Set<Int>()
+  for one in rings {
+    (was, now) = (before[one.first..one.first + one.size], after[one.first..one.first + one.size])
+    if twice_area(was) * twice_area(now) < 0 { tangled.add(one.region) }
+
+    for other in rings {
+      end = other.first + other.size
+      (first, last) = (before[other.first..end], after[other.first..end])
+      sides = Set.of(List.filled_by(one.size, i => (side_of(was[i], first), side_of(now[i], last))))
+      if sides.keys() == [(1, -1)] or sides.keys() == [(-1, 1)] {
+        tangled.extend([one.region, other.region])
+      }
+    }
+  }
+
+  edges = rings.flat_map(
+    ring => List.filled_by(
+      ring.size,
+      i => (ring.region, ring.first + i, ring.first + (i + 1) % ring.size),
+    )
+  )
+  for (region, a, b) in edges {
+    for (_, c, d) in edges {
+      if meet_inside(after[a], after[b], after[c], after[d])
+          and not meet_inside(before[a], before[b], before[c], before[d]) {
+        tangled.add(region)
+      }
+    }
+  }
+
+  tangled.keys().sorted()
+}
+
 test "edges cross exactly when they meet inside both, for every pair on a small lattice" {
   dots = List.filled_by(16, i => Dot { x: i % 4, y: i / 4 })
   (points, edges) = (dots.map(dot => dot.point()), List.filled_by(256, i => (i / 16, i % 16)))
@@ -95,22 +153,24 @@ test "the tangled regions are those that whole numbers say" (seed: Int) {
     Dot { x: dot.x + rng.between(-6, 6), y: dot.y + rng.between(-6, 6) }
   })
 
-  edges = rings.flat_map(
-    ring => List.filled_by(
-      ring.size,
-      i => (ring.region, ring.first + i, ring.first + (i + 1) % ring.size),
-    )
-  )
-  var tangled = Set<Int>()
-  for (region, a, b) in edges {
-    for (_, c, d) in edges {
-      if meet_inside(after[a], after[b], after[c], after[d])
-          and not meet_inside(before[a], before[b], before[c], before[d]) {
-        tangled.add(region)
-      }
-    }
+  expect tangled_regions(before.map(dot => dot.point()), after.map(dot => dot.point()), rings)
+    == slowly_tangled(before, after, rings)
+}
+
+test "they still are when whole rings jump and flip" (seed: Int) {
+  // Two wide rings stay put, and islets land in them, on them and beside them.
+  var rng = random.new(seed), before = List<Dot>(), after = List<Dot>(), rings = List<Ring>()
+  for region in 0..6 {
+    (size, reach) = if region < 2 { (rng.between(3, 5), 24) } else { (3, 3) }
+    rings.push(Ring { first: before.size, size, region, is_hole: rng.chance(0.3) })
+    shape = List.filled_by(size, _ => Dot { x: rng.below(reach), y: rng.below(reach) })
+    start = Dot { x: rng.below(25 - reach), y: rng.below(25 - reach) }
+    end = if region < 2 or rng.chance(0.3) { start } else { Dot { x: rng.below(22), y: start.y } }
+    flip = if region >= 2 and rng.chance(0.1) { -1 } else { 1 }
+    before.extend(shape.map(dot => Dot { x: start.x + dot.x, y: start.y + dot.y }))
+    after.extend(shape.map(dot => Dot { x: end.x + flip * dot.x, y: end.y + dot.y }))
   }
 
   expect tangled_regions(before.map(dot => dot.point()), after.map(dot => dot.point()), rings)
-    == tangled.keys().sorted()
+    == slowly_tangled(before, after, rings)
 }
