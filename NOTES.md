@@ -21,7 +21,7 @@
 - A ring of fewer than three different vertices is ignored, and they're carried along as if they were in no ring. A region that encloses nothing is refused. So is one whose loops or holes cancel its land. And so is one that fills under a billionth of the rectangles around its rings, or whose islets are under a billionth as wide as they are far apart, since rounding would spoil its error.
 - An area, a target or a share of the values that's under about 2e-308 is refused, since a float that small has lost digits.
 - Regions that overlap are accepted, and each is measured by itself.
-- Edges that only touch aren't `tangled`, even where one border passes through the other exactly at a vertex. Nor are two edges that already crossed, or a ring that has passed wholly inside another.
+- Edges that only touch aren't `tangled`, even where one border passes through the other exactly at a vertex. Nor are two edges that already crossed, or a ring that has passed into or out of another while touching it.
 - A map with no regions succeeds, and nothing moves. So does one that's already within the tolerance.
 - A pass is undone if it would leave a region inside out, or with so little area that it would be refused as input.
 - When passes first stop helping, the worst regions are no longer pushed, so that the rest can still be fitted.

@@ -49,7 +49,7 @@ The report has each region's remaining error, and one of three outcomes. After t
 - `out_of_passes` means that more passes may help.
 - `stalled` means that they stopped helping. A region that has to be tiny may need a finer grid, and a thin one with few vertices may need more.
 
-**Look at `tangled` too.** No vertex is ever added, so an edge stays straight while the ground under it bends, and a border beside it can come to cross it. The report lists the regions where that happened, even after a success. Split their long edges, on both sides of the border, and run it again.
+**Look at `tangled` too.** No vertex is ever added, so an edge stays straight while the ground under it bends, and a border beside it can come to cross it. An islet can even pass right through it, or flip over. The report lists the regions where that happened, even after a success. Split their long edges, on both sides of the border, and start again from your original map. A second call on the result wouldn't list the tangles that it came with.
 
 On one core, 625 districts with 60,000 vertices took 0.1 s, and 3,136 with a million took 3 s. The grid needs up to about 130 MB at the default size, and 6 GB and minutes at the largest. Running out of memory, or passing `vertices` and `labels` that overlap another argument, aborts the process unless the call is inside `cartogram_TRY`.
 
@@ -64,7 +64,7 @@ These hold for every call of `resize`, unless memory runs out or its arguments o
 - **It ends, and doesn't panic,** with one assumption: that rounding never puts a ring outside the grid that was laid around it. That's tested on a grid of every size, with maps from 1e-154 to 1e150 across, and a call that broke it would abort. The proof puts no limit on time.
 
 ## What's only tested or checked
-- Checked on every pass: one that would leave a region inside out, taking its rings together, or with too little area to measure, is undone. A single island can still flip if the rest of its region outweighs it.
+- Checked on every pass: one that would leave a region inside out, taking its rings together, or with too little area to measure, is undone. A single island can still flip if the rest of its region outweighs it, and is then listed in `tangled`.
 - Tested on generated maps of odd sizes and shapes, with holes, islands and labels: that the results are finite, and that the errors agree with areas that are summed exactly.
 - Tested from C, on up to 3,136 districts with lakes, enclaves, islands and a million vertices: that maps reach the tolerance, that no two vertices merge, and that each ring keeps its winding and its label. Neither of the last two is promised on every map, since an edge stays straight while the ground under it bends.
 - Tested against separate code: the painting (clipping), the diffusion (the heat equation), and the list of tangles (trying every pair of edges, in Stet and in C).

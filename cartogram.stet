@@ -21,8 +21,9 @@ pub data Report {
   outcome: Outcome,
   // Each region's remaining error, where 0.02 is 2% too large, and -0.02 is 2% too small.
   errors: List<F64>,
-  // The regions with a border that has come to cross another, in order. That can happen beside a
-  // long straight edge, whatever the outcome, and the cure is to give that edge more vertices.
+  // The regions, in order, with a border that has come to cross another, or a ring that has flipped
+  // or passed wholly into or out of another. That can happen beside a long straight edge, whatever
+  // the outcome. The cure is to give that edge more vertices, and start again from the first map.
   tangled: List<Int>,
   // The number of passes that were tried, including any that were undone.
   passes: Int,

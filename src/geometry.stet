@@ -42,6 +42,10 @@ pub fn is_collapsed(outline: [Point]) -> Bool {
   outline.all(point => point == first or point == second)
 }
 
+// Rounding can give some area to an outline that encloses nothing. So an area is only trusted if it
+// fills this much of the rectangle around it, which is far more than rounding could.
+pub const min_fill = 1e-9
+
 // Returns an outline's area, which is negative if it turns from the y axis toward the x axis.
 pub fn signed_area(outline: [Point]) -> F64 {
   // Measuring from a vertex keeps the digits of a small outline that's far from the origin.

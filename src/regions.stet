@@ -1,7 +1,7 @@
 // Checks a caller's map, and measures how far each region is from the area that its value asks for.
 
 import ./cover { Outline, covered_area }
-import ./geometry { Bounds, Point, Ring, is_collapsed, signed_area }
+import ./geometry { Bounds, Point, Ring, is_collapsed, min_fill, signed_area }
 import ./problem { Problem }
 
 // Areas multiply coordinates, and this leaves their sums plenty of room in an F64.
@@ -9,10 +9,6 @@ const max_coordinate = 1e100
 
 // A float below this has lost digits, so two areas that are far apart could be measured as equal.
 const min_precise = F64.smallest_normal()
-
-// Rounding can give some area to rings that enclose nothing. So a region has to fill this much of
-// the rectangles around its rings, which is far more than rounding could.
-const min_fill = 1e-9
 
 // The two agree while none of a region's rings cross, overlap or leave each other.
 pub type Measure =

@@ -1,7 +1,8 @@
 // Finds borders that have come to cross. The flow never folds the plane, but an edge stays straight
 // while the ground under it bends, so a long one can be overtaken by a border that was beside it.
 
-import ./geometry { Bounds, Point, Ring, turn }
+import ./geometry { Bounds, Point, Ring, min_fill, signed_area, turn }
+import ./nesting { renested_regions }
 
 // Some edges that follow each other in a ring, and so are close together.
 data Run { ring: Ring, start: Int, end: Int, bounds: Bounds }
@@ -11,11 +12,18 @@ const run_size = 8
 // The indexes of an edge's two vertices.
 data Edge { from: Int, to: Int }
 
-// Returns, in order, the regions with an edge that crosses another one that it didn't cross before.
+// Returns, in order, the regions with an edge that crosses another one that it didn't cross before,
+// or with a ring that has turned inside out, or has passed wholly into or out of another.
 pub fn tangled_regions(before: [Point], after: [Point], rings: [Ring]) -> List<Int> {
   proved require every ring in rings { ring.is_within(before.size) and ring.is_within(after.size) }
 
-  var runs = runs_of(after, rings), tangled = Set<Int>()
+  var tangled = renested_regions(before, after, rings)
+  for ring in rings {
+    (was, now) = (winding(ring.outline(before)), winding(ring.outline(after)))
+    if was * now < 0 { tangled.add(ring.region) }
+  }
+
+  var runs = runs_of(after, rings)
   runs.sort_by(run => run.bounds.low.x)
   for i, run in runs {
     for other in runs[i..] {
@@ -28,6 +36,13 @@ pub fn tangled_regions(before: [Point], after: [Point], rings: [Ring]) -> List<I
   }
 
   tangled.keys().sorted()
+}
+
+// Returns the sign of an outline's area, or 0 if it's so thin that rounding could have chosen that.
+fn winding(outline: [Point]) -> Int {
+  extent = (Bounds.around(outline) else return 0).extent()
+  (area, noise) = (signed_area(outline), min_fill * extent.x * extent.y)
+  if area > noise { 1 } else if area < -noise { -1 } else { 0 }
 }
 
 fn runs_of(points: [Point], rings: [Ring]) -> List<Run> {

@@ -29,6 +29,12 @@ test "a crossing that the map came with isn't reported" {
   expect tangled_regions(points, points, three_rings).is_empty()
 }
 
+test "a ring whose area is only rounding error has no winding to lose" {
+  line = [at(0.1, 0.2), at(0.2, 0.5), at(0.4, 1.1)]
+  bent = [at(0.1, 0.2), at(each(0.0, 0.4), 0.5), at(0.4, 1.1)]
+  expect tangled_regions(line, bent, [Ring { first: 0, size: 3, region: 0 }]).is_empty()
+}
+
 test "the sweep finds what trying every pair of edges does" (seed: u16, shake: u8) {
   var rng = random.new(seed)
   before = List

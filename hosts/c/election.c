@@ -51,7 +51,7 @@ int main(void) {
     if (fabs(error) > options.tolerance) fprintf(stderr, "District %zu is off by %+.1f%%.\n", i, 100 * error);
   }
   for (size_t i = 0; i < report->tangled.size; i++) {
-    fprintf(stderr, "District %d has a border that crosses another.\n", (int)report->tangled.data[i]);
+    fprintf(stderr, "District %d has a tangled border.\n", (int)report->tangled.data[i]);
   }
   if (is_success) fprintf(stderr, "Every district is within %g%%.\n", 100 * options.tolerance);
 
