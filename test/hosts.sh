@@ -13,3 +13,6 @@ test "$(grep -c '<polygon' dist/election.svg)" = 162
 
 compile test_resize
 dist/test_resize
+
+compile test_speed
+dist/test_speed
