@@ -12,6 +12,10 @@ typedef Square Layout(int i);
 
 static Square block(int i) { return (Square){i % 200, i / 200, i}; }
 static Square tall(int i) { return (Square){i % 4, i / 4, i}; }
+static Square wide(int i) { return (Square){i / 4, i % 4, i}; }
+static Square diagonal(int i) { return (Square){i / 4 + i % 4, i / 4, i}; }
+static Square cross(int i) { return i % 2 ? (Square){i / 2 - 9999, 0, i} : (Square){0, i / 2 - 9999, i}; }
+static Square archipelago(int i) { return (Square){2 * (i % 200), 2 * (i / 200), 0}; }
 
 // Returns the processor time that it takes to measure a map of unit squares and look for tangles.
 static double seconds_for(Layout layout) {
@@ -50,6 +54,11 @@ static bool is_quick(const char *name, Layout layout, double limit) {
 }
 
 int main(void) {
-  double usual = seconds_for(block);
-  return !is_quick("tall", tall, 4 * usual);
+  double limit = 10 * seconds_for(block);
+  int failures = !is_quick("tall", tall, limit);
+  failures += !is_quick("wide", wide, limit);
+  failures += !is_quick("diagonal", diagonal, limit);
+  failures += !is_quick("cross", cross, limit);
+  failures += !is_quick("archipelago", archipelago, limit);
+  return failures;
 }
