@@ -9,6 +9,10 @@ data Run { ring: Ring, start: Int, end: Int, bounds: Bounds }
 
 const run_size = 8
 
+// A band of more runs than this is cut in two, up to far more times than a real map needs.
+const max_band_size = 1024
+const max_cuts = 64
+
 // The indexes of an edge's two vertices.
 data Edge { from: Int, to: Int }
 
@@ -23,19 +27,47 @@ pub fn tangled_regions(before: [Point], after: [Point], rings: [Ring]) -> List<I
     if was * now < 0 { tangled.add(ring.region) }
   }
 
-  var runs = runs_of(after, rings)
-  runs.sort_by(run => run.bounds.low.x)
-  for i, run in runs {
-    for other in runs[i..] {
-      if other.bounds.low.x > run.bounds.high.x { break }
-      if run.bounds.overlaps(other.bounds) and have_come_to_cross(run, other, before, after) {
-        tangled.add(run.ring.region)
-        tangled.add(other.ring.region)
+  for band in bands_of(runs_of(after, rings), max_band_size) {
+    runs = band.sorted_by(run => run.bounds.low.x)
+    for i, run in runs {
+      for other in runs[i..] {
+        if other.bounds.low.x > run.bounds.high.x { break }
+        if run.bounds.overlaps(other.bounds) and have_come_to_cross(run, other, before, after) {
+          tangled.extend([run.ring.region, other.ring.region])
+        }
       }
     }
   }
 
   tangled.keys().sorted()
+}
+
+// A sweep along x would pair each run with all those above it, so the map is first cut into level
+// bands. Any two runs whose heights overlap are together in at least one.
+fn bands_of(take runs: List<Run>, max_size: Size) -> List<List<Run>> {
+  claim every band in result {
+    every run in band {
+      any given in runs { identical(given, run) }
+    }
+  }
+
+  var bands = List<List<Run>>(), parts: List<List<Run>> = [runs]
+  for _ in 0..max_cuts {
+    for whole in replace(edit parts, []) {
+      cut = whole.sum(run => run.bounds.low.y + run.bounds.high.y) / (2.0 * F64(whole.size))
+      low = whole.filter(run => run.bounds.low.y <= cut)
+      high = whole.filter(run => run.bounds.high.y > cut)
+
+      // A cut only helps if it leaves fewer pairs.
+      if whole.size > max_size and F64(low.size).hypot(F64(high.size)) < F64(whole.size) {
+        parts.extend([low, high])
+      } else {
+        bands.push(whole)
+      }
+    }
+  }
+
+  bands + parts
 }
 
 // Returns the sign of an outline's area, or 0 if it's so thin that rounding could have chosen that.

@@ -50,6 +50,21 @@ test "the sweep finds what trying every pair of edges does" (seed: u16, shake: u
     == Set.of(crossed.map(edge => edge.from / 20))
 }
 
+test "any two runs whose heights overlap are in a band together" (spans: List<(u8, u8)>) {
+  runs = List.filled_by(spans.size, i => {
+    (low, high) = (F64(spans[i].0 % 16), F64(spans[i].0 % 16 + spans[i].1 % 3))
+    bounds = Bounds { low: at(0.0, low), high: at(0.0, high) }
+    Run { ring: three_rings[0], start: i, end: i + 1, bounds }
+  })
+
+  bands = bands_of(runs, 2)
+  for one in runs {
+    for other in runs.filter(run => run.bounds.overlaps(one.bounds)) {
+      expect bands.any(band => band.has(one) and band.has(other))
+    }
+  }
+}
+
 data Dot { x: Int, y: Int }
 
 fn Dot.point(self) -> Point { at(F64(@x), F64(@y)) }
