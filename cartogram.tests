@@ -430,6 +430,8 @@ fn try_odd_map(seed: Int) -> Bool {
 
 test "the rules hold for a map of any size and shape" (seed: Int) { _ = try_odd_map(seed) }
 
+test "they hold for one that's only a few of the smallest floats wide" { _ = try_odd_map(-19467) }
+
 test "many of those maps are resized, and not just refused" {
   expect List.filled_by(2000, seed => try_odd_map(seed)).count(was_resized => was_resized) >= 250
 }

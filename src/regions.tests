@@ -92,6 +92,12 @@ test "islets that are far apart are measured truly, or refused if rounding would
   }
 }
 
+test "a region is refused if it's so narrow that its width has lost digits" {
+  (width, height) = each((1.5e-323, 1e99), (1e99, 1.5e-323))
+  points = [at(0.0, 0.0), at(width, 0.0), at(0.0, height)]
+  expect Regions.new(points, [], [Ring { ..left, size: 3 }], [1.0]) fails :no_area(0)
+}
+
 test "a long thin region is accepted, whichever way it runs" {
   // A strip that's a centimeter wide and a thousand kilometers long.
   strip = [at(0.0, 0.0), at(0.01, 0.0), at(each(0.0, 1e6), 1e6)]
