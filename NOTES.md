@@ -19,7 +19,7 @@
 - A label or a vertex that's in no ring is carried along, but pushes nothing. One that's far outside the map moves as the nearest part of the grid's edge does.
 - Lakes, gaps and the sea have the map's mean density, so those that are several grid cells wide roughly keep their size. A narrower one grows or shrinks with the land around it.
 - A ring of fewer than three different vertices is ignored, and they're carried along as if they were in no ring. A region that encloses nothing is refused. So is one whose loops or holes cancel its land. And so is one that fills under a billionth of the rectangles around its rings, or whose islets are under a billionth as wide as they are far apart, since rounding would spoil its error.
-- An area, a target or a share of the values that's under about 2e-308 is refused, since a float that small has lost digits.
+- An area, a target or a share of the values that's under about 2e-308 is refused, since a float that small has lost digits. So is a region that's under about 2e-317 wide.
 - Regions that overlap are accepted, and each is measured by itself.
 - Edges that only touch aren't `tangled`, even where one border passes through the other exactly at a vertex. Nor are two edges that already crossed, or a ring that has passed into or out of another while touching it.
 - A map with no regions succeeds, and nothing moves. So does one that's already within the tolerance.

@@ -187,7 +187,10 @@ fn footprints(points: [Point], rings: [Ring], region_count: Size) -> List<F64> {
   for ring in rings {
     own = (Bounds.around(ring.outline(points)) else continue).extent()
     whole = (wholes[ring.region] else continue).extent()
-    areas[ring.region] += (own.x * whole.y + own.y * whole.x) / 2.0
+
+    // Rounding stops getting finer at the smallest floats.
+    (width, height) = (max(whole.x, min_precise), max(whole.y, min_precise))
+    areas[ring.region] += (own.x * height + own.y * width) / 2.0
   }
 
   areas
