@@ -81,7 +81,7 @@ export fn resize(
   claim if succeeds {
     (every point in old vertices + old labels { is_good_point(point) })
       and (every ring in rings { is_good_ring(ring, vertices.size, values.size) })
-      and (every value in values { 0.0 < value < F64.infinity() })
+      and (every value in values { is_good_value(value) })
       and 0.0 <= options.tolerance < F64.infinity()
       and 16 <= options.max_grid_size <= 8192
   }
@@ -93,7 +93,10 @@ export fn resize(
     i < rings.size and not is_good_ring(rings[i], vertices.size, values.size)
   }
 
-  claim if fails :bad_value(i) { i < values.size }
+  claim if fails :bad_value(i) {
+    i < values.size and (not is_good_value(values[i]) or values.all(value => is_good_value(value)))
+  }
+
   claim if fails :no_area(i) { i < values.size }
   claim if fails :bad_tolerance { not (0.0 <= options.tolerance < F64.infinity()) }
   claim if fails :bad_max_passes { options.max_passes < 0 }
@@ -125,6 +128,8 @@ export fn resize(
 spec fn is_good_point(point: Point) -> Bool {
   -1e100 <= point.x <= 1e100 and -1e100 <= point.y <= 1e100
 }
+
+spec fn is_good_value(value: F64) -> Bool { 0.0 < value < F64.infinity() }
 
 spec fn is_good_ring(ring: Ring, vertex_count: Int, region_count: Int) -> Bool {
   ring.first >= 0
