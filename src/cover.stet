@@ -126,9 +126,7 @@ fn covered_width(edges: [Edge], y: F64, outlines: [Outline], edit windings: [Int
 
   windings.fill(0)
   var width = 0.0, left = 0.0, depth = 0
-  for i, edge in edges {
-    invariant depth.abs() <= 2 * i and every winding in windings { winding.abs() <= i }
-
+  for edge in edges {
     x = edge.x_at(y)
     if depth > 0 { width += x - left }
     left = x

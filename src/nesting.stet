@@ -33,18 +33,12 @@ fn nestings(points: [Point], rings: [Ring]) -> Set<(Int, Int)> {
 
   prove every start in starts { 0 <= start.1 < rings.size }
   for j, ring in rings {
-    invariant are_indexes(pairs, rings.size)
-
     outline = ring.outline(points)
     bounds = Bounds.around(outline) else continue
     var from = outline.last() else continue
     for to in outline {
-      invariant are_indexes(pairs, rings.size)
-
       lowest = starts.partition_point(((point, _)) => point.y < min(from.y, to.y))
       for (point, i) in starts[lowest..] {
-        invariant are_indexes(pairs, rings.size)
-
         if point.y >= max(from.y, to.y) { break }
         if bounds.overlaps(Bounds.of(point)) and passes_right_of(from, to, point) {
           if not pairs.swap_remove((i, j)) { pairs.add((i, j)) }

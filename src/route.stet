@@ -54,6 +54,7 @@ pub proof fn carried_further(start: [Point], middle: [Point], end: [Point]) {
     prove every second: Route {
       if second.takes(middle, end) { were_carried(start, end) }
     } by {
+      // Taking both lists of steps is the same as taking one and then the other.
       prove every point in start {
         identical(
           destination(first.steps + second.steps, point),
