@@ -46,27 +46,28 @@ A region may have several rings, for its islands and its holes (`is_hole`), and 
 
 The report has each region's remaining error, and one of three outcomes. After the last two, the map is as far as it got.
 - `within_tolerance` is the only success.
-- `out_of_passes` means that more passes may help.
-- `stalled` means that they stopped helping. A region that has to be tiny may need a finer grid, and a thin one with few vertices may need more.
+- `out_of_passes` means that a higher limit would have tried more passes, which may help.
+- `stalled` means that they stopped helping. A region that has to be tiny may need a finer grid, and a thin or tangled one may need more vertices. One grid covers the whole map, so an island that's thousands of map widths away stalls it too.
 
 **Look at `tangled` too.** No vertex is ever added, so an edge stays straight while the ground under it bends, and a border beside it can come to cross it. An islet can even pass right through it, or flip over. The report lists the regions where that happened, even after a success. Split their long edges, on both sides of the border, and start again from your original map. A second call on the result wouldn't list the tangles that it came with.
 
-On one core, 625 districts with 60,000 vertices took 0.1 s, and 3,136 with a million took 3 s. The grid needs up to about 130 MB at the default size, and 6 GB and minutes at the largest. Running out of memory, or passing `vertices` and `labels` that overlap another argument, aborts the process unless the call is inside `cartogram_TRY`.
+On one core, 625 districts with 60,000 vertices took 0.1 s, and 3,136 with a million took 3 s. A region that has thousands of long edges crossing each other can take a minute to measure. The grid needs up to about 130 MB at the default size, and 6 GB and minutes at the largest. Running out of memory, or passing `vertices` and `labels` that overlap another argument, aborts the process unless the call is inside `cartogram_TRY`.
 
 ## What's proved
 These hold for every call of `resize`, unless memory runs out or its arguments overlap.
 - **Borders stay joined.** Vertices and labels that were identical are still identical, bit for bit.
-- **Points only move by steps that don't fold.** There's one series of steps that takes every vertex and label to where it ends, at its own index, and none of them turns a grid cell inside out. The proof doesn't say which steps those are. That they follow the density is only tested.
+- **Points only move by steps that don't fold.** There's one series of steps that takes every vertex and label to where it ends, at its own index, and none of them turns a grid cell inside out. The proof doesn't say which steps those are, and some such steps could take separate points almost anywhere. So that the points follow the density, and that each ends in its own place and not another's, is only tested.
 - **The inside of a cell doesn't fold or collapse.** A point moves by a blend of its own cell's corners. Of two points in a cell, the one that was mainly to the right of the other, or mainly above it, still is after a step, by at least 0.19 as much, less a ten-millionth of a cell. This is proved in the grid's units, for a step that moves no corner by over 10,000 cells. The conversion from and to the map's units, the join between cells, and the still walls that keep a step that short are only tested.
 - **The report is honest.** There's an error for each region, measured on the map that you get back, and the outcome is `within_tolerance` exactly when all of them are within the tolerance. The arithmetic of areas and targets is only tested, against separate code in Stet and in C.
 - **It keeps to `max_passes`,** and only says `out_of_passes` if it used them all. A map that's already within the tolerance doesn't move.
-- **Bad input is refused, and nothing has moved.** That covers a coordinate, a ring, a value or an option that's out of range. The reason is true, except that `no_area` and `bad_value` are only proved to name a region that exists. Accepting a good map is therefore only tested.
+- **Bad input is refused, and nothing has moved.** That covers a coordinate, a ring, a value or an option that's out of range. The reason is true, except for a region or a share that's too small to measure, where `no_area` and `bad_value` are only proved to name a region that exists. Accepting a good map is therefore only tested.
 - **It ends, and doesn't panic,** with one assumption: that rounding never puts a ring outside the grid that was laid around it. That's tested on a grid of every size, with maps from 1e-154 to 1e150 across, and a call that broke it would abort. The proof puts no limit on time.
 
 ## What's only tested or checked
 - Checked on every pass: one that would leave a region inside out, taking its rings together, or with too little area to measure, is undone. A single island can still flip if the rest of its region outweighs it, and is then listed in `tangled`.
-- Tested on generated maps of odd sizes and shapes, with holes, islands and labels: that the results are finite, and that the errors agree with areas that are summed exactly.
+- Tested on generated maps of odd sizes and shapes, with holes, islands and labels: that the results are finite, and that the errors agree with the area that's drawn, even where rings are twisted.
+- Tested: that `stalled` is never said where a higher limit would try another pass, and that a map of 2.6 million vertices that's tall, wide or all islands takes under ten times as long to measure and search as a square one.
 - Tested from C, on up to 3,136 districts with lakes, enclaves, islands and a million vertices: that maps reach the tolerance, that no two vertices merge, and that each ring keeps its winding and its label. Neither of the last two is promised on every map, since an edge stays straight while the ground under it bends.
-- Tested against separate code: the painting (clipping), the diffusion (the heat equation), and the list of tangles (trying every pair of edges, in Stet and in C).
+- Tested against separate code: the painting (clipping), the diffusion (the heat equation), covered areas (strips, in Stet and in C), and the list of tangles (trying every pair of edges in Stet and in C, and every pair of rings in Stet).
 
-The main claims are at the top of `resize` in cartogram.stet. The tests are in the .tests files, and in hosts/c/test_resize.c, which test/hosts.sh runs.
+The main claims are at the top of `resize` in cartogram.stet. The tests are in the .tests files, and in hosts/c/test_resize.c and test_speed.c, which test/hosts.sh runs.

@@ -44,7 +44,7 @@ export fn resize(
   // Borders stay joined, and a label that sat on a vertex still does.
   claim stay_joined(old vertices + old labels, vertices + labels)
 
-  // Every vertex and label keeps its index, and they all take the same steps, none of which folds.
+  // Some one series of steps, none of which folds, takes each vertex and label to where it ends.
   claim were_carried(old vertices + old labels, vertices + labels)
 
   // Success is claimed exactly when every region is within the tolerance.

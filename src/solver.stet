@@ -54,7 +54,7 @@ pub fn solve(
   }
 
   // Net areas do nearly all of the work, since they're quick, and steer well even while a region is
-  // twisted. If that's left none twisted, and they're all within the tolerance, no more is needed.
+  // twisted. The second round takes no pass unless a covered area is still off.
   rough = fit(edit points, regions, :net, tolerance, max_passes, max_grid_size)
   spec middle = points
   exact = fit(edit points, regions, :covered, tolerance, max_passes - rough.passes, max_grid_size)
@@ -62,6 +62,7 @@ pub fn solve(
   Solution { ..exact, passes: rough.passes + exact.passes }
 }
 
+// One round of passes, which judges each of them by one measure of area.
 fn fit(
   edit points: List<Point>,
   regions: Regions,
