@@ -1,5 +1,8 @@
 // Points, and the closed outlines that run through them.
 
+import arrays
+import math { exact_dot }
+
 pub data Point { x: F64, y: F64 }
 
 pub fn Point.minus(self, other: Point) -> Point { Point { x: @x - other.x, y: @y - other.y } }
@@ -58,6 +61,26 @@ pub fn signed_area(outline: [Point]) -> F64 {
 // Returns twice a triangle's signed area, whose sign says which side of the line a-b has c.
 pub fn turn(a: Point, b: Point, c: Point) -> F64 {
   (b.x - a.x) * (c.y - a.y) - (b.y - a.y) * (c.x - a.x)
+}
+
+// Returns the sign that `turn` would have with no rounding, so it's 0 just when c is on the line.
+pub fn exact_turn(a: Point, b: Point, c: Point) -> Int {
+  claim -1 <= result <= 1
+
+  (left, right) = ((b.x - a.x) * (c.y - a.y), (b.y - a.y) * (c.x - a.x))
+  var area = left - right
+  if area.abs() <= 4.0 * F64.epsilon() * (left.abs() + right.abs()) + F64.smallest_normal() {
+    (x, y) = (magnified([a.x, b.x, c.x]), magnified([a.y, b.y, c.y]))
+    area = exact_dot([x[0], x[1], x[2], -x[1], -x[2], -x[0]], [y[1], y[2], y[0], y[0], y[1], y[2]])
+  }
+
+  if area > 0.0 { 1 } else if area < 0.0 { -1 } else { 0 }
+}
+
+// Scales by a power of two, which loses no digits, so that a tiny area isn't rounded to 0.
+fn magnified(values: [F64; 3]) -> [F64; 3] {
+  (_, exponent) = max(values[0].abs(), max(values[1].abs(), values[2].abs())).frexp()
+  arrays.map(values, value => value.ldexp(500 - exponent))
 }
 
 // The smallest upright rectangle around some points.

@@ -1,5 +1,6 @@
-// Outlines that several tests use, and a slow way to measure them.
+// Outlines that several tests use, and slow ways to measure them.
 
+import math { tau }
 import ./geometry { Point, Ring }
 
 pub fn at(x: F64, y: F64) -> Point { Point { x, y } }
@@ -94,4 +95,25 @@ fn is_land_above(below: [Side], rings: [Ring]) -> Bool {
   }
 
   depth > 0
+}
+
+// Returns 1 if all of a tiny circle of dots around a point is covered, -1 if none is, and else 0.
+// The dots are close enough together to fall between any two edges of a small lattice.
+pub fn side_by_dots(center: Point, points: [Point], rings: [Ring]) -> Int {
+  var sides = List<Side>()
+  for i, ring in rings {
+    outline =
+      points[ring.first..ring.first + ring.size].map(p => at(p.x - center.x, p.y - center.y))
+    for k, from in outline {
+      sides.push(Side { ring: i, from, to: outline[(k + 1) % ring.size] })
+    }
+  }
+
+  covered = List.filled_by(64, i => tau * (F64(i) + 0.5) / 64.0).count(angle => {
+    (x, y) = (1e-10 * angle.cos(), 1e-10 * angle.sin())
+    below = sides.filter(side => (side.from.x <= x) != (side.to.x <= x) and side.height(x) < y)
+    is_land_above(below, rings)
+  })
+
+  if covered == 64 { 1 } else if covered == 0 { -1 } else { 0 }
 }
