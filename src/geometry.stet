@@ -7,6 +7,8 @@ pub data Point { x: F64, y: F64 }
 
 pub fn Point.minus(self, other: Point) -> Point { Point { x: @x - other.x, y: @y - other.y } }
 
+pub fn Point.distance(self, other: Point) -> F64 { (other.x - @x).hypot(other.y - @y) }
+
 pub fn Point.toward(self, other: Point, part: F64) -> Point {
   Point { x: @x + (other.x - @x) * part, y: @y + (other.y - @y) * part }
 }
@@ -102,6 +104,13 @@ pub fn Bounds.including(self, point: Point) -> Bounds {
 }
 
 pub fn Bounds.joined(self, other: Bounds) -> Bounds { @including(other.low).including(other.high) }
+
+pub fn Bounds.widened(self, margin: F64) -> Bounds {
+  Bounds {
+    low: Point { x: @low.x - margin, y: @low.y - margin },
+    high: Point { x: @high.x + margin, y: @high.y + margin },
+  }
+}
 
 pub fn Bounds.extent(self) -> Point { @high.minus(@low) }
 
