@@ -1,5 +1,7 @@
 // Resizes a map's regions so that each one's area shows its value.
 
+part cleaning
+
 import ./src/frame { GridSize, off_the_grid }
 import ./src/geometry { Point, Ring, stay_joined }
 import ./src/problem { Problem }
@@ -101,6 +103,7 @@ export fn resize(
   claim if fails :bad_tolerance { not (0.0 <= options.tolerance < F64.infinity()) }
   claim if fails :bad_max_passes { options.max_passes < 0 }
   claim if fails :bad_max_grid_size { not (16 <= options.max_grid_size <= 8192) }
+  claim not fails :bad_join_distance and not fails :bad_max_vertices
 
   // Input that's refused is left as it was.
   claim if fails {
@@ -112,9 +115,7 @@ export fn resize(
   claim terminates
 
   proof carried_nowhere(vertices + labels)
-  if not (options.tolerance >= 0.0 and options.tolerance.is_finite()) { fail :bad_tolerance }
-  if options.max_passes < 0 { fail :bad_max_passes }
-  max_grid_size = GridSize.of(options.max_grid_size) else fail :bad_max_grid_size
+  max_grid_size = check_options(options)
   regions = Regions.new(vertices, labels, rings, values)
 
   var points = vertices + labels
@@ -123,6 +124,13 @@ export fn resize(
   vertices.copy_from(points[..vertices.size])
   labels.copy_from(points[vertices.size..])
   Report { outcome: solution.outcome, errors: solution.errors, tangled, passes: solution.passes }
+}
+
+// Returns the largest grid that they allow.
+fn check_options(options: Options) -> GridSize fails Problem {
+  if not (options.tolerance >= 0.0 and options.tolerance.is_finite()) { fail :bad_tolerance }
+  if options.max_passes < 0 { fail :bad_max_passes }
+  GridSize.of(options.max_grid_size) else fail :bad_max_grid_size
 }
 
 spec fn is_good_point(point: Point) -> Bool {

@@ -14,3 +14,7 @@ pub type Problem =
   | bad_tolerance
   | bad_max_passes
   | bad_max_grid_size
+  // The join distance is negative, or isn't finite. Only `resize_cleanly` says this or the next.
+  | bad_join_distance
+  // The joined map has more vertices than the limit.
+  | bad_max_vertices

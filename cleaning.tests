@@ -1,0 +1,194 @@
+import ./src/shapes { at, rectangle }
+
+fn Sheet.clean(
+  self,
+  options: Options,
+  max_vertices: Int = 1000,
+  join_distance: F64 = 0.0,
+) -> NewMap {
+  vertex_options = VertexOptions { max_vertices, join_distance }
+  resize_cleanly(@vertices, @labels, @rings, @values, options, vertex_options)
+}
+
+fn bits(points: [Point]) -> List<(u64, u64)> {
+  points.map(point => (point.x.bits(), point.y.bits()))
+}
+
+// Adds the vertices that a map needs, and checks the rules that hold however that ends.
+fn Sheet.clean_and_check(
+  self,
+  options: Options = Options {},
+  max_vertices: Int = 1000,
+  join_distance: F64 = 0.0,
+) -> NewMap {
+  map = @clean(options, max_vertices, join_distance)
+  expect map.before.size <= max_vertices
+  @check_vertices(map)
+  _ = check_borders(map, map.sources.map(source => source is not none))
+
+  var again = Sheet { ..self, vertices: map.before, rings: map.rings }
+  expect again.resize(options) == map.report
+  expect bits(again.vertices) == bits(map.after) and bits(again.labels) == bits(map.labels)
+
+  is_close = map.report.errors.all(error => error.abs() <= options.tolerance)
+  expect (map.stop is :clean)
+    == (is_close and map.report.tangled.is_empty() and map.strayed.is_empty())
+  map
+}
+
+// Each ring has all of its own vertices, ring after ring, and then come those in no ring.
+fn Sheet.check_vertices(self, map: NewMap) {
+  expect map.rings.size == @rings.size and map.sources.size == map.before.size
+  for i, source in map.sources {
+    if source is some(index) { expect bits([map.before[i]]) == bits([@vertices[index]]) }
+  }
+
+  var end = 0
+  for i, ring in map.rings {
+    given = @rings[i]
+    expect ring == Ring { ..given, first: end, size: ring.size }
+    end += ring.size
+    sources = map.sources[ring.first..end]
+    expect sources.filter_map(source => source) == List.filled_by(given.size, k => given.first + k)
+    expect sources.is_empty() or sources[0] == given.first
+  }
+
+  loose = List
+    .filled_by(@vertices.size, i => i)
+    .filter(i => not @rings.any(ring => ring.first <= i < ring.first + ring.size))
+  expect map.sources[end..].map(source => source else -1) == loose
+}
+
+// Takes the vertices that count as ends, and checks that any two edges with the same ends have the
+// same vertices between them. Returns each edge's ends and those vertices.
+fn check_borders(map: NewMap, is_end: [Bool]) -> List<List<Point>> {
+  var seen = Map<List<(u64, u64)>, List<(u64, u64)>>(), edges = List<List<Point>>()
+  for ring in map.rings {
+    outline = map.before[ring.first..ring.first + ring.size]
+    if Set.of(places(outline)).size < 3 {
+      expect is_end[ring.first..ring.first + ring.size].all(is_own => is_own)
+      continue
+    }
+
+    var edge: List<Point> = [outline[0]]
+    for k in 1..=ring.size {
+      edge.push(outline[k % ring.size])
+      if is_end[ring.first + k % ring.size] {
+        edges.push(replace(edit edge, [outline[k % ring.size]]))
+      }
+    }
+  }
+
+  for edge in edges + edges.map(forward => forward.reversed()) {
+    added = bits(edge[1..edge.size - 1])
+    expect seen.get_or_insert(places([edge[0], edge[edge.size - 1]]), added) == added
+  }
+
+  edges
+}
+
+fn places(points: [Point]) -> List<(u64, u64)> {
+  bits(points.map(point => at(point.x + 0.0, point.y + 0.0)))
+}
+
+fn rectangles(regions: [([F64; 4], F64)]) -> Sheet {
+  var sheet = Sheet {}
+  for ([left, bottom, right, top], value) in regions {
+    sheet.add_region(rectangle(left, bottom, right, top), value)
+  }
+
+  sheet
+}
+
+const no_passes = Options { max_passes: 0 }
+
+fn resize_report(take sheet: Sheet, options: Options = Options {}) -> Report {
+  sheet.resize(options)
+}
+
+test "a map that needs nothing is resized just as it is" {
+  var sheet = squares(2, [1000.0, 3000.0], 1)
+  map = sheet.clean_and_check()
+  expect map.stop == :clean and map.sources == [0, 1, 2, 3, 4, 5, 6, 7]
+  expect map.report == sheet.resize(Options {})
+  expect (map.after, map.labels) == (sheet.vertices, sheet.labels)
+}
+
+test "a map with no regions is clean" {
+  expect Sheet {}.clean_and_check(max_vertices: 0).stop == :clean
+}
+
+const one_sided = rectangles([
+  ([0.0, 0.0, 2.0, 2.0], 1.0),
+  ([2.0, 0.0, 3.0, 1.0], 3.0),
+  ([2.0, 1.0, 3.0, 2.0], 1.0),
+])
+
+test "a vertex that's on one side of a border is put into the other" {
+  expect resize_report(one_sided).tangled == [0, 1, 2]
+  map = one_sided.clean_and_check(max_vertices: each(13, 1000))
+  expect map.stop == :clean and map.before.size == 13
+  expect map.before[..5] == [at(0.0, 0.0), at(2.0, 0.0), at(2.0, 1.0), at(2.0, 2.0), at(0.0, 2.0)]
+  expect map.sources[..5] == [0, 1, none, 2, 3]
+  expect bits([map.after[8], map.after[9]]) == bits([map.after[2], map.after[2]])
+  expect one_sided.clean(Options {}, each(12, 0, -1, Int.min_value())) fails :bad_max_vertices
+}
+
+test "one that's nearly on it is put there if it's within the join distance" {
+  var sheet = copy one_sided
+  sheet.vertices[7] = at(2.000001, 1.0)
+  sheet.vertices[8] = at(2.000001, 1.0)
+  near = sheet.clean_and_check(no_passes, join_distance: 0.00001)
+  exact = sheet.clean_and_check(no_passes)
+  expect near.before.size == 13 and near.before[2] == at(2.000001, 1.0)
+  expect exact.before.size == 12
+  for map in [near, exact] { expect map.after == map.before and map.stop == :stalled }
+
+  distance = each(-1.0, F64.nan(), F64.infinity())
+  expect sheet.clean(no_passes, join_distance: distance) fails :bad_join_distance
+  sheet.values[1] = 0.0
+  expect sheet.clean(no_passes, join_distance: each(0.0, distance)) fails :bad_value(1)
+}
+
+fn enclave_and_river() -> Sheet {
+  var sheet = Sheet { vertices: [at(-1.0, 2.0), at(5.0, 2.0)] }
+  sheet.add_region(rectangle(0.0, 0.0, 4.0, 4.0), 1.0)
+  sheet.add_region(rectangle(0.25, 1.5, 1.25, 2.5) + [at(0.25, 1.5)], 3.0)
+  sheet.rings.push(Ring { first: 6, size: 5, region: 0, is_hole: true })
+  sheet
+}
+
+test "each ring gets vertices of its own, and a river's come last" {
+  expect enclave_and_river().clean_and_check(no_passes).sources
+    == [2, 3, 4, 5, 6, 7, 8, 9, 10, 6, 7, 8, 9, 10, 0, 1]
+}
+
+test "a ring that the resize ignores joins nothing, and neither does a river" {
+  var sheet = rectangles([([0.0, 0.0, 4.0, 4.0], 1.0)])
+  sheet.add_ring([at(2.0, 0.0), at(6.0, 0.0), at(2.0, 0.0)], 0)
+  sheet.add_ring([], 0)
+  sheet.vertices.push(at(0.0, 2.0))
+  expect sheet.clean_and_check(join_distance: each(0.0, 0.1)).before == sheet.vertices
+}
+
+test "a refusal has the resize's reason, and the caller's index" {
+  sheet = enclave_and_river()
+  expect sheet.clean(Options { tolerance: -1.0 }) fails :bad_tolerance
+  expect sheet.clean(Options { max_passes: -1 }) fails :bad_max_passes
+  expect sheet.clean(Options { max_grid_size: 15 }) fails :bad_max_grid_size
+  expect Sheet { ..sheet, labels: [at(1.0, 1.0), at(2e100, 0.0)] }.clean(quick) fails :bad_label(1)
+  expect Sheet { ..sheet, values: [1.0] }.clean(quick) fails :bad_ring(1)
+  expect Sheet { ..sheet, values: [1.0, 1.0, 1.0] }.clean(quick) fails :no_area(2)
+
+  var broken = copy sheet
+  index = each(0, 7)
+  broken.vertices[index].x = F64.nan()
+  expect broken.clean(quick) fails :bad_vertex(index)
+}
+
+test "a region that joining flattens is refused" {
+  var sheet = rectangles([([5.0, 5.0, 6.0, 6.0], 1.0)])
+  sheet.add_region([at(0.0, 0.0), at(4.0, 0.0), at(2.0, 0.01)], 1.0)
+  _ = sheet.clean_and_check(no_passes)
+  expect sheet.clean(no_passes, join_distance: 0.1) fails :no_area(1)
+}
