@@ -51,6 +51,38 @@ pub fn Borders.along(self, from: Point, to: Point) -> List<Point> {
   if is_forward(from, to) { points } else { points.reversed() }
 }
 
+// Cuts the edges that the map has by now into equal pieces, with a cut for each time that an edge
+// is listed.
+pub fn Borders.split(self, cuts: [Edge]) -> Borders {
+  by_edge = cuts.group_by(edge => edge)
+  var next = copy self
+  for edge, edit added in next.added {
+    var from = edge.from()
+    for to in replace(edit added, []) + [edge.to()] {
+      if by_edge.get(Edge.between(from, to)) is some(own) {
+        added.extend(points_between(from, to, own.size))
+      }
+
+      added.push(to)
+      from = to
+    }
+
+    _ = added.pop()
+  }
+
+  next
+}
+
+// Spaces some points along an edge, the same in both directions. One that's too short gets fewer.
+fn points_between(from: Point, to: Point, count: Size) -> List<Point> {
+  edge = Edge.between(from, to)
+  var points =
+    List.filled_by(count, i => edge.from().toward(edge.to(), F64(i + 1) / F64(count + 1)))
+  points.retain(point => point != from and point != to)
+  points.dedup()
+  if is_forward(from, to) { points } else { points.reversed() }
+}
+
 // A map in which each ring has vertices of its own. `sources` has each vertex's index in the
 // caller's list, or none if it was added.
 pub data Layout { vertices: List<Point>, sources: List<Size?>, rings: List<Ring> }

@@ -32,3 +32,26 @@ test "a ring that the resize ignores gets nothing, even along a border" {
   expect layout.rings[2] == Ring { first: 12, size: 2, region: 1, is_hole: true }
   expect layout.sources[12..] == [2, 3, 0]
 }
+
+test "a piece of a border is cut as often as it's listed" {
+  piece = Edge.between(at(1.0, 1.0), at(1.0, 0.5))
+  borders = with_border_in_three().split([piece, piece, piece])
+  expect borders.along(at(1.0, 0.0), at(1.0, 1.0))
+    == [0.25, 0.5, 0.625, 0.75, 0.875].map(y => at(1.0, y))
+  expect borders.along(at(0.0, 0.0), at(1.0, 0.0)).is_empty()
+}
+
+test "a piece is cut alike in every edge that has it, whichever way it runs there" {
+  (a, b, c, d) = (at(0.1, 0.0), at(0.3, 0.7), at(0.2, 1.9), at(0.15, 3.0))
+  borders = Borders {
+    added: Map.of_pairs([(Edge.between(a, d), [b, c].list()), (Edge.between(b, c), [])]),
+  }
+
+  next = borders.split([Edge.between(b, c), Edge.between(c, b)])
+  expect next.along(b, c).size == 2
+  expect next.along(a, d) == [b].list() + next.along(b, c) + [c]
+}
+
+test "an edge with no floats between its ends isn't cut" {
+  expect points_between(at(1.0, 0.0), at(1.0.nextafter(2.0), 0.0), 3).is_empty()
+}

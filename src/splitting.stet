@@ -1,0 +1,123 @@
+// Chooses the edges to split, from how a resize came out. The ground under an edge bends while the
+// edge stays straight, and halving an edge leaves about a quarter of the gap between the two.
+
+import ./borders { Edge }
+import ./geometry { Bounds, Point, exact_turn }
+import ./point_tree { PointTree }
+
+// Where a vertex or a label was before and after a resize.
+pub data Move { before: Point, after: Point }
+
+// A ring that has edges, and what went wrong with its region.
+pub data MovedRing {
+  moves: List<Move>,
+  region: Int,
+  // The region's area isn't within the tolerance.
+  is_off: Bool,
+  // The region is tangled, or one of its labels has strayed.
+  is_crossed: Bool,
+}
+
+// The flow changes once the map does, so one round doesn't rely on it for more pieces than this.
+const max_pieces = 4
+
+// An edge, and how many pieces it seems to need, which isn't a whole number.
+data Need { edge: Edge, pieces: F64 }
+
+// Returns the cuts that a map needs, with the most urgent first. An edge is listed once for each.
+pub fn wanted_cuts(rings: [MovedRing], labels: [Move]) -> List<Edge> {
+  var needs = crowded_edges(rings, labels)
+  has_no_lead = needs.is_empty()
+  needs.extend(long_edges(rings.filter(ring => ring.is_off or (ring.is_crossed and has_no_lead))))
+  needs.sort_by(need => -need.pieces)
+
+  var cuts = List<Edge>()
+  for pieces in 1..max_pieces {
+    cuts.extend(
+      Set.of(needs.filter(need => need.pieces > F64(pieces)).map(need => need.edge)).keys()
+    )
+  }
+
+  cuts
+}
+
+// Returns the crossed regions' edges that a vertex or a label has passed through, or soon could.
+fn crowded_edges(rings: [MovedRing], labels: [Move]) -> List<Need> {
+  moves = rings.flat_map(ring => ring.moves) + labels
+  tree = PointTree.new(moves.map(move => move.after))
+  var needs = List<Need>()
+  for ring in rings {
+    if not ring.is_crossed { continue }
+
+    corners = without_repeats(ring.moves)
+    for i, from in corners {
+      to = corners[(i + 1) % corners.size]
+      (last, next) =
+        (corners[(i + corners.size - 1) % corners.size], corners[(i + 2) % corners.size])
+
+      // The ground under an edge has bent by about as much as the ring has at its ends.
+      bend = max(bend_at(last, from, to), bend_at(from, to, next))
+      (middle, radius) = (from.after.toward(to.after, 0.5), from.after.distance(to.after) / 2.0)
+      pieces = tree.within(Bounds.of(middle).widened(radius))
+          .map(index => moves[index])
+          .filter(move => move.after.distance(middle) < radius)
+          .map(move => pieces_to_clear(move, from, to, bend))
+          .max()
+        else continue
+      if pieces > 1.0 {
+        needs.push(Need { edge: Edge.between(from.before, to.before), pieces })
+      }
+    }
+  }
+
+  needs
+}
+
+fn without_repeats(moves: [Move]) -> List<Move> {
+  var corners = copy moves
+  corners.dedup()
+  if corners.size > 1 and corners.first() == corners.last() { _ = corners.pop() }
+  corners
+}
+
+// Returns how many pieces an edge needs to stay clear of a point that has ended up beside it.
+fn pieces_to_clear(point: Move, from: Move, to: Move, bend: F64) -> F64 {
+  if point.after == from.after or point.after == to.after { return 1.0 }
+
+  was = exact_turn(from.before, to.before, point.before)
+  if was * exact_turn(from.after, to.after, point.after) < 0 { return F64(max_pieces) }
+
+  detour = angle(from.after, point.after, to.after).abs()
+  if bend > detour { min((bend / detour).sqrt(), F64(max_pieces)) } else { 1.0 }
+}
+
+fn bend_at(a: Move, b: Move, c: Move) -> F64 {
+  (angle(a.after, b.after, c.after) - angle(a.before, b.before, c.before)).abs()
+}
+
+// Returns the angle by which a path through three points turns at the second.
+fn angle(a: Point, b: Point, c: Point) -> F64 {
+  (one, other) = (b.minus(a), c.minus(b))
+  (one.x * other.y - one.y * other.x).atan2(one.x * other.x + one.y * other.y)
+}
+
+// Asks to halve each edge that has ended up over half as long as the longest of its region.
+fn long_edges(rings: [MovedRing]) -> List<Need> {
+  var needs = List<Need>()
+  for _, own in rings.group_by(ring => ring.region) {
+    edges = own.flat_map(ring => edges_of(ring.moves))
+    longest = edges.map(((from, to)) => from.after.distance(to.after)).max() else continue
+    for (from, to) in edges {
+      pieces = 2.0 * from.after.distance(to.after) / longest
+      if pieces > 1.0 {
+        needs.push(Need { edge: Edge.between(from.before, to.before), pieces })
+      }
+    }
+  }
+
+  needs
+}
+
+fn edges_of(moves: [Move]) -> List<(Move, Move)> {
+  List.filled_by(moves.size, i => (moves[i], moves[(i + 1) % moves.size]))
+}
