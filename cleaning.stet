@@ -2,8 +2,11 @@
 
 part of cartogram
 
-import ./src/borders { Borders, Layout }
+import ./src/borders { Borders, Edge, Layout }
+import ./src/geometry { is_collapsed }
 import ./src/joining { joined_borders }
+import ./src/patience { Patience }
+import ./src/splitting { Move, MovedRing, wanted_cuts }
 import ./src/strays { Stray, find_strays }
 
 pub data VertexOptions {
@@ -42,7 +45,8 @@ pub data NewMap {
 }
 
 // Resizes a copy of a map, after adding the vertices that it needs. First each vertex that's on or
-// near an edge is put into that edge.
+// near an edge is put into that edge. Then edges are split where that's needed, until the map is
+// clean. Each round resizes the map from the start, and the best one is returned.
 export fn resize_cleanly(
   vertices: [Point],
   labels: [Point],
@@ -57,11 +61,69 @@ export fn resize_cleanly(
   VertexOptions { max_vertices, join_distance } = vertex_options
   if not (join_distance >= 0.0 and join_distance.is_finite()) { fail :bad_join_distance }
 
+  job = Job { vertices, labels, rings, values, options, max_vertices }
   borders =
     joined_borders(vertices, regions.rings, join_distance, max_vertices) else fail :bad_max_vertices
-  layout = borders.lay_out(vertices, rings, max_vertices) else fail :bad_max_vertices
-  trial = Trial.new(layout, labels, values, options)
-  trial.finish(if trial.is_clean() { :clean } else { :stalled })
+  var best = job.trial(borders.lay_out(vertices, rings, max_vertices) else fail :bad_max_vertices)
+  stop = job.split_until_clean(borders, edit best)
+  best.finish(stop)
+}
+
+// The caller's map, once it's been checked.
+type Job {
+  vertices: [Point],
+  labels: [Point],
+  rings: [Ring],
+  values: [F64],
+  options: Options,
+  max_vertices: Int,
+}
+  claim every ring in @rings { ring.is_within(@vertices.size) }
+
+// Takes the joined borders and their trial, which it replaces with each better one.
+fn Job.split_until_clean(self, take borders: Borders, edit best: Trial) -> Stop {
+  if best.is_clean() { return :clean }
+  if @options.max_passes == 0 { return :stalled }
+
+  var trial = copy best, patience = Patience.new(@troubles(best), best.before.vertices.size)
+  loop {
+    decreases @max_vertices - trial.before.vertices.size
+
+    round = @cut_within_limit(borders, @wanted_cuts(trial)) else return :out_of_vertices
+    if round.layout.vertices.size <= trial.before.vertices.size {
+      return if round.is_cut_short { :out_of_vertices } else { :stalled }
+    }
+
+    // Rounding in the new vertices can leave a region that was barely measurable too thin.
+    trial = @trial(round.layout) catch _ { return :stalled }
+    borders = round.borders
+    if trial.is_clean() or @badness(trial) < @badness(best) { best = copy trial }
+    if best.is_clean() { return :clean }
+    if round.is_cut_short { return :out_of_vertices }
+
+    has_missed = trial.after.report.outcome is not :within_tolerance
+    patience =
+      patience.after(@troubles(trial), trial.before.vertices.size, has_missed) else return :stalled
+  }
+}
+
+data Round { borders: Borders, layout: Layout, is_cut_short: Bool }
+
+// Makes as many of the first cuts as the limit allows, or returns none if it allows none of them.
+fn Job.cut_within_limit(self, borders: Borders, cuts: [Edge]) -> Round? {
+  var found: Round? = none, count = cuts.size, fitting = 0, too_many = cuts.size + 1
+  loop {
+    next = borders.split(cuts[..count])
+    if next.lay_out(@vertices, @rings, @max_vertices) is some(layout) {
+      found = Round { borders: next, layout, is_cut_short: count < cuts.size }
+      fitting = count
+    } else {
+      too_many = count
+    }
+
+    if too_many - fitting <= 1 { return found }
+    count = (fitting + too_many) / 2
+  }
 }
 
 // What `resize` makes of a copy of a map.
@@ -82,10 +144,9 @@ fn resized(
 // One choice of vertices, and how it came out.
 data Trial { before: Layout, after: Resized, strays: List<Stray> }
 
-fn Trial.new(take before: Layout, labels: [Point], values: [F64], options: Options) -> Trial
-    fails Problem {
-  after = resized(before.vertices, labels, before.rings, values, options)
-  strays = find_strays(before.vertices, labels, after.vertices, after.labels, before.rings)
+fn Job.trial(self, take before: Layout) -> Trial fails Problem {
+  after = resized(before.vertices, @labels, before.rings, @values, @options)
+  strays = find_strays(before.vertices, @labels, after.vertices, after.labels, before.rings)
   Trial { before, after, strays }
 }
 
@@ -93,6 +154,45 @@ fn Trial.is_clean(self) -> Bool {
   @after.report.outcome is :within_tolerance
     and @after.report.tangled.is_empty()
     and @strays.is_empty()
+}
+
+fn Job.troubles(self, trial: Trial) -> Size {
+  report = trial.after.report
+  report.errors.count(error => @is_off(error)) + report.tangled.size + trial.strays.size
+}
+
+fn Job.is_off(self, error: F64) -> Bool { error.abs() > @options.tolerance }
+
+// The trial with the fewest troubles is best, and then the one whose worst region is closest.
+fn Job.badness(self, trial: Trial) -> (Size, F64) {
+  var worst = @options.tolerance
+  for error in trial.after.report.errors { worst = max(worst, error.abs()) }
+  (@troubles(trial), worst)
+}
+
+fn Job.wanted_cuts(self, trial: Trial) -> List<Edge> {
+  Trial { before, after, strays } = trial
+  crossed = Set.of(after.report.tangled + strays.map(stray => stray.region))
+  var rings = List<MovedRing>()
+  for ring in before.rings {
+    outline = ring.outline(before.vertices)
+    if is_collapsed(outline) { continue }
+
+    rings.push(MovedRing {
+      moves: moves(outline, ring.outline(after.vertices)),
+      region: ring.region,
+      is_off: @is_off(after.report.errors[ring.region]),
+      is_crossed: crossed.has(ring.region),
+    })
+  }
+
+  wanted_cuts(rings, moves(@labels, after.labels))
+}
+
+fn moves(before: [Point], after: [Point]) -> List<Move> {
+  proved require after.size == before.size
+
+  List.filled_by(before.size, i => Move { before: before[i], after: after[i] })
 }
 
 fn Trial.finish(take self, stop: Stop) -> NewMap {

@@ -1,4 +1,5 @@
-import ./src/shapes { at, rectangle }
+import random
+import ./src/shapes { at, rectangle, side_by_dots }
 
 fn Sheet.clean(
   self,
@@ -191,4 +192,177 @@ test "a region that joining flattens is refused" {
   sheet.add_region([at(0.0, 0.0), at(4.0, 0.0), at(2.0, 0.01)], 1.0)
   _ = sheet.clean_and_check(no_passes)
   expect sheet.clean(no_passes, join_distance: 0.1) fails :no_area(1)
+}
+
+const six_squares = squares(3, [1.0, 1.0, 50.0, 1.0, 1.0, 1.0], 1)
+
+test "a map that stalls with few vertices comes out clean, and is still the same map" {
+  set_time_limit(120s)
+  report = resize_report(six_squares)
+  expect report.outcome == :stalled and report.tangled == [1, 2, 4, 5]
+
+  map = six_squares.clean_and_check()
+  expect map.stop == :clean and map.before.size > 24
+  for i, ring in map.rings {
+    center = six_squares.labels[i]
+    outline = ring.outline(map.before)
+    expect outline.all(point => max((point.x - center.x).abs(), (point.y - center.y).abs()) == 0.5)
+    expect Sheet { vertices: map.before }.ring_area(ring) == -1.0
+    expect Sheet { vertices: map.after }.encloses(ring, map.labels[i])
+  }
+}
+
+test "a limit that leaves no room gives the resize's own result, and says so" {
+  set_time_limit(120s)
+  map = six_squares.clean_and_check(max_vertices: 24)
+  expect map.stop == :out_of_vertices and map.before == six_squares.vertices
+  expect map.report == resize_report(six_squares) and map.strayed == [5]
+  expect six_squares.clean(Options {}, 23) fails :bad_max_vertices
+}
+
+// test_clean.c tries some of these limits on the default grid.
+test "every limit is kept, and is only blamed if a higher one would have gone on" {
+  set_time_limit(120s)
+  free = six_squares.clean(quick, Int.max_value())
+  expect free.stop == :clean
+  for limit in 25..=100 {
+    map = six_squares.clean_and_check(quick, limit)
+    if limit >= free.before.size { expect map == free } else { expect map.stop != :stalled }
+  }
+}
+
+test "an enclave and the hole around it are split alike" {
+  set_time_limit(120s)
+  expect resize_report(enclave_and_river()).tangled == [0, 1]
+  map = enclave_and_river().clean_and_check()
+  expect map.stop == :clean
+  for points in [map.before, map.after] {
+    expect bits(map.rings[1].outline(points)) == bits(map.rings[2].outline(points))
+  }
+}
+
+test "an islet that the mainland would swallow stays outside it, however near it is" {
+  sheet = rectangles([
+    ([0.0, 0.0, 8.0, 4.0], 32.0),
+    ([3.5, 5.0, 4.5, 6.0], 3.0),
+    ([3.95, each(4.02, 4.000001), 4.05, 4.12], 0.01),
+  ])
+  report = resize_report(sheet)
+  expect report.outcome == :within_tolerance and report.tangled == [0, 2]
+
+  map = sheet.clean_and_check()
+  expect map.stop == :clean
+  after = Sheet { vertices: map.after }
+  expect not map.rings[2].outline(map.after).any(point => after.encloses(map.rings[0], point))
+
+  // The island that did the pushing needs no vertices.
+  expect map.rings[1].size == 4
+}
+
+test "cities in a country come out clean" {
+  set_time_limit(120s)
+  values = List.filled_by(625, i => if i % 5 == 2 and i / 25 % 5 == 2 { 30.0 } else { 1.0 })
+  (sheet, options) = (squares(25, values, 1), Options { max_grid_size: 256 })
+  report = resize_report(sheet, options)
+  expect report.outcome == :stalled and report.tangled.size > 100
+  expect sheet.clean_and_check(options, 30_000).stop == :clean
+}
+
+test "a map that no vertices can help isn't split without end" {
+  // These are the same outline, so they can't have different areas.
+  twins = rectangles([([0.0, 0.0, 1.0, 1.0], 1.0), ([0.0, 0.0, 1.0, 1.0], 3.0)])
+  expect twins.clean_and_check(quick, each(1000, Int.max_value())).stop == :stalled
+}
+
+test "a map that can't be made clean still loses the tangles that can be cured" {
+  var sheet = copy six_squares
+  sheet.add_region(rectangle(0.0, 0.0, 1.0, 1.0), 2.0)
+  expect not resize_report(sheet, quick).tangled.is_empty()
+  map = sheet.clean_and_check(quick, Int.max_value())
+  expect map.stop == :stalled and map.report.tangled.is_empty()
+}
+
+test "rows of squares whose values differ widely come out clean, and keep their labels" {
+  set_time_limit(120s)
+  var rng = random.new(each(0..20))
+  sheet = squares(4, List.filled_by(12, _ => 50.0.pow(rng.float())), 1)
+  map = sheet.clean_and_check(Options { max_grid_size: 64 }, 10_000)
+  expect map.stop == :clean
+  for i, label in map.labels {
+    expect Sheet { vertices: map.after }.encloses(map.rings[i], label)
+  }
+}
+
+// Checks a map against the one that's only joined, which a limit of 0 passes gives.
+fn check_splits(map: NewMap, joined: NewMap) {
+  var is_joined = List.filled(map.before.size, true)
+  for i, ring in map.rings {
+    outline = joined.rings[i].outline(joined.before)
+    var next = 0
+    for k in ring.first..ring.first + ring.size {
+      is_joined[k] = next < outline.size and bits([outline[next]]) == bits([map.before[k]])
+      if is_joined[k] { next += 1 }
+    }
+
+    expect next == outline.size
+  }
+
+  // Each vertex is on its edge to within rounding, and is farther along than the one before it.
+  for edge in check_borders(map, is_joined) {
+    (from, to) = (edge[0], edge[edge.size - 1])
+    expect edge.is_sorted_by(point => point.distance(from))
+    for point in edge[1..edge.size - 1] {
+      closest = from.toward(to, point.distance(from) / to.distance(from))
+      expect point.distance(closest) <= 1e-14 * (from.x.hypot(from.y) + to.x.hypot(to.y))
+    }
+  }
+}
+
+test "the rules hold for any scribble, with any limit" (seed: Int) {
+  // Corners on a small lattice often lie on edges, and their outlines overlap and double back.
+  var rng = random.new(seed), sheet = Sheet {}
+  for ring in 0..4 {
+    outline = List.filled_by(rng.between(3, 5), _ => at(F64(rng.below(4)), F64(rng.below(4))))
+    if ring < 3 {
+      sheet.add_region(outline, 1.0 + 9.0 * rng.float())
+    } else {
+      sheet.add_ring(outline, 0, is_hole: rng.chance(0.5))
+    }
+  }
+
+  sheet.labels = List.filled_by(6, _ => at(3.0 * rng.float(), 3.0 * rng.float()))
+  (limit, distance) = (rng.between(20, 90), [0.0, 0.0, 0.3][rng.below(3)])
+  joined = sheet.clean(no_passes, limit, distance) catch problem {
+    expect problem is :no_area(_) | :bad_max_vertices
+    return
+  }
+
+  map = sheet.clean_and_check(Options { max_passes: 4, max_grid_size: 16 }, limit, distance)
+  check_splits(map, joined)
+  expect map.strayed == List.filled_by(6, i => i).filter(i => [0, 1, 2].any(region => {
+    own = map.rings.filter(ring => ring.region == region)
+    side_by_dots(sheet.labels[i], map.before, own) > 0
+      and side_by_dots(map.labels[i], map.after, own) < 0
+  }))
+}
+
+test "they hold for a map of any size and shape, and what the resize refuses is refused" (
+  seed: Int,
+) {
+  var rng = random.new(seed)
+  sheet = odd_map(edit rng)
+  options = Options { max_passes: rng.between(1, 4), max_grid_size: 16 }
+  distance = if rng.chance(0.5) { 0.0 } else { odd_size(edit rng) }
+  _ = resize_report(sheet, no_passes) catch reason {
+    _ = sheet.clean(options, 200, distance) catch problem {
+      expect problem == reason
+      return
+    }
+
+    panic("it should have been refused")
+  }
+
+  _ = sheet.clean_and_check(options, 200, distance) catch problem {
+    expect problem is :no_area(_) | :bad_value(_) | :bad_max_vertices
+  }
 }
