@@ -220,7 +220,6 @@ test "a limit that leaves no room gives the resize's own result, and says so" {
   expect six_squares.clean(Options {}, 23) fails :bad_max_vertices
 }
 
-// test_clean.c tries some of these limits on the default grid.
 test "every limit is kept, and is only blamed if a higher one would have gone on" {
   set_time_limit(120s)
   free = six_squares.clean(quick, Int.max_value())

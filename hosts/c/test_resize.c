@@ -118,7 +118,86 @@ static void test_null_pointers_of_an_empty_map(void) {
   cartogram_drop_Report(&result.ok);
 }
 
-int main(void) {
+static cartogram_NewMapOrProblem resize_cleanly(const Country *country, cartogram_VertexOptions vertex_options) {
+  cartogram_Options options = cartogram_default_options();
+  return cartogram_resize_cleanly(
+      (cartogram_PointSlice){country->vertices, country->vertex_count},
+      (cartogram_PointSlice){country->labels, country->ring_count},
+      (cartogram_RingSlice){country->rings, country->ring_count},
+      (cartogram_F64Slice){country->voters, country->district_count}, &options, &vertex_options);
+}
+
+static bool are_same(const cartogram_Point *one, const cartogram_Point *other, size_t count) {
+  return memcmp(one, other, count * sizeof(cartogram_Point)) == 0;
+}
+
+// Each ring has all of its own vertices in order, and the country that was passed is as it was.
+static void check_sources(const Country *original, const Country *passed, const cartogram_NewMap *map) {
+  CHECK(are_same(original->vertices, passed->vertices, original->vertex_count));
+  CHECK(are_same(original->labels, passed->labels, original->ring_count));
+  CHECK(map->rings.size == original->ring_count);
+  for (size_t i = 0; i < map->rings.size; i++) {
+    cartogram_Ring ring = map->rings.data[i];
+    int64_t next = original->rings[i].first;
+    for (int64_t k = ring.first; k < ring.first + ring.size; k++) {
+      if (!map->sources.data[k].is_some) continue;
+      CHECK(map->sources.data[k].value == next);
+      CHECK(are_same(&map->before.data[k], &original->vertices[next++], 1));
+    }
+    CHECK(next == original->rings[i].first + original->rings[i].size);
+  }
+}
+
+// These maps don't come out clean as they are, and may have up to `allowance` more vertices.
+static void test_cleaning(Maker make, int side, int pieces, double spread, int64_t allowance) {
+  Country original = make(side, pieces, spread), passed = make(side, pieces, spread);
+  int64_t limit = original.vertex_count + allowance;
+  cartogram_NewMapOrProblem result = resize_cleanly(&passed, (cartogram_VertexOptions){.max_vertices = limit});
+  CHECK(result.kind == cartogram_NewMapOrProblem_ok);
+  cartogram_NewMap *map = &result.ok;
+  CHECK(map->stop == cartogram_Stop_clean && map->strayed.size == 0 && map->report.tangled.size == 0);
+  CHECK(original.vertex_count < map->before.size && (int64_t)map->before.size <= limit);
+  check_sources(&original, &passed, map);
+
+  Country before = {original.district_count, original.ring_count, map->before.size,
+                    map->before.data, passed.labels, map->rings.data, original.voters};
+  Country after = before;
+  after.vertices = map->after.data;
+  after.labels = map->labels.data;
+  CHECK(check_errors(&before, &after, &map->report, 0.01) == 0);
+  check_borders(&before, &after);
+  check_rings(&before, &after);
+  check_tangles(&after, map->report.tangled);
+
+  cartogram_ReportOrProblem again = resize(&before, cartogram_default_options());
+  CHECK(again.kind == cartogram_ReportOrProblem_ok && again.ok.passes == map->report.passes);
+  CHECK(are_same(before.vertices, after.vertices, after.vertex_count));
+  CHECK(are_same(before.labels, after.labels, after.ring_count));
+  cartogram_drop_Report(&again.ok);
+  cartogram_drop_NewMap(map);
+  free_country(&original);
+  free_country(&passed);
+}
+
+static void test_refusals_of_cleaning(void) {
+  Country country = make_country(3, 4, 5);
+  cartogram_NewMapOrProblem result = resize_cleanly(&country, (cartogram_VertexOptions){.max_vertices = 143});
+  CHECK(result.kind == cartogram_NewMapOrProblem_failed && result.failed.kind == cartogram_Problem_bad_max_vertices);
+  result = resize_cleanly(&country, (cartogram_VertexOptions){.max_vertices = 144, .join_distance = NAN});
+  CHECK(result.kind == cartogram_NewMapOrProblem_failed && result.failed.kind == cartogram_Problem_bad_join_distance);
+  free_country(&country);
+
+  result = resize_cleanly(&(Country){0}, (cartogram_VertexOptions){0});
+  CHECK(result.kind == cartogram_NewMapOrProblem_ok && result.ok.stop == cartogram_Stop_clean);
+  cartogram_drop_NewMap(&result.ok);
+}
+
+int main(int argument_count, char **arguments) {
+  if (argument_count > 1 && strcmp(arguments[1], "--slow") == 0) {
+    test_cleaning(make_country, 56, 80, 100, 100000);  // 3,136 counties, with a million vertices
+    return 0;
+  }
+
   test_success(make_country, 7, 50, 70, 1e-6);   // 49 states, to a millionth
   test_success(make_country, 25, 24, 2, 0.01);   // 625 constituencies
   test_success(make_country, 56, 80, 10, 0.01);  // 3,136 counties, with a million vertices
@@ -130,4 +209,8 @@ int main(void) {
   test_district_with_one_voter();
   test_refusal();
   test_null_pointers_of_an_empty_map();
+  test_cleaning(make_country, 7, 2, 70, 400);     // 49 states, with two edges to a border
+  test_cleaning(make_country, 26, 2, 100, 5000);  // 676 constituencies
+  test_cleaning(make_rugged_country, 25, 4, 30, 20000);
+  test_refusals_of_cleaning();
 }
