@@ -24,28 +24,34 @@ static void draw(const Country *country, int left) {
 }
 
 int main(void) {
-  Country country = make_country(9, 24, 5);
-  puts("<svg xmlns='http://www.w3.org/2000/svg' viewBox='0 0 1500 650'"
-       " font-family='sans-serif' font-size='9' text-anchor='middle'>");
-  draw(&country, 75);
-
+  // These outlines are simplified, with two edges to a border, so they'd tangle as they are.
+  Country country = make_country(9, 2, 25);
   cartogram_Options options = cartogram_default_options();
-  cartogram_ReportOrProblem result = cartogram_resize(
-      (cartogram_MutablePointSlice){country.vertices, country.vertex_count},
-      (cartogram_MutablePointSlice){country.labels, country.district_count},
+  cartogram_NewMapOrProblem result = cartogram_resize_cleanly(
+      (cartogram_PointSlice){country.vertices, country.vertex_count},
+      (cartogram_PointSlice){country.labels, country.district_count},
       (cartogram_RingSlice){country.rings, country.district_count},
-      (cartogram_F64Slice){country.voters, country.district_count}, &options);
-  if (result.kind == cartogram_ReportOrProblem_failed) {
+      (cartogram_F64Slice){country.voters, country.district_count}, &options,
+      &(cartogram_VertexOptions){.max_vertices = 10000});
+  if (result.kind == cartogram_NewMapOrProblem_failed) {
     fprintf(stderr, "The map was refused, with problem %d.\n", result.failed.kind);
     free_country(&country);
     return 2;
   }
 
-  draw(&country, 825);
+  cartogram_NewMap *map = &result.ok;
+  Country resized = country;
+  resized.vertex_count = map->after.size;
+  resized.vertices = map->after.data;
+  resized.labels = map->labels.data;
+  resized.rings = map->rings.data;
+  puts("<svg xmlns='http://www.w3.org/2000/svg' viewBox='0 0 1500 650'"
+       " font-family='sans-serif' font-size='9' text-anchor='middle'>");
+  draw(&country, 75);
+  draw(&resized, 825);
   puts("</svg>");
 
-  cartogram_Report *report = &result.ok;
-  bool is_success = report->outcome == cartogram_Outcome_within_tolerance;
+  cartogram_Report *report = &map->report;
   for (size_t i = 0; i < report->errors.size; i++) {
     double error = report->errors.data[i];
     if (fabs(error) > options.tolerance) fprintf(stderr, "District %zu is off by %+.1f%%.\n", i, 100 * error);
@@ -53,9 +59,17 @@ int main(void) {
   for (size_t i = 0; i < report->tangled.size; i++) {
     fprintf(stderr, "District %d has a tangled border.\n", (int)report->tangled.data[i]);
   }
-  if (is_success) fprintf(stderr, "Every district is within %g%%.\n", 100 * options.tolerance);
+  for (size_t i = 0; i < map->strayed.size; i++) {
+    fprintf(stderr, "Label %d has left its district.\n", (int)map->strayed.data[i]);
+  }
 
-  cartogram_drop_Report(report);
+  bool is_clean = map->stop == cartogram_Stop_clean;
+  if (is_clean) {
+    fprintf(stderr, "Every district is within %g%%, with %zu vertices added.\n", 100 * options.tolerance,
+            map->after.size - country.vertex_count);
+  }
+
+  cartogram_drop_NewMap(map);
   free_country(&country);
-  return is_success ? 0 : 1;
+  return is_clean ? 0 : 1;
 }
