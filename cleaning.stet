@@ -55,6 +55,51 @@ export fn resize_cleanly(
   options: Options,
   vertex_options: VertexOptions,
 ) -> NewMap fails Problem {
+  // It's still the caller's map, and edges with the same ends have the same vertices added.
+  claim if succeeds {
+    any borders: Borders {
+      borders.makes(vertices, rings, result.before, result.sources, result.rings)
+    }
+  }
+
+  claim if succeeds { result.before.size <= vertex_options.max_vertices }
+
+  // The new map is resized exactly as `resize` would, so all of its claims hold too.
+  claim if succeeds {
+    spec again = resized(result.before, labels, result.rings, values, options)
+    identical(result.after, again.vertices)
+      and identical(result.labels, again.labels)
+      and identical(result.report, again.report)
+  }
+
+  // The strayed labels are those of the map that the caller gets back.
+  claim if succeeds {
+    result.strayed == strayed_labels(
+      find_strays(result.before, labels, result.after, result.labels, result.rings)
+    )
+  }
+
+  // It says clean exactly when the map is clean.
+  claim if succeeds {
+    (result.stop is :clean)
+      == ((every error in result.report.errors { error.abs() <= options.tolerance })
+        and result.report.tangled.is_empty()
+        and result.strayed.is_empty())
+  }
+
+  // Bad input is always refused. That the reason is the one that `resize` gives is only tested.
+  claim if succeeds {
+    (every point in vertices + labels { is_good_point(point) })
+      and (every ring in rings { is_good_ring(ring, vertices.size, values.size) })
+      and (every value in values { is_good_value(value) })
+      and 0.0 <= vertex_options.join_distance < F64.infinity()
+  }
+
+  claim if fails :bad_join_distance { not (0.0 <= vertex_options.join_distance < F64.infinity()) }
+
+  claim never panics except [off_the_grid]
+  claim terminates
+
   // The caller's own map is checked first, so that a refusal has the caller's indexes.
   _ = check_options(options)
   regions = Regions.new(vertices, labels, rings, values)
@@ -82,11 +127,17 @@ type Job {
 
 // Takes the joined borders and their trial, which it replaces with each better one.
 fn Job.split_until_clean(self, take borders: Borders, edit best: Trial) -> Stop {
+  proved require @has_tried(best)
+
+  claim @has_tried(best)
+  claim (result is :clean) == best.is_clean()
+
   if best.is_clean() { return :clean }
   if @options.max_passes == 0 { return :stalled }
 
   var trial = copy best, patience = Patience.new(@troubles(best), best.before.vertices.size)
   loop {
+    invariant @has_tried(best) and @has_tried(trial) and not best.is_clean()
     decreases @max_vertices - trial.before.vertices.size
 
     round = @cut_within_limit(borders, @wanted_cuts(trial)) else return :out_of_vertices
@@ -111,8 +162,15 @@ data Round { borders: Borders, layout: Layout, is_cut_short: Bool }
 
 // Makes as many of the first cuts as the limit allows, or returns none if it allows none of them.
 fn Job.cut_within_limit(self, borders: Borders, cuts: [Edge]) -> Round? {
+  claim if result is some(round) { @allows(round.layout) }
+
   var found: Round? = none, count = cuts.size, fitting = 0, too_many = cuts.size + 1
   loop {
+    invariant if found is some(round) { @allows(round.layout) }
+    invariant 0 <= fitting <= count < too_many <= cuts.size + 1
+    invariant fitting < count or too_many == fitting + 1
+    decreases too_many - fitting
+
     next = borders.split(cuts[..count])
     if next.lay_out(@vertices, @rings, @max_vertices) is some(layout) {
       found = Round { borders: next, layout, is_cut_short: count < cuts.size }
@@ -136,6 +194,19 @@ fn resized(
   values: [F64],
   options: Options,
 ) -> Resized fails Problem {
+  claim if succeeds {
+    result.vertices.size == vertices.size and result.labels.size == labels.size
+  }
+
+  claim if succeeds {
+    every ring in rings { ring.fits(vertices.size, result.report.errors.size) }
+  }
+
+  claim if succeeds {
+    (result.report.outcome is :within_tolerance)
+      == every error in result.report.errors { error.abs() <= options.tolerance }
+  }
+
   var moved = copy vertices, moved_labels = copy labels
   report = resize(edit moved, edit moved_labels, rings, values, options)
   Resized { vertices: moved, labels: moved_labels, report }
@@ -144,7 +215,33 @@ fn resized(
 // One choice of vertices, and how it came out.
 data Trial { before: Layout, after: Resized, strays: List<Stray> }
 
+// Says that a layout is the caller's map with some vertices added, and is within the limit.
+spec fn Job.allows(self, layout: Layout) -> Bool {
+  layout.vertices.size <= @max_vertices and any borders: Borders {
+    borders.makes(@vertices, @rings, layout.vertices, layout.sources, layout.rings)
+  }
+}
+
+// Says that a trial is of such a layout, and has its true results.
+spec fn Job.has_tried(self, trial: Trial) -> Bool {
+  Trial { before, after, strays } = trial
+  @allows(before)
+    and after.vertices.size == before.vertices.size
+    and after.labels.size == @labels.size
+    and (after.report.outcome is :within_tolerance)
+      == (every error in after.report.errors { error.abs() <= @options.tolerance })
+    and (every ring in before.rings { ring.fits(before.vertices.size, after.report.errors.size) })
+    and resized(before.vertices, @labels, before.rings, @values, @options) returns again
+    and identical(after, again)
+    and find_strays(before.vertices, @labels, after.vertices, after.labels, before.rings) returns _
+    and strays == find_strays(before.vertices, @labels, after.vertices, after.labels, before.rings)
+}
+
 fn Job.trial(self, take before: Layout) -> Trial fails Problem {
+  proved require @allows(before)
+
+  claim if succeeds { @has_tried(result) and identical(result.before, before) }
+
   after = resized(before.vertices, @labels, before.rings, @values, @options)
   strays = find_strays(before.vertices, @labels, after.vertices, after.labels, before.rings)
   Trial { before, after, strays }
@@ -171,6 +268,8 @@ fn Job.badness(self, trial: Trial) -> (Size, F64) {
 }
 
 fn Job.wanted_cuts(self, trial: Trial) -> List<Edge> {
+  proved require @has_tried(trial)
+
   Trial { before, after, strays } = trial
   crossed = Set.of(after.report.tangled + strays.map(stray => stray.region))
   var rings = List<MovedRing>()
@@ -196,8 +295,6 @@ fn moves(before: [Point], after: [Point]) -> List<Move> {
 }
 
 fn Trial.finish(take self, stop: Stop) -> NewMap {
-  var strayed: List<Int> = @strays.map(stray => stray.label)
-  strayed.dedup()
   NewMap {
     stop,
     before: @before.vertices,
@@ -205,7 +302,16 @@ fn Trial.finish(take self, stop: Stop) -> NewMap {
     sources: @before.sources,
     rings: @before.rings,
     labels: @after.labels,
-    strayed,
+    strayed: strayed_labels(@strays),
     report: @after.report,
   }
+}
+
+// A label that has left two regions is only listed once.
+fn strayed_labels(strays: [Stray]) -> List<Int> {
+  claim result.is_empty() == strays.is_empty()
+
+  var labels: List<Int> = strays.map(stray => stray.label)
+  labels.dedup()
+  labels
 }

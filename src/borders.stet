@@ -47,6 +47,9 @@ pub fn Borders.of(points: [Point], rings: [Ring]) -> Borders {
 
 // Returns the added vertices that a ring passes on its way from one of its own to the next.
 pub fn Borders.along(self, from: Point, to: Point) -> List<Point> {
+  claim identical(result, @passed(from, to))
+
+  if from == to { return [] }
   points = @added.get(Edge.between(from, to)) else return []
   if is_forward(from, to) { points } else { points.reversed() }
 }
@@ -91,32 +94,147 @@ pub data Layout { vertices: List<Point>, sources: List<Size?>, rings: List<Ring>
 pub fn Borders.lay_out(self, points: [Point], rings: [Ring], max_vertices: Int) -> Layout? {
   proved require every ring in rings { ring.is_within(points.size) }
 
+  claim if result is some(layout) {
+    layout.vertices.size <= max_vertices
+      and @makes(points, rings, layout.vertices, layout.sources, layout.rings)
+  }
+
   var layout = Layout { vertices: [], sources: [], rings: [] }
   var is_in_ring = List.filled(points.size, false)
-  for ring in rings {
-    (first, outline) = (layout.vertices.size, ring.outline(points))
-    has_edges = not is_collapsed(outline)
-    for i, from in outline {
-      is_in_ring[ring.first + i] = true
-      layout.push(from, ring.first + i)
-      if has_edges {
-        for point in @along(from, outline[(i + 1) % outline.size]) { layout.push(point, none) }
-      }
+  for done, ring in rings {
+    invariant @makes(points, rings[..done], layout.vertices, layout.sources, layout.rings)
 
-      if layout.vertices.size > max_vertices { return none }
-    }
-
-    layout.rings.push(Ring { ..ring, first, size: layout.vertices.size - first })
+    own = try @ring_with_added(points, ring, max_vertices - layout.vertices.size)
+    layout.rings.push(Ring { ..ring, first: layout.vertices.size, size: own.vertices.size })
+    layout.vertices.extend(own.vertices)
+    layout.sources.extend(own.sources)
+    is_in_ring[ring.first..ring.first + ring.size].fill(true)
   }
 
   for i, point in points {
+    invariant @makes(points, rings, layout.vertices, layout.sources, layout.rings)
+
     if not is_in_ring[i] { layout.push(point, i) }
   }
 
   if layout.vertices.size <= max_vertices { layout } else { none }
 }
 
-fn Layout.push(edit self, point: Point, source: Size?) {
+// Returns one ring's vertices and sources, or none if there's no room for them.
+fn Borders.ring_with_added(self, points: [Point], ring: Ring, room: Int) -> Layout? {
+  proved require ring.is_within(points.size)
+
+  claim if result is some(own) {
+    own.vertices.size <= max(room, 0)
+      and are_sourced(points, own.vertices, own.sources)
+      and identical(own.vertices, @filled(ring.outline(points), ring.size))
+  }
+
+  outline = ring.outline(points)
+  is_ignored = is_collapsed(outline)
+  var own = Layout { vertices: [], sources: [], rings: [] }
+  for i, from in outline {
+    invariant are_sourced(points, own.vertices, own.sources)
+    invariant identical(own.vertices, @filled(outline, i))
+
+    own.push(from, ring.first + i)
+    if not is_ignored {
+      added = @along(from, outline[(i + 1) % outline.size])
+      own.vertices.extend(added)
+      own.sources.grow_by(added.size, none)
+    }
+
+    if own.vertices.size > room { return none }
+  }
+
+  own
+}
+
+fn Layout.push(edit self, point: Point, source: Size) {
   @vertices.push(point)
   @sources.push(source)
+}
+
+// The rest of this file says, for claims, what a layout is.
+
+// Says that a new map is the caller's, with these borders' vertices added to its edges.
+pub spec fn Borders.makes(
+  self,
+  points: [Point],
+  rings: [Ring],
+  vertices: [Point],
+  sources: [Size?],
+  new_rings: [Ring],
+) -> Bool {
+  are_sourced(points, vertices, sources)
+    and new_rings.size == rings.size
+    and every i, ring in rings { @makes_ring(points, ring, vertices, new_rings[i]) }
+}
+
+spec fn Borders.makes_ring(
+  self,
+  points: [Point],
+  ring: Ring,
+  vertices: [Point],
+  new: Ring,
+) -> Bool {
+  new.region == ring.region
+    and new.is_hole == ring.is_hole
+    and 0 <= ring.first <= ring.first + ring.size <= points.size
+    and 0 <= new.first <= new.first + new.size <= vertices.size
+    and identical(
+      vertices[new.first..new.first + new.size],
+      @filled(points[ring.first..ring.first + ring.size], ring.size),
+    )
+}
+
+// Says that each vertex that has a source is that one of the caller's, bit for bit.
+spec fn are_sourced(points: [Point], vertices: [Point], sources: [Size?]) -> Bool {
+  sources.size == vertices.size and every i, source in sources {
+    if source is some(index) {
+      index < points.size and identical(vertices[i], points[index])
+    }
+  }
+}
+
+// Returns an outline's first vertices, each followed by those that were added to its edge.
+spec fn Borders.filled(self, outline: [Point], count: Int) -> [Point] {
+  if not (0 < count <= outline.size) { return [] }
+
+  (from, to) = (outline[count - 1], outline[count % outline.size])
+  @filled(outline, count - 1) + [from] + if has_edges(outline) { @passed(from, to) } else { [] }
+}
+
+spec fn has_edges(outline: [Point]) -> Bool {
+  first = outline.first() else return false
+  second = outline.first_where(point => point != first) else return false
+  any point in outline { point != first and point != second }
+}
+
+spec fn Borders.passed(self, from: Point, to: Point) -> [Point] {
+  if from == to { return [] }
+  points = @added.get(Edge.between(from, to)) else return []
+  if is_forward(from, to) { points } else { points.reversed() }
+}
+
+// Edges with the same two ends get the same vertices, in either direction. 0 and -0 are the same.
+pub proof fn borders_are_shared(borders: Borders, a: Point, b: Point, c: Point, d: Point) {
+  require a == c and b == d
+
+  claim identical(borders.passed(a, b), borders.passed(c, d))
+  claim identical(borders.passed(a, b), borders.passed(d, c).reversed())
+
+  same_bits(a.x, c.x)
+  same_bits(a.y, c.y)
+  same_bits(b.x, d.x)
+  same_bits(b.y, d.y)
+  prove Edge.between(a, b) == Edge.between(c, d)
+  prove a == b or is_forward(a, b) != is_forward(d, c)
+  prove a == b or Edge.between(a, b) == Edge.between(d, c)
+}
+
+proof fn same_bits(one: F64, other: F64) {
+  require one == other
+
+  claim (one + 0.0).bits() == (other + 0.0).bits()
 }

@@ -30,16 +30,15 @@ pub fn find_strays(
   strays.sorted_by(stray => stray.label)
 }
 
-// What a label sees of one region.
-data View {
-  // How often each ring, by its index, winds around the ground just above the label's right side.
-  windings: Map<Size, Int> = Map(),
-  spokes: List<Spoke> = [],
-}
+// One turn that a ring, given by its index, makes around some ground.
+data Lap { ring: Size, is_hole: Bool, is_reversed: Bool }
 
 // A piece of an edge, from a label that's on it to one of its ends. Stepping over it, toward the y
-// axis from the x axis, adds `change` to its ring's winding.
-data Spoke { end: Point, ring: Size, change: Int where -1 <= it <= 1 }
+// axis from the x axis, adds its lap.
+data Spoke { end: Point, lap: Lap }
+
+// What a label sees of one region. The laps are around the ground just above its right side.
+data View { label: Point, laps: List<Lap> = [], spokes: List<Spoke> = [] }
 
 // Takes a label and a region to the side that it's on. Those that are far apart are left out.
 fn sides(points: [Point], labels: [Point], rings: [Ring]) -> Map<(Size, Int), Side> {
@@ -55,7 +54,8 @@ fn sides(points: [Point], labels: [Point], rings: [Ring]) -> Map<(Size, Int), Si
       for label in tree.within(Bounds.of(from)
           .including(to)
           .including(Point { x: left, y: to.y })) {
-        views.get_or_insert((label, ring.region), View {}).add_edge(labels[label], i, from, to)
+        edit view = views.get_or_insert((label, ring.region), View { label: labels[label] })
+        view.add_edge(from, to, i, ring.is_hole)
       }
 
       from = to
@@ -63,34 +63,37 @@ fn sides(points: [Point], labels: [Point], rings: [Ring]) -> Map<(Size, Int), Si
   }
 
   var found = Map<(Size, Int), Side>()
-  for (label, region), view in take views {
-    found[(label, region)] = view.side(labels[label], rings)
-  }
-
+  for key, view in take views { found[key] = view.side() }
   found
 }
 
-fn View.add_edge(edit self, label: Point, ring: Size, from: Point, to: Point) {
-  turn = exact_turn(from, to, label)
-  if turn == 0 and Bounds.of(from).including(to).overlaps(Bounds.of(label)) {
-    if to != label { @spokes.push(Spoke { end: to, ring, change: 1 }) }
-    if from != label { @spokes.push(Spoke { end: from, ring, change: -1 }) }
-  } else if (from.y > label.y) != (to.y > label.y) and (turn > 0) == (to.y > from.y) {
-    @windings.get_or_insert(ring, 0) += turn
+fn View.add_edge(edit self, from: Point, to: Point, ring: Size, is_hole: Bool) {
+  lap = Lap { ring, is_hole, is_reversed: false }
+  turn = exact_turn(from, to, @label)
+  if turn == 0 and Bounds.of(from).including(to).overlaps(Bounds.of(@label)) {
+    if to != @label { @spokes.push(Spoke { end: to, lap }) }
+    if from != @label { @spokes.push(Spoke { end: from, lap: lap.opposite() }) }
+  } else if (from.y > @label.y) != (to.y > @label.y) and (turn > 0) == (to.y > from.y) {
+    add_lap(edit @laps, if turn > 0 { lap } else { lap.opposite() })
   }
+}
+
+fn Lap.opposite(self) -> Lap { Lap { ..self, is_reversed: not @is_reversed } }
+
+// Opposite laps cancel, so the only rings that are listed are those that wind around the ground.
+fn add_lap(edit laps: List<Lap>, lap: Lap) {
+  if laps.find(lap.opposite()) is some(i) { _ = laps.swap_remove(i) } else { laps.push(lap) }
 }
 
 // A label on an edge isn't always on a border, since two of a region's rings can meet there. So
 // this goes once around the label, and looks at the ground between each two spokes.
-fn View.side(take self, label: Point, rings: [Ring]) -> Side {
-  is_inside = is_covered(@windings, rings)
+fn View.side(take self) -> Side {
+  (label, is_inside) = (@label, is_covered(@laps))
   @spokes.sort_with((one, other) => comes_first(label, one.end, other.end))
   for i in 1..@spokes.size {
     (spoke, next) = (@spokes[i - 1], @spokes[i])
-    @windings.get_or_insert(spoke.ring, 0) += spoke.change
-    if comes_first(label, spoke.end, next.end) and is_covered(@windings, rings) != is_inside {
-      return :border
-    }
+    add_lap(edit @laps, spoke.lap)
+    if comes_first(label, spoke.end, next.end) and is_covered(@laps) != is_inside { return :border }
   }
 
   if is_inside { :inside } else { :outside }
@@ -106,7 +109,7 @@ fn is_in_first_half(center: Point, end: Point) -> Bool {
   end.y > center.y or (end.y == center.y and end.x < center.x)
 }
 
-fn is_covered(windings: Map<Size, Int>, rings: [Ring]) -> Bool {
-  windings.count((ring, winding) => winding != 0 and not rings[ring].is_hole)
-    > windings.count((ring, winding) => winding != 0 and rings[ring].is_hole)
+fn is_covered(laps: [Lap]) -> Bool {
+  rings = Set.of(laps)
+  rings.count(lap => not lap.is_hole) > rings.count(lap => lap.is_hole)
 }
