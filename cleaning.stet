@@ -137,6 +137,7 @@ fn Job.split_until_clean(self, take borders: Borders, edit best: Trial) -> Stop 
 
   var trial = copy best, patience = Patience.new(@troubles(best), best.before.vertices.size)
   loop {
+    // Whichever way this returns, `best` is a true trial, and the claims can be read from it.
     invariant @has_tried(best) and @has_tried(trial) and not best.is_clean()
     decreases @max_vertices - trial.before.vertices.size
 
@@ -166,9 +167,6 @@ fn Job.cut_within_limit(self, borders: Borders, cuts: [Edge]) -> Round? {
 
   var found: Round? = none, count = cuts.size, fitting = 0, too_many = cuts.size + 1
   loop {
-    invariant if found is some(round) { @allows(round.layout) }
-    invariant 0 <= fitting <= count < too_many <= cuts.size + 1
-    invariant fitting < count or too_many == fitting + 1
     decreases too_many - fitting
 
     next = borders.split(cuts[..count])

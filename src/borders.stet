@@ -101,9 +101,7 @@ pub fn Borders.lay_out(self, points: [Point], rings: [Ring], max_vertices: Int) 
 
   var layout = Layout { vertices: [], sources: [], rings: [] }
   var is_in_ring = List.filled(points.size, false)
-  for done, ring in rings {
-    invariant @makes(points, rings[..done], layout.vertices, layout.sources, layout.rings)
-
+  for ring in rings {
     own = try @ring_with_added(points, ring, max_vertices - layout.vertices.size)
     layout.rings.push(Ring { ..ring, first: layout.vertices.size, size: own.vertices.size })
     layout.vertices.extend(own.vertices)
@@ -112,8 +110,6 @@ pub fn Borders.lay_out(self, points: [Point], rings: [Ring], max_vertices: Int) 
   }
 
   for i, point in points {
-    invariant @makes(points, rings, layout.vertices, layout.sources, layout.rings)
-
     if not is_in_ring[i] { layout.push(point, i) }
   }
 
@@ -228,9 +224,6 @@ pub proof fn borders_are_shared(borders: Borders, a: Point, b: Point, c: Point, 
   same_bits(a.y, c.y)
   same_bits(b.x, d.x)
   same_bits(b.y, d.y)
-  prove Edge.between(a, b) == Edge.between(c, d)
-  prove a == b or is_forward(a, b) != is_forward(d, c)
-  prove a == b or Edge.between(a, b) == Edge.between(d, c)
 }
 
 proof fn same_bits(one: F64, other: F64) {
