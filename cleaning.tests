@@ -365,3 +365,20 @@ test "they hold for a map of any size and shape, and what the resize refuses is 
     expect problem is :no_area(_) | :bad_value(_) | :bad_max_vertices
   }
 }
+
+test "splitting a slanted border doesn't round the labels that are on it to one side" {
+  // These are all on borders, where they can't stray.
+  on_borders = List.filled_by(9, i => at(F64(i / 3) + F64(i % 3 + 1) / 4.0, 1.0))
+  slant = F64(each(1..8))
+  sheet = Sheet {
+    ..six_squares,
+    vertices: six_squares.vertices.map(point => at(7.0 * point.x, 7.0 * point.y + slant * point.x)),
+    labels: on_borders.map(point => at(7.0 * point.x, 7.0 * point.y + slant * point.x)),
+  }
+
+  map = sheet.clean_and_check(quick)
+  expect map.before.size > 24
+  for label in sheet.labels {
+    expect find_strays(map.before, [label], map.before, [at(-9.0, -9.0)], map.rings).is_empty()
+  }
+}

@@ -54,8 +54,8 @@ pub fn Borders.along(self, from: Point, to: Point) -> List<Point> {
   if is_forward(from, to) { points } else { points.reversed() }
 }
 
-// Cuts the edges that the map has by now into equal pieces, with a cut for each time that an edge
-// is listed.
+// Cuts the edges that the map has by now into about equal pieces, with a cut for each time that an
+// edge is listed, up to seven.
 pub fn Borders.split(self, cuts: [Edge]) -> Borders {
   by_edge = cuts.group_by(edge => edge)
   var next = copy self
@@ -79,8 +79,12 @@ pub fn Borders.split(self, cuts: [Edge]) -> Borders {
 // Spaces some points along an edge, the same in both directions. One that's too short gets fewer.
 fn points_between(from: Point, to: Point, count: Size) -> List<Point> {
   edge = Edge.between(from, to)
-  var points =
-    List.filled_by(count, i => edge.from().toward(edge.to(), F64(i + 1) / F64(count + 1)))
+
+  // Whole eighths keep round coordinates exact, so a label that's on a border stays on it.
+  var points = List.filled_by(count, i => {
+    edge.from().toward(edge.to(), (8.0 * F64(i + 1) / F64(count + 1)).round() / 8.0)
+  })
+
   points.retain(point => point != from and point != to)
   points.dedup()
   if is_forward(from, to) { points } else { points.reversed() }
