@@ -345,9 +345,8 @@ test "the rules hold for any scribble, with any limit" (seed: Int) {
   }))
 }
 
-test "they hold for a map of any size and shape, and what the resize refuses is refused" (
-  seed: Int,
-) {
+// Returns true if vertices were added to the map, and false if it was refused or got none.
+fn clean_odd_map(seed: Int) -> Bool {
   var rng = random.new(seed)
   sheet = odd_map(edit rng)
   options = Options { max_passes: rng.between(1, 4), max_grid_size: 16 }
@@ -355,15 +354,27 @@ test "they hold for a map of any size and shape, and what the resize refuses is 
   _ = resize_report(sheet, no_passes) catch reason {
     _ = sheet.clean(options, 200, distance) catch problem {
       expect problem == reason
-      return
+      return false
     }
 
     panic("it should have been refused")
   }
 
-  _ = sheet.clean_and_check(options, 200, distance) catch problem {
+  map = sheet.clean_and_check(options, 200, distance) catch problem {
     expect problem is :no_area(_) | :bad_value(_) | :bad_max_vertices
+    return false
   }
+
+  map.sources.has(none)
+}
+
+test "they hold for a map of any size, and what the resize refuses is refused" (seed: Int) {
+  _ = clean_odd_map(seed)
+}
+
+test "many of those maps get vertices, and aren't just refused" {
+  set_time_limit(120s)
+  expect List.filled_by(1500, seed => clean_odd_map(seed)).count(has_more => has_more) >= 150
 }
 
 test "splitting a slanted border doesn't round the labels that are on it to one side" {
