@@ -32,3 +32,6 @@
 - A ring that `resize` ignores comes back from `resize_cleanly` as it was. It joins nothing, and has no edges to split.
 - A label that begins on a region's border can't stray from it, and one that ends on it hasn't. An edge with the region's ground on both sides, or on neither, isn't a border. A label in two regions has strayed if it leaves either.
 - If several things are wrong, `resize_cleanly` gives the reason that `resize` would, and then looks at the join distance, the limit on vertices and the joined map, in that order.
+- The best map that `resize_cleanly` tried is the one with the fewest regions out of tolerance, tangled regions and strayed labels, added together, and then the one whose worst region is closest.
+- More vertices have stopped helping once that count hasn't fallen by a tenth in twelve rounds, where one that misses the tolerance counts as three, or while the map grew 32 times. They also have if splitting leaves a region too thin to measure.
+- A round that doesn't fit in the limit makes its most urgent splits, and is the last. A limit that's never reached changes nothing.

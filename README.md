@@ -1,6 +1,6 @@
 # cartogram
 
-A library for C that resizes a map, so that each region's area shows its value, such as its number of voters. It paints density onto a grid, lets it spread, and carries every vertex and label along with the flow, in place, until the areas are close enough. Projection, color and export are left to you, so pass coordinates that are already projected.
+A library for C that resizes a map, so that each region's area shows its value, such as its number of voters. It paints density onto a grid, lets it spread, and carries every vertex and label along with the flow, in place, until the areas are close enough. A second call first adds the vertices that a simplified map needs, so that it doesn't tangle. Projection, color and export are left to you, so pass coordinates that are already projected.
 
 ## Try it
 
@@ -8,7 +8,7 @@ A library for C that resizes a map, so that each region's area shows its value, 
     cc -O2 -iquote dist/c hosts/c/election.c dist/c/libcartogram.a -pthread -lm -o dist/election
     dist/election > dist/election.svg
 
-That draws a made-up election map, before and after. This smaller caller compiles in the same way:
+That draws a made-up election map, before and after `resize_cleanly`, which is described below. This smaller caller of `resize` compiles in the same way:
 
 ```c
 #include <stdio.h>
@@ -49,9 +49,58 @@ The report has each region's remaining error, and one of three outcomes. After t
 - `out_of_passes` means that a higher limit would have tried more passes, which may help.
 - `stalled` means that they stopped helping. A region that has to be tiny may need a finer grid, and a thin or tangled one may need more vertices. One grid covers the whole map, so an island that's thousands of map widths away stalls it too.
 
-**Look at `tangled` too.** No vertex is ever added, so an edge stays straight while the ground under it bends, and a border beside it can come to cross it. An islet can even pass right through it, or flip over. The report lists the regions where that happened, even after a success. Split their long edges, on both sides of the border, and start again from your original map. A second call on the result wouldn't list the tangles that it came with.
+**Look at `tangled` too.** `resize` never adds a vertex, so an edge stays straight while the ground under it bends, and a border beside it can come to cross it. An islet can even pass right through it, or flip over. The report lists the regions where that happened, even after a success. To cure them, give your original map to `resize_cleanly`. A second call on the result wouldn't list the tangles that it came with.
 
 On one core, 625 districts with 60,000 vertices took 0.1 s, and 3,136 with a million took 3 s. A region that has thousands of long edges crossing each other can take a minute to measure. The grid needs up to about 130 MB at the default size, and 6 GB and minutes at the largest. Running out of memory, or passing `vertices` and `labels` that overlap another argument, aborts the process unless the call is inside `cartogram_TRY`.
+
+## Adding the vertices that a map needs
+`resize_cleanly` takes the same map, changes nothing that you pass, and returns a new one. It tries to make that one *clean*: every region is within the tolerance, none is tangled, and no label has strayed. A label has strayed if it began strictly inside a region, and ends strictly outside it.
+
+```c
+#include <stdio.h>
+#include "cartogram.h"
+
+int main(void) {
+  // A square with two neighbors on its right. Only they have a vertex at (2, 1).
+  cartogram_Point vertices[] = {{0, 0}, {2, 0}, {2, 2}, {0, 2}, {2, 0}, {3, 0}, {3, 1}, {2, 1},
+                                {2, 1}, {3, 1}, {3, 2}, {2, 2}};
+  cartogram_Point labels[] = {{1, 1}, {2.5, 0.5}, {2.5, 1.5}};
+  cartogram_Ring rings[] = {{.first = 0, .size = 4, .region = 0}, {.first = 4, .size = 4, .region = 1},
+                            {.first = 8, .size = 4, .region = 2}};
+  double voters[] = {1000, 3000, 1000};
+
+  cartogram_Options options = cartogram_default_options();
+  cartogram_NewMapOrProblem result = cartogram_resize_cleanly(
+      (cartogram_PointSlice){vertices, 12}, (cartogram_PointSlice){labels, 3},
+      (cartogram_RingSlice){rings, 3}, (cartogram_F64Slice){voters, 3}, &options,
+      &(cartogram_VertexOptions){.max_vertices = 1000});
+  if (result.kind == cartogram_NewMapOrProblem_failed) return 2;  // result.failed says why.
+
+  cartogram_NewMap *map = &result.ok;
+  for (size_t i = 0; i < map->before.size; i++) {
+    cartogram_Point from = map->before.data[i], to = map->after.data[i];
+    printf("(%g, %g) moves to (%g, %g)%s.\n", from.x, from.y, to.x, to.y,
+           map->sources.data[i].is_some ? "" : ", and was added");
+  }
+  bool is_clean = map->stop == cartogram_Stop_clean;
+  cartogram_drop_NewMap(map);
+  return is_clean ? 0 : 1;
+}
+```
+
+| Vertex option | Default | Meaning |
+|-|-|-|
+| `max_vertices` | None | The most vertices in the new map. One that's too small for the joined map is refused as `bad_max_vertices` |
+| `join_distance` | 0 | How near a vertex has to be to an edge to be put into it, in the map's units. One that's negative or not finite is refused as `bad_join_distance` |
+
+First it joins: a ring's vertex that's within the join distance of an edge, and farther than that from its ends, is put into that edge. At 0 it has to be exactly on it, which rounding seldom allows on a slanted edge, so give such a map a small distance. Then it resizes the map, splits edges where that went wrong, and starts again, until the map is clean. With `max_passes` at 0 it only joins.
+
+The new map has its vertices `before` and `after` resizing, index for index, with its `rings`, the moved `labels`, the indexes of those that `strayed`, and the `report` of `resize`. Each ring has vertices of its own, ring after ring, and those in no ring come last. `sources` has each one's index in your list, or none if it was added. `stop` is one of three reasons. After the last two, you get the best map that it tried, which may be the one that's only joined.
+- `clean` is the only success.
+- `out_of_vertices` means that a higher limit would have tried more vertices, which may help.
+- `stalled` means that they stopped helping. If `report.outcome` is `out_of_passes`, allow more passes. If nearly every region is tangled, try a larger join distance.
+
+Each round costs a resize, and one that stalls is the slowest kind. On one core, 650 districts with one or two edges to a border took 0.2 to 11 s, and up to 45 s if their values differed by many thousands of times. 3,136 with a million vertices took 22 s. A join distance as wide as the map compares every vertex with every edge, which took 11 s for 60,000.
 
 ## What's proved
 These hold for every call of `resize`, unless memory runs out or its arguments overlap.
@@ -63,11 +112,21 @@ These hold for every call of `resize`, unless memory runs out or its arguments o
 - **Bad input is refused, and nothing has moved.** That covers a coordinate, a ring, a value or an option that's out of range. The reason is true, except for a region or a share that's too small to measure, where `no_area` and `bad_value` are only proved to name a region that exists. Accepting a good map is therefore only tested.
 - **It ends, and doesn't panic,** with one assumption: that rounding never puts a ring outside the grid that was laid around it. That's tested on a grid of every size, with maps from 1e-154 to 1e150 across, and a call that broke it would abort. The proof puts no limit on time.
 
+These hold for every call of `resize_cleanly`, unless memory runs out.
+- **It's still your map.** Each ring keeps its place, region and hole flag, begins with its first vertex, and has all of its vertices, bit for bit and in order. A vertex with an index in your list is that vertex.
+- **Its borders are still shared.** Edges of your map with the same two ends, in either direction, get the same added vertices. A ring that `resize` ignores gets none. That the same goes for edges that only match once they're joined is only tested.
+- **It's resized as `resize` would.** `resize` turns `before` into exactly the vertices, labels and report that come back, so all that's proved above holds for them.
+- **It keeps to your limit, and says `clean` exactly when** every error is within the tolerance, and `tangled` and `strayed` are empty. Those lists are worked out on the map that you get back. That they're right is only tested.
+- **A coordinate, a ring, a value or a join distance that's out of range is refused.** That the reason and the index are those that `resize` gives is only tested, and so is accepting a good map.
+- **It ends, and doesn't panic,** with the same assumption as `resize`.
+
 ## What's only tested or checked
 - Checked on every pass: one that would leave a region inside out, taking its rings together, or with too little area to measure, is undone. A single island can still flip if the rest of its region outweighs it, and is then listed in `tangled`.
 - Tested on generated maps of odd sizes and shapes, with holes, islands and labels: that the results are finite, and that the errors agree with the area that's drawn, even where rings are twisted.
 - Tested: that `stalled` is never said where a higher limit would try another pass, and that a map of 2.6 million vertices that's tall, wide or all islands takes under ten times as long to measure and search as a square one.
 - Tested from C, on up to 3,136 districts with lakes, enclaves, islands and a million vertices: that maps reach the tolerance, that no two vertices merge, and that each ring keeps its winding and its label. Neither of the last two is promised on every map, since an edge stays straight while the ground under it bends.
 - Tested against separate code: the painting (clipping), the diffusion (the heat equation), covered areas (strips, in Stet and in C), and the list of tangles (trying every pair of edges in Stet and in C, and every pair of rings in Stet).
+- Tested for `resize_cleanly`, against separate code: which vertices join, and in what order (whole numbers), and which labels have strayed (looking all around each).
+- Tested on generated maps: that vertices from splitting lie on their edges, that each of your vertices has its index, and that the new list is in the order described. Tested on examples: that a map that needs nothing gets nothing, the two reasons for stopping short, and that maps do come out clean, up to a million vertices. The search isn't promised to clean every map that could be cleaned.
 
-The main claims are at the top of `resize` in cartogram.stet. The tests are in the .tests files, and in hosts/c/test_resize.c and test_speed.c, which test/hosts.sh runs.
+The main claims are at the top of `resize` in cartogram.stet and `resize_cleanly` in cleaning.stet, and `borders_are_shared` is in src/borders.stet. The tests are in the .tests files, and in hosts/c/test_resize.c and test_speed.c, which test/hosts.sh runs. slow/million.sh cleans the largest map.

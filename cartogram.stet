@@ -25,7 +25,7 @@ pub data Report {
   errors: List<F64>,
   // The regions, in order, with a border that has come to cross another, or a ring that has flipped
   // or passed wholly into or out of another. That can happen beside a long straight edge, whatever
-  // the outcome. The cure is to give that edge more vertices, and start again from the first map.
+  // the outcome. The cure is to give the first map to `resize_cleanly`, which adds vertices.
   tangled: List<Int>,
   // The number of passes that were tried, including any that were undone.
   passes: Int,
