@@ -1,7 +1,6 @@
 // Keeps the vertices that have been added to a map's edges. They're kept once for each pair of
 // ends, so both sides of a border can only ever get the same ones.
 
-import arrays
 import ./geometry { Point, Ring, is_collapsed }
 
 // An edge, whichever way it's walked. It holds the bits of its ends, so that it can be a key.
@@ -9,10 +8,11 @@ pub type Edge { bits: [u64; 4] }
 
 pub fn Edge.between(one: Point, other: Point) -> Edge {
   (from, to) = if is_forward(one, other) { (one, other) } else { (other, one) }
-
-  // Adding 0 turns -0 into 0, which is the same place.
-  Edge { bits: arrays.map([from.x, from.y, to.x, to.y], value => (value + 0.0).bits()) }
+  Edge { bits: [bits_of(from.x), bits_of(from.y), bits_of(to.x), bits_of(to.y)] }
 }
+
+// Adding 0 turns -0 into 0, which is the same place.
+fn bits_of(coordinate: F64) -> u64 { (coordinate + 0.0).bits() }
 
 fn is_forward(from: Point, to: Point) -> Bool {
   from.x < to.x or (from.x == to.x and from.y < to.y)
@@ -233,5 +233,5 @@ pub proof fn borders_are_shared(borders: Borders, a: Point, b: Point, c: Point, 
 proof fn same_bits(one: F64, other: F64) {
   require one == other
 
-  claim (one + 0.0).bits() == (other + 0.0).bits()
+  claim bits_of(one) == bits_of(other)
 }

@@ -1,6 +1,5 @@
 // Points, and the closed outlines that run through them.
 
-import arrays
 import math { exact_dot }
 
 pub data Point { x: F64, y: F64 }
@@ -82,7 +81,8 @@ pub fn exact_turn(a: Point, b: Point, c: Point) -> Int {
 // Scales by a power of two, which loses no digits, so that a tiny area isn't rounded to 0.
 fn magnified(values: [F64; 3]) -> [F64; 3] {
   (_, exponent) = max(values[0].abs(), max(values[1].abs(), values[2].abs())).frexp()
-  arrays.map(values, value => value.ldexp(500 - exponent))
+  shift = 500 - exponent
+  [values[0].ldexp(shift), values[1].ldexp(shift), values[2].ldexp(shift)]
 }
 
 // The smallest upright rectangle around some points.
