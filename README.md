@@ -100,7 +100,7 @@ The new map has its vertices `before` and `after` resizing, index for index, wit
 - `out_of_vertices` means that a higher limit would have tried more vertices, which may help.
 - `stalled` means that they stopped helping. If `report.outcome` is `out_of_passes`, allow more passes. If nearly every region is tangled, try a larger join distance.
 
-Each round costs a resize, and one that stalls is the slowest kind. On one core, 650 districts with one or two edges to a border took 0.2 to 11 s, and up to 45 s if their values differed by many thousands of times. 3,136 with a million vertices took 22 s. A join distance as wide as the map compares every vertex with every edge, which took 11 s for 60,000.
+Each round costs a resize, and one that stalls is the slowest kind. On one core, 650 districts with one or two edges to a border took 0.2 to 20 s, and up to 45 s if their values differed by thousands of times. 3,136 with a million vertices took 22 s. A join distance as wide as the map compares every vertex with every edge, which took 11 s for 60,000.
 
 ## What's proved
 These hold for every call of `resize`, unless memory runs out or its arguments overlap.
