@@ -1,13 +1,12 @@
 # Notes
 
 ## Open questions about the spec
-- **Which map does a label begin on, for `resize_cleanly`?** I took the one that comes back as `before`, so that the result can be checked by itself. It only differs from the caller's for a label that's within the join distance of a border, or within rounding of it.
-- **Why did it stop, if the limit on passes is 0 and the map isn't clean?** The ticket has three reasons, and a higher limit on vertices wouldn't change anything, so it says that more vertices stopped helping.
+- **What if the passes reach the tolerance, and rounding to the step then takes a region out of it?** It can't be a success (rules 4 and 5), and a higher limit on passes wouldn't change anything, so it says `stalled`. It takes no more passes, so that the map is always the one that a step of 0 gives, rounded. More passes could sometimes win the success back. Would you rather have those, or an outcome of its own?
 
 ## Rules that must always hold
 1. **Borders stay joined.** Vertices that were identical are still exactly identical afterward, and so is a label that sat on one.
 2. **My outlines are still my outlines.** `resize` never changes the number or order of vertices. In the map that `resize_cleanly` makes, each of my rings has all of its vertices, bit for bit and in order.
-3. **The map never folds.** A step that would turn a grid cell inside out is shortened or refused.
+3. **The map never folds.** A step of the flow that would turn a grid cell inside out is shortened or refused.
 4. **Success means success.** It's claimed only when every region is within the area tolerance.
 5. **The errors are true.** Each region's reported error is that of the ground that it covers on the map that I got back, whether or not it succeeded.
 6. **Bad input costs me nothing.** It's refused with a reason, and my map is left as it was.
@@ -15,6 +14,8 @@
 8. **Added vertices keep borders shared.** Edges with the same two ends, as given or once joined, in either direction, get exactly the same added vertices.
 9. **The new map is resized as any other is.** Giving it to `resize`, with my labels, values and options, yields exactly the vertices, labels and report that `resize_cleanly` returned.
 10. **Clean means clean.** `resize_cleanly` says so exactly when every region is within the tolerance, none is tangled, and no label has strayed. It never exceeds my limit on vertices.
+11. **The map is on my step.** With a step, every resized coordinate that comes back is a multiple of it, whatever the outcome. The map before resizing isn't rounded.
+12. **A step of 0 changes nothing.** Every answer is, bit for bit, what it was before there was a step.
 
 ## Other rules that a user would notice
 - A value of zero is refused. The tool can leave that region's rings out, and its vertices are then carried along like the sea.
@@ -25,13 +26,17 @@
 - An area, a target or a share of the values that's under about 2e-308 is refused, since a float that small has lost digits. So is a region that's under about 2e-317 wide.
 - Regions that overlap are accepted, and each is measured by itself.
 - Edges that only touch aren't `tangled`, even where one border passes through the other exactly at a vertex. Nor are two edges that already crossed, or a ring that has passed into or out of another while touching it.
-- A map with no regions succeeds, and nothing moves. So does one that's already within the tolerance.
+- A map with no regions succeeds, and nothing moves. One that's already within the tolerance takes no pass. With a step, both are still rounded.
 - A pass is undone if it would leave a region inside out, or with so little area that it would be refused as input.
+- Rounding to the step is never undone or refused. A region that it flattens has an error of -1, and a ring that it flips is `tangled`. If it brings every region within the tolerance, that's a success, however the passes ended.
+- A bad step is the reason if the other three options are good, whatever is wrong with the map.
 - When passes first stop helping, the worst regions are no longer pushed, so that the rest can still be fitted. Then they all get one more round of passes, before the map is called `stalled`.
 - Joining is judged once, on the map as given, so a vertex that's only near an edge that joining made isn't put into it. At a distance of 0 a vertex has to be exactly on the edge, with no allowance for rounding. 0 and -0 are the same coordinate.
 - A ring that `resize` ignores comes back from `resize_cleanly` as it was. It joins nothing, and has no edges to split.
+- A label begins on the map that comes back as `before`, and not on the caller's.
 - A label that begins on a region's border can't stray from it, and one that ends on it hasn't. An edge with the region's ground on both sides, or on neither, isn't a border. A label in two regions has strayed if it leaves either.
 - If several things are wrong, `resize_cleanly` gives the reason that `resize` would, and then looks at the join distance, the limit on vertices and the joined map, in that order.
 - The best map that `resize_cleanly` tried is the one with the fewest regions out of tolerance, tangled regions and strayed labels, added together, and then the one whose worst region is closest.
 - More vertices have stopped helping once that count hasn't fallen by a tenth in twelve rounds, where one that misses the tolerance counts as three, or while the map grew 32 times. They also have if splitting leaves a region too thin to measure.
+- With a limit of 0 passes, a map that isn't clean says that more vertices stopped helping.
 - A round that doesn't fit in the limit makes its most urgent splits, and is the last. A limit that's never reached changes nothing.
