@@ -6,17 +6,21 @@ import ./src/frame { GridSize, off_the_grid }
 import ./src/geometry { Point, Ring, stay_joined }
 import ./src/problem { Problem }
 import ./src/regions { Regions }
-import ./src/route { carried_nowhere, were_carried }
+import ./src/rounding { are_rounded, is_valid_step, round_to_step }
+import ./src/route { carried_nowhere, were_carried, were_carried_and_rounded }
 import ./src/solver { Outcome, solve }
 import ./src/tangles { tangled_regions }
 
 pub data Options {
   // How far a region's area may be from its target, where 0.01 is 1%. It's finite and not negative.
   tolerance: F64 = 0.01,
-  // The most times that density is painted and spread. With 0, the map is only measured.
+  // The most times that density is painted and spread. With 0, the map isn't resized.
   max_passes: Int = 100,
   // The most grid cells along the map's longer side, from 16 to 8,192.
   max_grid_size: Int = 1024,
+  // Each resized coordinate is rounded to the nearest multiple of this, in the map's units, and the
+  // report is of the rounded map. It's from 1e-100 to 1e100, or 0 for no rounding.
+  step: F64 = 0.0,
 }
 
 pub data Report {
@@ -26,6 +30,7 @@ pub data Report {
   // The regions, in order, with a border that has come to cross another, or a ring that has flipped
   // or passed wholly into or out of another. That can happen beside a long straight edge, whatever
   // the outcome. The cure is to give the first map to `resize_cleanly`, which adds vertices.
+  // Rounding can do it too, and then it may take a finer step.
   tangled: List<Int>,
   // The number of passes that were tried, including any that were undone.
   passes: Int,
@@ -46,8 +51,12 @@ export fn resize(
   // Borders stay joined, and a label that sat on a vertex still does.
   claim stay_joined(old vertices + old labels, vertices + labels)
 
-  // Some one series of steps, none of which folds, takes each vertex and label to where it ends.
-  claim were_carried(old vertices + old labels, vertices + labels)
+  // Some one series of steps, none of which folds, takes each vertex and label to where it ends,
+  // or with a step, to where it's rounded from.
+  claim if options.step == 0.0 { were_carried(old vertices + old labels, vertices + labels) }
+  claim if succeeds {
+    were_carried_and_rounded(old vertices + old labels, vertices + labels, options.step)
+  }
 
   // Success is claimed exactly when every region is within the tolerance.
   claim if succeeds { result.errors.size == values.size }
@@ -68,7 +77,7 @@ export fn resize(
   claim if succeeds { 0 <= result.passes <= options.max_passes }
   claim if succeeds and result.outcome is :out_of_passes { result.passes == options.max_passes }
 
-  // A map that's already close enough takes no pass, and without a pass nothing moves.
+  // A map that's already close enough takes no pass, and without a pass it's only rounded.
   claim if succeeds {
     spec errors =
       Regions.new(old vertices, old labels, rings, values).errors(old vertices + old labels)
@@ -76,7 +85,8 @@ export fn resize(
   }
 
   claim if succeeds and result.passes == 0 {
-    identical(vertices, old vertices) and identical(labels, old labels)
+    are_rounded(old vertices, vertices, options.step)
+      and are_rounded(old labels, labels, options.step)
   }
 
   // Bad input is always refused.
@@ -86,6 +96,7 @@ export fn resize(
       and (every value in values { is_good_value(value) })
       and 0.0 <= options.tolerance < F64.infinity()
       and 16 <= options.max_grid_size <= 8192
+      and is_good_step(options.step)
   }
 
   // The reason is true. Whether a region or its share is too small to measure is only tested.
@@ -103,6 +114,7 @@ export fn resize(
   claim if fails :bad_tolerance { not (0.0 <= options.tolerance < F64.infinity()) }
   claim if fails :bad_max_passes { options.max_passes < 0 }
   claim if fails :bad_max_grid_size { not (16 <= options.max_grid_size <= 8192) }
+  claim if fails :bad_step { not is_good_step(options.step) }
   claim not fails :bad_join_distance and not fails :bad_max_vertices
 
   // Input that's refused is left as it was.
@@ -119,7 +131,14 @@ export fn resize(
   regions = Regions.new(vertices, labels, rings, values)
 
   var points = vertices + labels
-  solution = solve(edit points, regions, options.tolerance, options.max_passes, max_grid_size)
+  var solution = solve(edit points, regions, options.tolerance, options.max_passes, max_grid_size)
+
+  // Rounding changes areas and can make borders cross, so it comes before the map is judged.
+  if options.step != 0.0 {
+    round_to_step(edit points, options.step)
+    solution = solution.with_errors(regions.errors(points), options.tolerance)
+  }
+
   tangled = tangled_regions(vertices, points, regions.rings)
   vertices.copy_from(points[..vertices.size])
   labels.copy_from(points[vertices.size..])
@@ -130,7 +149,9 @@ export fn resize(
 fn check_options(options: Options) -> GridSize fails Problem {
   if not (options.tolerance >= 0.0 and options.tolerance.is_finite()) { fail :bad_tolerance }
   if options.max_passes < 0 { fail :bad_max_passes }
-  GridSize.of(options.max_grid_size) else fail :bad_max_grid_size
+  max_grid_size = GridSize.of(options.max_grid_size) else fail :bad_max_grid_size
+  if not is_valid_step(options.step) { fail :bad_step }
+  max_grid_size
 }
 
 spec fn is_good_point(point: Point) -> Bool {
@@ -138,6 +159,8 @@ spec fn is_good_point(point: Point) -> Bool {
 }
 
 spec fn is_good_value(value: F64) -> Bool { 0.0 < value < F64.infinity() }
+
+spec fn is_good_step(step: F64) -> Bool { step == 0.0 or (step >= 1e-100 and step <= 1e100) }
 
 spec fn is_good_ring(ring: Ring, vertex_count: Int, region_count: Int) -> Bool {
   ring.first >= 0

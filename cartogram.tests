@@ -38,6 +38,23 @@ fn squares(columns: Int, values: [F64], pieces: Size = 8) -> Sheet {
   sheet
 }
 
+fn bits(points: [Point]) -> List<(u64, u64)> {
+  points.map(point => (point.x.bits(), point.y.bits()))
+}
+
+fn rectangles(regions: [([F64; 4], F64)]) -> Sheet {
+  var sheet = Sheet {}
+  for ([left, bottom, right, top], value) in regions {
+    sheet.add_region(rectangle(left, bottom, right, top), value)
+  }
+
+  sheet
+}
+
+fn resize_report(take sheet: Sheet, options: Options = Options {}) -> Report {
+  sheet.resize(options)
+}
+
 // Rounds only once, and uses none of the library's code. The sign says how the ring winds.
 fn Sheet.ring_area(self, ring: Ring) -> F64 {
   var twice_area = ExactSum.new()
@@ -91,7 +108,17 @@ fn Sheet.encloses(self, ring: Ring, point: Point) -> Bool {
 fn Sheet.resize_and_check(edit self, options: Options = quick) -> Report {
   before = copy self
   report = @resize(options)
+  @check_result(before, report, options)
+  for region in 0..@values.size {
+    expect @rings.filter(ring => ring.region == region).sum(ring => @upright_area(ring, before))
+      > 0.0
+  }
 
+  report
+}
+
+// Checks the rules that hold even on a map that's been rounded, which can flatten a region.
+fn Sheet.check_result(self, before: Sheet, report: Report, options: Options) {
   (was, now) = (before.vertices + before.labels, @vertices + @labels)
   for i, point in now {
     expect point.x.is_finite() and point.y.is_finite()
@@ -105,15 +132,9 @@ fn Sheet.resize_and_check(edit self, options: Options = quick) -> Report {
     expect ratio.is_near(1.0 + error, 1e-7 * (1.0 + ratio))
   }
 
-  for region in 0..@values.size {
-    expect @rings.filter(ring => ring.region == region).sum(ring => @upright_area(ring, before))
-      > 0.0
-  }
-
   is_close = report.errors.all(error => error.abs() <= options.tolerance)
   expect (report.outcome is :within_tolerance) == is_close
   expect report.passes <= options.max_passes
-  report
 }
 
 test "regions take the areas of their values, and keep their labels" {
@@ -502,4 +523,176 @@ test "a pass that would leave a region too thin to measure is undone" {
   sheet.add_region([at(1.0, 6e-30), at(6.0, 6e-30), at(6.0, 0.0)], 1.0)
   sheet.add_region([at(5.0, 3e-30), at(5.0, 7e-30), at(4.0, 2e-30)], 1e4)
   expect sheet.resize_and_check().outcome == :stalled
+}
+
+// Resizes a map with a step, and checks that it's the map with no step, rounded and judged again.
+fn Sheet.resize_to_step(edit self, step: F64, options: Options = Options {}) -> Report {
+  before = copy self
+  var plain = copy self
+  plain_report = plain.resize(options)
+  report = @resize(Options { ..options, step })
+  @check_result(before, report, options)
+
+  expect bits(@vertices + @labels)
+    == bits((plain.vertices + plain.labels).map(p => at(on_step(p.x, step), on_step(p.y, step))))
+  expect report.passes == plain_report.passes
+  if report.outcome is not :within_tolerance {
+    expect (report.outcome is :out_of_passes) == (plain_report.outcome is :out_of_passes)
+  }
+
+  report
+}
+
+fn on_step(coordinate: F64, step: F64) -> F64 {
+  steps = coordinate.abs() / step
+  whole = steps.floor() + if steps - steps.floor() >= 0.5 { 1.0 } else { 0.0 }
+  if whole == 0.0 { 0.0 } else { whole.copysign(coordinate) * step }
+}
+
+fn are_multiples(points: [Point], step: F64) -> Bool {
+  points.all(point => point.x.floor_mod(step) == 0.0 and point.y.floor_mod(step) == 0.0)
+}
+
+const two_squares = squares(2, [1000.0, 3000.0], 1)
+
+test "a map comes back on the step, even if it runs out of passes" {
+  (max_passes, outcome) = each((100, Outcome.within_tolerance), (1, Outcome.out_of_passes))
+  var sheet = copy two_squares
+  expect sheet.resize_to_step(1.0 / 1024.0, Options { max_passes }).outcome == outcome
+  expect are_multiples(sheet.vertices + sheet.labels, 1.0 / 1024.0)
+}
+
+test "with a step of 0, the answer is the one from before there was a step" {
+  var sheet = copy two_squares
+  report = sheet.resize(each(default_options(), Options { step: 0.0 }, Options { step: -0.0 }))
+  errors = [0.0049013119997087795, -0.0026054930802897891].list()
+  expect report == Report { outcome: :within_tolerance, errors, tangled: [], passes: 5 }
+  expect sheet.vertices + sheet.labels == [
+    at(0.0011955309496848223, 0.11813665612446138),
+    at(0.59155610747375487, 0.030772204019607837),
+    at(0.59155610747376564, 0.9692277959803921),
+    at(0.0011955309497402229, 0.88186334387553256),
+    at(0.59155610747375487, 0.030772204019607837),
+    at(2.007114798573014, -0.087663571213840344),
+    at(2.007114798573018, 1.0876635712138329),
+    at(0.59155610747376564, 0.9692277959803921),
+    at(0.26282638537158853, 0.49999999999999489),
+    at(1.2775204568493612, 0.49999999999999806),
+  ]
+}
+
+test "with a step of 0, even -0 is left as it was" {
+  var sheet = Sheet { labels: [at(-0.0, 0.3)] }
+  _ = sheet.resize(Options { step: each(0.0, -0.0) })
+  expect bits(sheet.labels) == bits([at(-0.0, 0.3)])
+}
+
+test "a map in meters is rounded to tens" {
+  var sheet = rectangles([([5e5, 4e6, 6e5, 4.1e6], 1000.0), ([6e5, 4e6, 7e5, 4.1e6], 3000.0)])
+  expect sheet.resize_to_step(10.0).outcome == :within_tolerance
+  expect are_multiples(sheet.vertices, 10.0)
+}
+
+const equal_squares = rectangles([([0.0, 0.0, 4.0, 4.0], 1.0), ([4.0, 0.0, 8.0, 4.0], 1.0)])
+
+test "labels and vertices in no ring are rounded, with halves away from zero" {
+  var sheet = Sheet { ..equal_squares, labels: [at(1.25, 2.2), at(6.74, 1.75)] }
+  sheet.vertices.extend([at(-0.2, -1.25), at(9.1, 0.25)])
+  report = sheet.resize_to_step(0.5)
+  expect (report.outcome, report.passes) == (:within_tolerance, 0)
+  expect bits(sheet.vertices) == bits(equal_squares.vertices + [at(0.0, -1.5), at(9.0, 0.5)])
+  expect sheet.labels == [at(1.5, 2.0), at(6.5, 2.0)]
+}
+
+const off_the_step = rectangles([([0.25, 0.25, 4.25, 4.25], 1.0), ([4.25, 0.25, 8.25, 4.25], 1.0)])
+
+test "a map that takes no pass is still rounded" {
+  var sheet = copy off_the_step
+  report = sheet.resize_to_step(1.0, Options { max_passes: each(0, 100) })
+  expect (report.outcome, report.passes) == (:within_tolerance, 0)
+  expect sheet == equal_squares
+}
+
+test "a map that rounding takes out of the tolerance isn't a success" {
+  var sheet = rectangles([([0.0, 0.0, 1.25, 1.0], 1.0), ([1.25, 0.0, 2.5, 1.0], 1.0)])
+  report = sheet.resize_to_step(1.0, Options { max_passes: each(0, 100) })
+  expect (report.outcome, report.passes) == (:stalled, 0)
+  expect report.errors[0].is_near(-0.2, 1e-15) and report.errors[1].is_near(0.6, 1e-15)
+
+  var resized = copy two_squares
+  expect resized.resize_to_step(0.2).outcome == :stalled
+}
+
+test "one that it brings within the tolerance is" {
+  var sheet = rectangles([([0.0, 0.0, 1.25, 1.0], 1.0), ([1.25, 0.0, 2.0, 1.0], 1.0)])
+  report = sheet.resize_to_step(1.0, Options { max_passes: 0 })
+  expect report.outcome == :within_tolerance and report.errors == [0.0, 0.0]
+}
+
+test "a region that rounding flattens has lost all of its area" {
+  var sheet = copy two_squares
+  report = sheet.resize_to_step(each(10.0, 1e100))
+  expect report.outcome == :stalled and report.errors == [-1.0, -1.0]
+}
+
+test "borders that rounding makes cross are tangled" {
+  // The tip is just above the slanted edge, and is rounded to below it.
+  var sheet = Sheet {}
+  sheet.add_region([at(0.0, 0.0), at(400.0, 0.0), at(400.0, 101.0)], 20200.0)
+  sheet.add_region([at(100.0, 25.4), at(200.0, 200.0), at(0.0, 200.0)], 17460.0)
+  expect resize_report(sheet).tangled.is_empty()
+  report = sheet.resize_to_step(1.0)
+  expect report.outcome == :within_tolerance and report.tangled == [0, 1]
+}
+
+test "so is an islet that it flips" {
+  var sheet = copy equal_squares
+  sheet.add_ring([at(0.0, 6.4), at(2.0, 6.51), at(4.0, 6.7)], 1)
+  expect resize_report(sheet).tangled.is_empty()
+  expect sheet.resize_to_step(1.0).tangled == [1]
+}
+
+const bad_steps = [-1.0, F64.nan(), F64.infinity(), 1e-101, 1e101]
+
+test "a bad step is refused, after the other options and before the map" {
+  var sheet = copy two_squares
+  step = each(bad_steps)
+  expect sheet.resize(Options { step }) fails :bad_step
+  expect sheet.resize(Options { step, tolerance: -1.0 }) fails :bad_tolerance
+  expect sheet.resize(Options { step, max_passes: -1 }) fails :bad_max_passes
+  expect sheet.resize(Options { step, max_grid_size: 15 }) fails :bad_max_grid_size
+  expect sheet == two_squares
+  sheet.values[1] = 0.0
+  expect sheet.resize(Options { step }) fails :bad_step
+}
+
+test "the smallest step is accepted" {
+  var sheet = copy two_squares
+  expect sheet.resize_to_step(1e-100, quick).outcome == :within_tolerance
+}
+
+// Returns a step that's usually between the size of a map and a ten-thousandth of that.
+fn odd_step(sheet: Sheet, edit rng: Rng) -> F64 {
+  width = sheet.vertices[0].distance(sheet.vertices[1])
+  step = if rng.chance(0.8) { width * 1e-4.pow(rng.float()) } else { odd_size(edit rng) }
+  step.clamp(1e-100, 1e100)
+}
+
+// Returns false if the map was refused.
+fn round_odd_map(seed: Int) -> Bool {
+  var rng = random.new(seed)
+  var sheet = odd_map(edit rng)
+  options = Options { max_passes: rng.below(4), max_grid_size: 16 }
+  step = odd_step(sheet, edit rng)
+  _ = resize_report(sheet, options) catch _ { return false }
+  _ = sheet.resize_to_step(step, options)
+  true
+}
+
+test "a map of any size and shape is rounded to any step, and its errors are true" (seed: Int) {
+  _ = round_odd_map(seed)
+}
+
+test "many of those maps are rounded, and not just refused" {
+  expect List.filled_by(2000, seed => round_odd_map(seed)).count(was_rounded => was_rounded) >= 250
 }

@@ -11,10 +11,6 @@ fn Sheet.clean(
   resize_cleanly(@vertices, @labels, @rings, @values, options, vertex_options)
 }
 
-fn bits(points: [Point]) -> List<(u64, u64)> {
-  points.map(point => (point.x.bits(), point.y.bits()))
-}
-
 // Adds the vertices that a map needs, and checks the rules that hold however that ends.
 fn Sheet.clean_and_check(
   self,
@@ -92,20 +88,7 @@ fn places(points: [Point]) -> List<(u64, u64)> {
   bits(points.map(point => at(point.x + 0.0, point.y + 0.0)))
 }
 
-fn rectangles(regions: [([F64; 4], F64)]) -> Sheet {
-  var sheet = Sheet {}
-  for ([left, bottom, right, top], value) in regions {
-    sheet.add_region(rectangle(left, bottom, right, top), value)
-  }
-
-  sheet
-}
-
 const no_passes = Options { max_passes: 0 }
-
-fn resize_report(take sheet: Sheet, options: Options = Options {}) -> Report {
-  sheet.resize(options)
-}
 
 test "a map that needs nothing is resized just as it is" {
   var sheet = squares(2, [1000.0, 3000.0], 1)

@@ -18,3 +18,5 @@ pub type Problem =
   | bad_join_distance
   // The joined map has more vertices than the limit.
   | bad_max_vertices
+  // The step isn't 0, or a number from 1e-100 to 1e100.
+  | bad_step

@@ -1,6 +1,7 @@
 // Says, for claims, that points were moved by steps of the flow and by nothing else.
 
 import ./geometry { Point }
+import ./rounding { are_rounded }
 import ./warp { Warp }
 
 // Some steps, in the order that they're taken. By Warp's own claims, none of them folds its grid.
@@ -22,6 +23,15 @@ pub spec fn Route.takes(self, before: [Point], after: [Point]) -> Bool {
 // Says that one route accounts for every point.
 pub spec fn were_carried(before: [Point], after: [Point]) -> Bool {
   any route: Route { route.takes(before, after) }
+}
+
+pub spec data Places { points: List<Point> }
+
+// Says that one route took every point to where it was then rounded from.
+pub spec fn were_carried_and_rounded(before: [Point], after: [Point], step: F64) -> Bool {
+  any carried: Places {
+    were_carried(before, carried.points) and are_rounded(carried.points, after, step)
+  }
 }
 
 pub proof fn carried_nowhere(points: [Point]) {

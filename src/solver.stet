@@ -16,6 +16,7 @@ pub type Outcome =
   // More passes may help.
   | out_of_passes
   // Passes stopped helping. A finer grid may help a tiny region, and more vertices a plain one.
+  // If rounding took the map out of the tolerance, it needs a finer step.
   | stalled
 
 pub data Solution { outcome: Outcome, errors: List<F64>, passes: Int }
@@ -127,15 +128,23 @@ fn fit(
     }
   }
 
-  outcome: Outcome = if is_within(errors, tolerance) {
+  Solution { outcome: outcome_of(errors, tolerance, is_cut_short), errors, passes }
+}
+
+// Judges a solution again, by the errors that it has once its points are rounded.
+pub fn Solution.with_errors(self, take errors: List<F64>, tolerance: F64) -> Solution {
+  outcome = outcome_of(errors, tolerance, is_cut_short: @outcome is :out_of_passes)
+  Solution { outcome, errors, passes: @passes }
+}
+
+fn outcome_of(errors: [F64], tolerance: F64, is_cut_short: Bool) -> Outcome {
+  if is_within(errors, tolerance) {
     :within_tolerance
   } else if is_cut_short {
     :out_of_passes
   } else {
     :stalled
   }
-
-  Solution { outcome, errors, passes }
 }
 
 fn is_within(errors: [F64], tolerance: F64) -> Bool {
