@@ -52,6 +52,10 @@ fn crowded_edges(rings: [MovedRing], labels: [Move]) -> List<Need> {
     corners = without_repeats(ring.moves)
     for i, from in corners {
       to = corners[(i + 1) % corners.size]
+
+      // Nothing is beside an edge that's been rounded to a point, though much may be on it.
+      if to.after == from.after { continue }
+
       (last, next) =
         (corners[(i + corners.size - 1) % corners.size], corners[(i + 2) % corners.size])
 

@@ -51,6 +51,9 @@ fn sides(points: [Point], labels: [Point], rings: [Ring]) -> Map<(Size, Int), Si
     left = (Bounds.around(outline) else continue).low.x
     var from = outline.last() else continue
     for to in outline {
+      // A coarse step can round most edges to a point, and put many labels there too.
+      if to == from { continue }
+
       for label in tree.within(Bounds.of(from)
           .including(to)
           .including(Point { x: left, y: to.y })) {

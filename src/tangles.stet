@@ -89,7 +89,9 @@ fn runs_of(points: [Point], rings: [Ring]) -> List<Run> {
       end = min(start + run_size, ring.size)
       var bounds = Bounds.of(points[ring.first + start])
       for i in start..end { bounds = bounds.including(points[edge_of(ring, i).to]) }
-      runs.push(Run { ring, start, end, bounds })
+
+      // A coarse step can round thousands of runs to one point, where they cross nothing.
+      if bounds.low != bounds.high { runs.push(Run { ring, start, end, bounds }) }
     }
   }
 

@@ -4,6 +4,7 @@
 #include <stdlib.h>
 #include <time.h>
 #include "cartogram.h"
+#include "country.h"
 
 enum { pieces = 16, ring_size = 4 * pieces, square_count = 200 * 200 };
 
@@ -53,6 +54,32 @@ static bool is_quick(const char *name, Layout layout, double limit) {
   return seconds <= limit;
 }
 
+// Returns the processor time that it takes to clean 676 districts that need no vertices.
+static double seconds_to_clean(double step) {
+  Country country = make_country(26, 24, 2);
+  cartogram_Options options = cartogram_default_options();
+  options.step = step;
+  clock_t start = clock();
+  cartogram_NewMapOrProblem result = cartogram_resize_cleanly(
+      (cartogram_PointSlice){country.vertices, country.vertex_count},
+      (cartogram_PointSlice){country.labels, country.ring_count},
+      (cartogram_RingSlice){country.rings, country.ring_count},
+      (cartogram_F64Slice){country.voters, country.district_count}, &options,
+      &(cartogram_VertexOptions){.max_vertices = country.vertex_count});
+  double seconds = (double)(clock() - start) / CLOCKS_PER_SEC;
+  if (result.kind != cartogram_NewMapOrProblem_ok) abort();
+  cartogram_drop_NewMap(&result.ok);
+  free_country(&country);
+  return seconds;
+}
+
+// A step that's far wider than the map puts every vertex and label at one point.
+static bool is_quick_when_flattened(void) {
+  double limit = 10 * seconds_to_clean(0), seconds = seconds_to_clean(1e100);
+  printf("flattened: %.2f s, of %.2f s allowed\n", seconds, limit);
+  return seconds <= limit;
+}
+
 int main(void) {
   double limit = 10 * seconds_for(block);
   int failures = !is_quick("tall", tall, limit);
@@ -60,5 +87,6 @@ int main(void) {
   failures += !is_quick("diagonal", diagonal, limit);
   failures += !is_quick("cross", cross, limit);
   failures += !is_quick("archipelago", archipelago, limit);
+  failures += !is_quick_when_flattened();
   return failures;
 }
