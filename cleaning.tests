@@ -319,13 +319,16 @@ test "the rules hold for any scribble, with any limit" (seed: Int) {
     return
   }
 
-  map = sheet.clean_and_check(Options { max_passes: 4, max_grid_size: 16 }, limit, distance)
-  check_splits(map, joined)
-  expect map.strayed == List.filled_by(6, i => i).filter(i => [0, 1, 2].any(region => {
-    own = map.rings.filter(ring => ring.region == region)
-    side_by_dots(sheet.labels[i], map.before, own) > 0
-      and side_by_dots(map.labels[i], map.after, own) < 0
-  }))
+  // A step of 1 keeps the map on a small lattice, where labels often end on borders.
+  for step in [0.0, 1.0] {
+    map = sheet.clean_and_check(Options { max_passes: 4, max_grid_size: 16, step }, limit, distance)
+    check_splits(map, joined)
+    expect map.strayed == List.filled_by(6, i => i).filter(i => [0, 1, 2].any(region => {
+      own = map.rings.filter(ring => ring.region == region)
+      side_by_dots(sheet.labels[i], map.before, own) > 0
+        and side_by_dots(map.labels[i], map.after, own) < 0
+    }))
+  }
 }
 
 // Returns true if vertices were added to the map, and false if it was refused or got none.
@@ -375,4 +378,53 @@ test "splitting a slanted border doesn't round the labels that are on it to one 
   for label in sheet.labels {
     expect find_strays(map.before, [label], map.before, [at(-9.0, -9.0)], map.rings).is_empty()
   }
+}
+
+test "the map after resizing is rounded, and the one before it isn't" {
+  map = off_the_step.clean_and_check(Options { step: 1.0, max_passes: each(0, 100) })
+  expect map.stop == :clean
+  expect map.before == off_the_step.vertices and map.after == equal_squares.vertices
+}
+
+test "a vertex that's added is rounded with the rest" {
+  sheet = Sheet { ..one_sided, labels: [at(1.0, 1.0), at(2.5, 0.5), at(2.5, 1.5)] }
+  map = sheet.clean_and_check(Options { step: 1.0 / 1024.0 })
+  expect map.stop == :clean and map.before.size == 13
+  expect are_multiples(map.after + map.labels, 1.0 / 1024.0)
+}
+
+test "a map that's split comes back on the step, whether or not it gets clean" {
+  (limit, stop) = each((1000, Stop.clean), (26, Stop.out_of_vertices))
+  map = six_squares.clean_and_check(Options { ..quick, step: 1.0 / 1024.0 }, limit)
+  expect map.stop == stop and are_multiples(map.after + map.labels, 1.0 / 1024.0)
+}
+
+test "a label that rounding takes out of its region has strayed" {
+  // The label is just below the slanted edge, and is rounded to above it.
+  var sheet = Sheet { labels: [at(1.4, 0.6)] }
+  sheet.add_region([at(0.0, 0.0), at(8.0, 0.0), at(8.0, 4.0)], 1.0)
+  expect sheet.clean_and_check(max_vertices: 3).stop == :clean
+  map = sheet.clean_and_check(Options { step: 1.0 }, 3)
+  expect map.stop == :out_of_vertices and map.strayed == [0]
+}
+
+test "a map that its step flattens isn't clean, and isn't split without end" {
+  map = two_squares.clean_and_check(Options { step: each(10.0, 1e100) }, Int.max_value())
+  expect map.stop == :stalled and map.strayed == [0, 1]
+}
+
+test "a bad step is refused as the resize refuses it" {
+  step = each(bad_steps)
+  expect two_squares.clean(Options { step }) fails :bad_step
+  expect two_squares.clean(Options { step, max_grid_size: 15 }) fails :bad_max_grid_size
+  expect Sheet { ..two_squares, values: [1.0, 0.0] }.clean(Options { step }) fails :bad_step
+  expect two_squares.clean(Options { step }, 0, -1.0) fails :bad_step
+}
+
+test "the rules hold for a map of any size, with any step" (seed: Int) {
+  var rng = random.new(seed)
+  sheet = odd_map(edit rng)
+  options = Options { max_passes: rng.below(4), max_grid_size: 16, step: odd_step(sheet, edit rng) }
+  _ = sheet.clean(no_passes, 200) catch _ { return }
+  _ = sheet.clean_and_check(options, 200)
 }
