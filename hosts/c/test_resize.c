@@ -100,12 +100,48 @@ static void test_district_with_one_voter(void) {
   free_country(&after);
 }
 
+static void round_points(cartogram_Point *points, size_t count, double step) {
+  for (size_t i = 0; i < count; i++) {
+    double x = round(points[i].x / step), y = round(points[i].y / step);
+    points[i] = (cartogram_Point){x == 0 ? 0 : x * step, y == 0 ? 0 : y * step};
+  }
+}
+
+// A step gives just what the tool's own rounding would, and the report is of that map.
+static void test_step(int side, int pieces, double spread, double step, cartogram_Outcome outcome) {
+  Country before = make_country(side, pieces, spread), after = make_country(side, pieces, spread);
+  Country by_hand = make_country(side, pieces, spread);
+  cartogram_Options options = cartogram_default_options();
+  cartogram_ReportOrProblem plain = resize(&by_hand, options);
+  CHECK(plain.kind == cartogram_ReportOrProblem_ok && plain.ok.outcome == cartogram_Outcome_within_tolerance);
+  round_points(by_hand.vertices, by_hand.vertex_count, step);
+  round_points(by_hand.labels, by_hand.ring_count, step);
+
+  options.step = step;
+  cartogram_ReportOrProblem result = resize(&after, options);
+  CHECK(result.kind == cartogram_ReportOrProblem_ok && result.ok.outcome == outcome);
+  CHECK(memcmp(after.vertices, by_hand.vertices, after.vertex_count * sizeof(cartogram_Point)) == 0);
+  CHECK(memcmp(after.labels, by_hand.labels, after.ring_count * sizeof(cartogram_Point)) == 0);
+  size_t misses = check_errors(&before, &after, &result.ok, options.tolerance);
+  CHECK((misses == 0) == (outcome == cartogram_Outcome_within_tolerance));
+  check_joined(&before, &after);
+  cartogram_drop_Report(&plain.ok);
+  cartogram_drop_Report(&result.ok);
+  free_country(&before);
+  free_country(&after);
+  free_country(&by_hand);
+}
+
 static void test_refusal(void) {
   Country before = make_country(3, 4, 5), after = make_country(3, 4, 5);
   after.voters[7] = NAN;
   cartogram_ReportOrProblem result = resize(&after, cartogram_default_options());
   CHECK(result.kind == cartogram_ReportOrProblem_failed);
   CHECK(result.failed.kind == cartogram_Problem_bad_value && result.failed.bad_value == 7);
+  cartogram_Options options = cartogram_default_options();
+  options.step = -1;
+  result = resize(&after, options);
+  CHECK(result.kind == cartogram_ReportOrProblem_failed && result.failed.kind == cartogram_Problem_bad_step);
   CHECK(memcmp(before.labels, after.labels, before.ring_count * sizeof(cartogram_Point)) == 0);
   CHECK(memcmp(before.vertices, after.vertices, before.vertex_count * sizeof(cartogram_Point)) == 0);
   free_country(&before);
@@ -207,6 +243,9 @@ int main(int argument_count, char **arguments) {
   test_tangles(make_country, 25, 24, 100);
   test_tangles(make_rugged_country, 56, 12, 100);
   test_district_with_one_voter();
+  test_step(26, 24, 2, 0.01, cartogram_Outcome_within_tolerance);
+  test_step(26, 24, 2, 0.1, cartogram_Outcome_stalled);  // Rounding takes a district past 1%.
+  test_step(56, 80, 10, 0.001, cartogram_Outcome_within_tolerance);
   test_refusal();
   test_null_pointers_of_an_empty_map();
   test_cleaning(make_country, 7, 2, 70, 400);     // 49 states, with two edges to a border
