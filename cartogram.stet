@@ -6,7 +6,7 @@ import ./src/frame { GridSize, off_the_grid }
 import ./src/geometry { Point, Ring, stay_joined }
 import ./src/problem { Problem }
 import ./src/regions { Regions }
-import ./src/rounding { are_rounded, is_valid_step, round_to_step }
+import ./src/rounding { are_on_step, are_rounded, is_valid_step, round_to_step }
 import ./src/route { carried_nowhere, were_carried, were_carried_and_rounded }
 import ./src/solver { Outcome, solve }
 import ./src/tangles { tangled_regions }
@@ -57,6 +57,9 @@ export fn resize(
   claim if succeeds {
     were_carried_and_rounded(old vertices + old labels, vertices + labels, options.step)
   }
+
+  // With a step, everything comes back on it, whatever the outcome.
+  claim if succeeds and options.step != 0.0 { are_on_step(vertices + labels, options.step) }
 
   // Success is claimed exactly when every region is within the tolerance.
   claim if succeeds { result.errors.size == values.size }

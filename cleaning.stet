@@ -72,6 +72,10 @@ export fn resize_cleanly(
       and identical(result.report, again.report)
   }
 
+  claim if succeeds and options.step != 0.0 {
+    are_on_step(result.after + result.labels, options.step)
+  }
+
   // The strayed labels are those of the map that the caller gets back.
   claim if succeeds {
     result.strayed == strayed_labels(
@@ -92,6 +96,7 @@ export fn resize_cleanly(
     (every point in vertices + labels { is_good_point(point) })
       and (every ring in rings { is_good_ring(ring, vertices.size, values.size) })
       and (every value in values { is_good_value(value) })
+      and is_good_step(options.step)
       and 0.0 <= vertex_options.join_distance < F64.infinity()
   }
 
@@ -205,6 +210,10 @@ fn resized(
       == every error in result.report.errors { error.abs() <= options.tolerance }
   }
 
+  claim if succeeds and options.step != 0.0 {
+    are_on_step(result.vertices + result.labels, options.step)
+  }
+
   var moved = copy vertices, moved_labels = copy labels
   report = resize(edit moved, edit moved_labels, rings, values, options)
   Resized { vertices: moved, labels: moved_labels, report }
@@ -226,6 +235,7 @@ spec fn Job.has_tried(self, trial: Trial) -> Bool {
   @allows(before)
     and after.vertices.size == before.vertices.size
     and after.labels.size == @labels.size
+    and (@options.step == 0.0 or are_on_step(after.vertices + after.labels, @options.step))
     and (after.report.outcome is :within_tolerance)
       == (every error in after.report.errors { error.abs() <= @options.tolerance })
     and (every ring in before.rings { ring.fits(before.vertices.size, after.report.errors.size) })

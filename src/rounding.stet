@@ -9,6 +9,7 @@ pub fn round_to_step(edit points: [Point], step: F64) {
   proved require step != 0.0
 
   claim are_rounded(old points, points, step)
+  claim are_on_step(points, step)
 
   for edit point in points {
     point = Point { x: nearest_multiple(point.x, step), y: nearest_multiple(point.y, step) }
@@ -16,7 +17,13 @@ pub fn round_to_step(edit points: [Point], step: F64) {
 }
 
 // Adding 0 turns -0 into 0, and changes nothing else.
-fn nearest_multiple(coordinate: F64, step: F64) -> F64 { (coordinate / step).round() * step + 0.0 }
+fn nearest_multiple(coordinate: F64, step: F64) -> F64 {
+  claim is_multiple(result, step)
+
+  count = (coordinate / step).round()
+  prove count.is_nan() or count.floor() == count
+  count * step + 0.0
+}
 
 // Says that each point has been rounded, at its own index. With a step of 0, none has changed.
 pub spec fn are_rounded(before: [Point], after: [Point], step: F64) -> Bool {
@@ -31,4 +38,16 @@ spec fn rounded(coordinate: F64, step: F64) -> F64 {
 
   multiple = (coordinate / step).round() * step
   if multiple == 0.0 { 0.0 } else { multiple }
+}
+
+// Says that each coordinate is a whole number times the step, and isn't -0.
+pub spec fn are_on_step(points: [Point], step: F64) -> Bool {
+  every point in points { is_multiple(point.x, step) and is_multiple(point.y, step) }
+}
+
+// That the flow gives no NaN is only tested, so this has to allow one.
+spec fn is_multiple(coordinate: F64, step: F64) -> Bool {
+  not identical(coordinate, -0.0)
+    and (coordinate.is_nan()
+      or any count: F64 { count.floor() == count and coordinate == count * step })
 }
