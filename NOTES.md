@@ -1,7 +1,8 @@
 # Notes
 
 ## Open questions about the spec
-- **What if the passes reach the tolerance, and rounding to the step then takes a region out of it?** It can't be a success (rules 4 and 5), and a higher limit on passes wouldn't change anything, so it says `stalled`. It takes no more passes, so that the map is always the one that a step of 0 gives, rounded. More passes could sometimes win the success back. Would you rather have those, or an outcome of its own?
+- **What if the passes reach the tolerance, and rounding to the step then takes a region out of it?** It can't be a success (rules 4 and 5), and a higher limit on passes wouldn't change anything, so it says `stalled`. It takes no more passes, so that the map is always the one that a step of 0 gives, rounded. This is common: at a step of 0.1, all four maps of 676 districts that I tried, about 600 wide, had a few districts end 1.1% to 1.4% off. A few more passes brought three of them back under 1%. Would you rather have those passes, or an outcome of its own?
+- **Should a border that passes through another exactly at a vertex count as tangled?** It never has, and I kept that, since a step of 0 has to give the old answers. But rounding makes it likelier, chiefly where a long edge ends up level or upright, and then a real overlap can be called clean. In one symmetrical map, an island that had sunk deep into a level coast was listed with no step, and wasn't with a step of 0.001.
 
 ## Rules that must always hold
 1. **Borders stay joined.** Vertices that were identical are still exactly identical afterward, and so is a label that sat on one.

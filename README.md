@@ -41,17 +41,25 @@ A region may have several rings, for its islands and its holes (`is_hole`), and 
 | Option | Default | Meaning |
 |-|-|-|
 | `tolerance` | 0.01 | How far each area may be from its target, as a fraction of it |
-| `max_passes` | 100 | The most times that density is painted and spread. With 0, the map is only measured |
+| `max_passes` | 100 | The most times that density is painted and spread. With 0, the map is only measured, after any rounding |
 | `max_grid_size` | 1024 | The most cells along the map's longer side, from 16 to 8,192. The grid starts coarse, and only gets finer as needed |
+| `step` | 0 | What each resized coordinate is rounded to a multiple of, in the map's units. It's from 1e-100 to 1e100, or 0 for no rounding. Any other is refused as `bad_step` |
 
 The report has each region's remaining error, and one of three outcomes. After the last two, the map is as far as it got.
 - `within_tolerance` is the only success.
 - `out_of_passes` means that a higher limit would have tried more passes, which may help.
-- `stalled` means that they stopped helping. A region that has to be tiny may need a finer grid, and a thin or tangled one may need more vertices. One grid covers the whole map, so an island that's thousands of map widths away stalls it too.
+- `stalled` means that they stopped helping, or that rounding took the map out of the tolerance. A region that has to be tiny may need a finer grid, and a thin or tangled one may need more vertices. One grid covers the whole map, so an island that's thousands of map widths away stalls it too.
 
 **Look at `tangled` too.** `resize` never adds a vertex, so an edge stays straight while the ground under it bends, and a border beside it can come to cross it. An islet can even pass right through it, or flip over. The report lists the regions where that happened, even after a success. To cure them, give your original map to `resize_cleanly`. A second call on the result wouldn't list the tangles that it came with.
 
 On one core, 625 districts with 60,000 vertices took 0.1 s, and 3,136 with a million took 3 s. A region that has thousands of long edges crossing each other can take a minute to measure. The grid needs up to about 130 MB at the default size, and 6 GB and minutes at the largest. Running out of memory, or passing `vertices` and `labels` that overlap another argument, aborts the process unless the call is inside `cartogram_TRY`.
+
+## Rounding to a step
+To store a map as whole numbers of some step, such as a tenth of a pixel, set `options.step = 0.1` for either call. Every resized vertex and label then comes back at the nearest multiple, whatever the outcome, and even if it's in no ring or no pass was taken. That's `round(x / step) * step`, with halves going away from zero, and it's never -0. A double can't hold 0.1 exactly, so get your whole numbers by `round(x / step)`, and not by a cast.
+
+`resize` takes the same passes as with no step, and then rounds. **The report is of the rounded map:** its errors, its outcome and `tangled`, and for `resize_cleanly`, `strayed` and `stop` too. The map `before` resizing isn't rounded.
+
+So choose a step that's small beside your smallest region. Rounding can merge vertices, flatten a region, make borders cross, or push an area past the tolerance. On four maps of 676 districts, about 600 wide, a step of 0.01 kept every area within 1%. A step of 0.1 left a few districts up to 1.4% off, which is `stalled`. `resize_cleanly` tries to cure that with vertices as usual, and did for those four. But if the step is too coarse, it may add many for little gain. Rounding can also hide a tangle, since a border that passes through another exactly at a vertex isn't listed.
 
 ## Adding the vertices that a map needs
 `resize_cleanly` takes the same map, changes nothing that you pass, and returns a new one. It tries to make that one *clean*: every region is within the tolerance, none is tangled, and no label has strayed. A label has strayed if it began strictly inside a region, and ends strictly outside it.
@@ -93,39 +101,41 @@ int main(void) {
 | `max_vertices` | None | The most vertices in the new map. One that's too small for the joined map is refused as `bad_max_vertices` |
 | `join_distance` | 0 | How near a vertex has to be to an edge to be put into it, in the map's units. One that's negative or not finite is refused as `bad_join_distance` |
 
-First it joins: a ring's vertex that's within the join distance of an edge, and farther than that from its ends, is put into that edge. At 0 it has to be exactly on it, which rounding seldom allows on a slanted edge, so give such a map a small distance. Then it resizes the map, splits edges where that went wrong, and starts again, until the map is clean. With `max_passes` at 0 it only joins.
+First it joins: a ring's vertex that's within the join distance of an edge, and farther than that from its ends, is put into that edge. At 0 it has to be exactly on it, which rounding seldom allows on a slanted edge, so give such a map a small distance. Then it resizes the map, splits edges where that went wrong, and starts again, until the map is clean. With `max_passes` at 0 it only joins, and rounds to any step.
 
 The new map has its vertices `before` and `after` resizing, index for index, with its `rings`, the moved `labels`, the indexes of those that `strayed`, and the `report` of `resize`. Each ring has vertices of its own, ring after ring, and those in no ring come last. `sources` has each one's index in your list, or none if it was added. `stop` is one of three reasons. After the last two, you get the best map that it tried, which may be the one that's only joined.
 - `clean` is the only success.
 - `out_of_vertices` means that a higher limit would have tried more vertices, which may help.
-- `stalled` means that they stopped helping. If `report.outcome` is `out_of_passes`, allow more passes. If nearly every region is tangled, try a larger join distance.
+- `stalled` means that they stopped helping. If `report.outcome` is `out_of_passes`, allow more passes. If nearly every region is tangled, try a larger join distance. With a step, try a finer one.
 
 Each round costs a resize, and one that stalls is the slowest kind. On one core, 650 districts with one or two edges to a border took 0.2 to 20 s, and up to 45 s if their values differed by thousands of times. 3,136 with a million vertices took 22 s. A join distance as wide as the map compares every vertex with every edge, which took 11 s for 60,000.
 
 ## What's proved
 These hold for every call of `resize`, unless memory runs out or its arguments overlap.
 - **Borders stay joined.** Vertices and labels that were identical are still identical, bit for bit.
-- **Points only move by steps that don't fold.** There's one series of steps that takes every vertex and label to where it ends, at its own index, and none of them turns a grid cell inside out. The proof doesn't say which steps those are, and some such steps could take separate points almost anywhere. So that the points follow the density, and that each ends in its own place and not another's, is only tested.
-- **The inside of a cell doesn't fold or collapse.** A point moves by a blend of its own cell's corners. Of two points in a cell, the one that was mainly to the right of the other, or mainly above it, still is after a step, by at least 0.19 as much, less a ten-millionth of a cell. This is proved in the grid's units, for a step that moves no corner by over 10,000 cells. The conversion from and to the map's units, the join between cells, and the still walls that keep a step that short are only tested.
+- **Points only move by steps that don't fold.** There's one series of steps of the flow that takes every vertex and label to where it ends, or is rounded from, at its own index, and none of them turns a grid cell inside out. The proof doesn't say which steps those are, and some such steps could take separate points almost anywhere. So that the points follow the density, and that each ends in its own place and not another's, is only tested.
+- **The inside of a cell doesn't fold or collapse.** A point moves by a blend of its own cell's corners. Of two points in a cell, the one that was mainly to the right of the other, or mainly above it, still is after a step, by at least 0.19 as much, less a ten-millionth of a cell. This is proved in the grid's units, for a step that moves no corner by over 10,000 cells. The conversion from and to the map's units, the join between cells, and the still walls that keep a step that short are only tested. Rounding to your `step` comes afterward, and can merge points.
+- **It's on your step.** With a `step`, every coordinate that comes back is a whole number times it, and isn't -0, unless it's NaN. That the flow gives no NaN is only tested. So is that the map is exactly the one with no step, rounded, and that a step of 0 gives the answers that it did before there was one.
 - **The report is honest.** There's an error for each region, measured on the map that you get back, and the outcome is `within_tolerance` exactly when all of them are within the tolerance. The arithmetic of areas and targets is only tested, against separate code in Stet and in C.
-- **It keeps to `max_passes`,** and only says `out_of_passes` if it used them all. A map that's already within the tolerance doesn't move.
+- **It keeps to `max_passes`,** and only says `out_of_passes` if it used them all. A map that's already within the tolerance takes no pass. Without a pass, each point is only rounded to your step, or with none, doesn't move.
 - **Bad input is refused, and nothing has moved.** That covers a coordinate, a ring, a value or an option that's out of range. The reason is true, except for a region or a share that's too small to measure, where `no_area` and `bad_value` are only proved to name a region that exists. Accepting a good map is therefore only tested.
 - **It ends, and doesn't panic,** with one assumption: that rounding never puts a ring outside the grid that was laid around it. That's tested on a grid of every size, with maps from 1e-154 to 1e150 across, and a call that broke it would abort. The proof puts no limit on time.
 
 These hold for every call of `resize_cleanly`, unless memory runs out.
 - **It's still your map.** Each ring keeps its place, region and hole flag, begins with its first vertex, and has all of its vertices, bit for bit and in order. A vertex with an index in your list is that vertex.
 - **Its borders are still shared.** Edges of your map with the same two ends, in either direction, get the same added vertices. A ring that `resize` ignores gets none. That the same goes for edges that only match once they're joined is only tested.
-- **It's resized as `resize` would.** `resize` turns `before` into exactly the vertices, labels and report that come back, so all that's proved above holds for them.
+- **It's resized as `resize` would.** `resize` turns `before` into exactly the vertices, labels and report that come back, so all that's proved above holds for them, including that they're on your step.
 - **It keeps to your limit, and says `clean` exactly when** every error is within the tolerance, and `tangled` and `strayed` are empty. Those lists are worked out on the map that you get back. That they're right is only tested.
-- **A coordinate, a ring, a value or a join distance that's out of range is refused.** That the reason and the index are those that `resize` gives is only tested, and so is accepting a good map.
+- **A coordinate, a ring, a value, a step or a join distance that's out of range is refused.** That the reason and the index are those that `resize` gives is only tested, and so is accepting a good map.
 - **It ends, and doesn't panic,** with the same assumption as `resize`.
 
 ## What's only tested or checked
-- Checked on every pass: one that would leave a region inside out, taking its rings together, or with too little area to measure, is undone. A single island can still flip if the rest of its region outweighs it, and is then listed in `tangled`.
+- Checked on every pass: one that would leave a region inside out, taking its rings together, or with too little area to measure, is undone. A single island can still flip if the rest of its region outweighs it, and is then listed in `tangled`. Rounding to a step is never undone.
 - Tested on generated maps of odd sizes and shapes, with holes, islands and labels: that the results are finite, and that the errors agree with the area that's drawn, even where rings are twisted.
 - Tested: that `stalled` is never said where a higher limit would try another pass, and that a map of 2.6 million vertices that's tall, wide or all islands takes under ten times as long to measure and search as a square one.
 - Tested from C, on up to 3,136 districts with lakes, enclaves, islands and a million vertices: that maps reach the tolerance, that no two vertices merge, and that each ring keeps its winding and its label. Neither of the last two is promised on every map, since an edge stays straight while the ground under it bends.
 - Tested against separate code: the painting (clipping), the diffusion (the heat equation), covered areas (strips, in Stet and in C), and the list of tangles (trying every pair of edges in Stet and in C, and every pair of rings in Stet).
+- Tested with a step: the rounding (whole numbers, and C's `round` on a million vertices), that the errors, tangles and strayed labels are those of the rounded map, and that a step which flattens the whole map isn't slow.
 - Tested for `resize_cleanly`, against separate code: which vertices join, and in what order (whole numbers), and which labels have strayed (looking all around each).
 - Tested on generated maps: that vertices from splitting lie on their edges, that each of your vertices has its index, and that the new list is in the order described. Tested on examples: that a map that needs nothing gets nothing, the two reasons for stopping short, and that maps do come out clean, up to a million vertices. The search isn't promised to clean every map that could be cleaned.
 
