@@ -29,7 +29,7 @@
 - Edges that only touch aren't `tangled`, even where one border passes through the other exactly at a vertex. Nor are two edges that already crossed, or a ring that has passed into or out of another while touching it.
 - A map with no regions succeeds, and nothing moves. One that's already within the tolerance takes no pass. With a step, both are still rounded.
 - A pass is undone if it would leave a region inside out, or with so little area that it would be refused as input.
-- Rounding to the step is never undone or refused. A region that it flattens has an error of -1, and a ring that it flips is `tangled`. If it brings every region within the tolerance, that's a success, however the passes ended.
+- Rounding to the step is never undone or refused. A region that it flattens, to under a trillionth of the rectangles around its rings, has an error of -1, and a ring that it flips is `tangled`. If it brings every region within the tolerance, that's a success, however the passes ended.
 - A bad step is the reason if the other three options are good, whatever is wrong with the map.
 - When passes first stop helping, the worst regions are no longer pushed, so that the rest can still be fitted. Then they all get one more round of passes, before the map is called `stalled`.
 - Joining is judged once, on the map as given, so a vertex that's only near an edge that joining made isn't put into it. At a distance of 0 a vertex has to be exactly on the edge, with no allowance for rounding. 0 and -0 are the same coordinate.

@@ -116,7 +116,7 @@ These hold for every call of `resize`, unless memory runs out or its arguments o
 - **Points only move by steps that don't fold.** There's one series of steps of the flow that takes every vertex and label to where it ends, or is rounded from, at its own index, and none of them turns a grid cell inside out. The proof doesn't say which steps those are, and some such steps could take separate points almost anywhere. So that the points follow the density, and that each ends in its own place and not another's, is only tested.
 - **The inside of a cell doesn't fold or collapse.** A point moves by a blend of its own cell's corners. Of two points in a cell, the one that was mainly to the right of the other, or mainly above it, still is after a step, by at least 0.19 as much, less a ten-millionth of a cell. This is proved in the grid's units, for a step that moves no corner by over 10,000 cells. The conversion from and to the map's units, the join between cells, and the still walls that keep a step that short are only tested. Rounding to your `step` comes afterward, and can merge points.
 - **It's on your step.** With a `step`, every coordinate that comes back is a whole number times it, and isn't -0, unless it's NaN. That the flow gives no NaN is only tested. So is that the map is exactly the one with no step, rounded, and that a step of 0 gives the answers that it did before there was one.
-- **The report is honest.** There's an error for each region, measured on the map that you get back, and the outcome is `within_tolerance` exactly when all of them are within the tolerance. The arithmetic of areas and targets is only tested, against separate code in Stet and in C.
+- **The report is honest.** There's an error for each region, measured on the map that you get back, and the outcome is `within_tolerance` exactly when all of them are within the tolerance. The arithmetic of areas and targets, which gives no area to a region that your step has flattened, is only tested, against separate code in Stet and in C.
 - **It keeps to `max_passes`,** and only says `out_of_passes` if it used them all. A map that's already within the tolerance takes no pass. Without a pass, each point is only rounded to your step, or with none, doesn't move.
 - **Bad input is refused, and nothing has moved.** That covers a coordinate, a ring, a value or an option that's out of range. The reason is true, except for a region or a share that's too small to measure, where `no_area` and `bad_value` are only proved to name a region that exists. Accepting a good map is therefore only tested.
 - **It ends, and doesn't panic,** with one assumption: that rounding never puts a ring outside the grid that was laid around it. That's tested on a grid of every size, with maps from 1e-154 to 1e150 across, and a call that broke it would abort. The proof puts no limit on time.

@@ -70,10 +70,12 @@ export fn resize(
 
   // The errors are those of the map that the caller gets back.
   claim if succeeds {
-    identical(
-      result.errors,
-      Regions.new(old vertices, old labels, rings, values).errors(vertices + labels),
-    )
+    spec given = Regions.new(old vertices, old labels, rings, values)
+    if options.step == 0.0 {
+      identical(result.errors, given.errors(vertices + labels))
+    } else {
+      identical(result.errors, given.rounded_errors(vertices + labels))
+    }
   }
 
   // It keeps to the limit on passes, and only blames that limit if it was reached.
@@ -139,7 +141,7 @@ export fn resize(
   // Rounding changes areas and can make borders cross, so it comes before the map is judged.
   if options.step != 0.0 {
     round_to_step(edit points, options.step)
-    solution = solution.with_errors(regions.errors(points), options.tolerance)
+    solution = solution.with_errors(regions.rounded_errors(points), options.tolerance)
   }
 
   tangled = tangled_regions(vertices, points, regions.rings)

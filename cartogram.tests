@@ -78,6 +78,22 @@ fn Sheet.drawn_area(self, region: Int) -> F64 {
   area_in_strips(@vertices, @rings.filter(ring => ring.region == region))
 }
 
+// Returns true if a region's drawn area is so slight that it's only the noise of measuring it.
+fn Sheet.is_flat(self, region: Int) -> Bool {
+  outlines = @rings.filter(ring => ring.region == region).map(ring => copy ring.outline(@vertices))
+  whole = extent_of(outlines.flat_map(outline => outline))
+  @drawn_area(region).abs()
+    <= 1e-12 * outlines.sum(outline => {
+      own = extent_of(outline)
+      own.x * whole.y + own.y * whole.x
+    })
+}
+
+fn extent_of(points: [Point]) -> Point {
+  (xs, ys) = (points.map(point => point.x), points.map(point => point.y))
+  at((xs.max() else 0.0) - (xs.min() else 0.0), (ys.max() else 0.0) - (ys.min() else 0.0))
+}
+
 // Returns what a ring adds to its region, with the wrong sign if it's been turned inside out.
 fn Sheet.upright_area(self, ring: Ring, before: Sheet) -> F64 {
   (was, now) = (before.ring_area(ring), @ring_area(ring))
@@ -128,6 +144,8 @@ fn Sheet.check_result(self, before: Sheet, report: Report, options: Options) {
   total = List.filled_by(@values.size, region => before.drawn_area(region)).sum()
   expect report.errors.size == @values.size
   for region, error in report.errors {
+    if options.step != 0.0 and error == -1.0 and @is_flat(region) { continue }
+
     ratio = @drawn_area(region) / (total / @values.sum(value => value / @values[region]))
     expect ratio.is_near(1.0 + error, 1e-7 * (1.0 + ratio))
   }
@@ -530,8 +548,9 @@ fn Sheet.resize_to_step(edit self, step: F64, options: Options = Options {}) -> 
   before = copy self
   var plain = copy self
   plain_report = plain.resize(options)
-  report = @resize(Options { ..options, step })
-  @check_result(before, report, options)
+  stepped = Options { ..options, step }
+  report = @resize(stepped)
+  @check_result(before, report, stepped)
 
   expect bits(@vertices + @labels)
     == bits((plain.vertices + plain.labels).map(p => at(on_step(p.x, step), on_step(p.y, step))))
@@ -635,6 +654,19 @@ test "a region that rounding flattens has lost all of its area" {
   expect report.outcome == :stalled and report.errors == [-1.0, -1.0]
 }
 
+test "so has one that it flattens to a slanted line, however tiny its target" {
+  var sheet = rectangles([([5.0, 5.0, 6.0, 6.0], 1.0)])
+  end = F64(each(2..12)) / 10.0
+  sheet.add_region([at(0.0, 0.0), at(0.1, 0.32), at(end, 3.0 * end - 0.02)], 1e-30)
+  expect sheet.resize_to_step(0.1, Options { max_passes: 0 }).errors[1] == -1.0
+}
+
+test "a sliver that it doesn't flatten keeps its area" {
+  var sheet = Sheet {}
+  sheet.add_region([at(0.0, 0.0), at(1.0, 1.0), at(0.5, 0.5 + 2.1e-9)], 1.0)
+  expect sheet.resize_to_step(1.0 / F64(1 << 29)).errors[0].is_near(-0.113, 0.001)
+}
+
 test "borders that rounding makes cross are tangled" {
   // The tip is just above the slanted edge, and is rounded to below it.
   var sheet = Sheet {}
@@ -691,6 +723,10 @@ fn round_odd_map(seed: Int) -> Bool {
 
 test "a map of any size and shape is rounded to any step, and its errors are true" (seed: Int) {
   _ = round_odd_map(seed)
+}
+
+test "they are where a region with a tiny target is flattened" {
+  expect round_odd_map(each(1003373, 1012243, 1023370, 1035592))
 }
 
 test "many of those maps are rounded, and not just refused" {

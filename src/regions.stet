@@ -10,6 +10,9 @@ const max_coordinate = 1e100
 // A float below this has lost digits, so two areas that are far apart could be measured as equal.
 const min_precise = F64.smallest_normal()
 
+// A region that's been rounded to a slanted line measures as less than this much of its footprint.
+const flat_fill = min_fill / 1000.0
+
 // The two agree while none of a region's rings cross, overlap or leave each other.
 pub type Measure =
   // The areas of its rings, less those of its holes. It's quick, and it's what painting weighs.
@@ -73,6 +76,19 @@ pub fn Regions.errors(self, points: [Point]) -> List<F64> {
   proved require points.size >= @vertex_count
 
   @errors_of(@areas(points, :covered))
+}
+
+// The same, for a map that's been rounded to a step. Unlike a pass, that can flatten a region, and
+// the trace of area that's left by the arithmetic could be far more than a tiny target.
+pub fn Regions.rounded_errors(self, points: [Point]) -> List<F64> {
+  proved require points.size >= @vertex_count
+
+  var areas = @areas(points, :covered)
+  for i, footprint in footprints(points, @rings, @targets.size) {
+    if areas[i] < flat_fill * footprint { areas[i] = 0.0 }
+  }
+
+  @errors_of(areas)
 }
 
 pub fn Regions.errors_of(self, areas: [F64]) -> List<F64> {
