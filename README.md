@@ -113,21 +113,25 @@ Each round costs a resize, and one that stalls is the slowest kind. On one core,
 ## What's proved
 These hold for every call of `resize`, unless memory runs out or its arguments overlap.
 - **Borders stay joined.** Vertices and labels that were identical are still identical, bit for bit.
-- **Points only move by steps that don't fold.** There's one series of steps of the flow that takes every vertex and label to where it ends, or is rounded from, at its own index, and none of them turns a grid cell inside out. The proof doesn't say which steps those are, and some such steps could take separate points almost anywhere. So that the points follow the density, and that each ends in its own place and not another's, is only tested.
-- **The inside of a cell doesn't fold or collapse.** A point moves by a blend of its own cell's corners. Of two points in a cell, the one that was mainly to the right of the other, or mainly above it, still is after a step, by at least 0.19 as much, less a ten-millionth of a cell. This is proved in the grid's units, for a step that moves no corner by over 10,000 cells. The conversion from and to the map's units, the join between cells, and the still walls that keep a step that short are only tested. Rounding to your `step` comes afterward, and can merge points.
-- **It's on your step.** With a `step`, every coordinate that comes back is a whole number times it, and isn't -0, unless it's NaN. That the flow gives no NaN is only tested. So is that the map is exactly the one with no step, rounded, and that a step of 0 gives the answers that it did before there was one.
-- **The report is honest.** There's an error for each region, measured on the map that you get back, and the outcome is `within_tolerance` exactly when all of them are within the tolerance. The arithmetic of areas and targets, which gives no area to a region that your step has flattened, is only tested, against separate code in Stet and in C.
-- **It keeps to `max_passes`,** and only says `out_of_passes` if it used them all. A map that's already within the tolerance takes no pass. Without a pass, each point is only rounded to your step, or with none, doesn't move.
-- **Bad input is refused, and nothing has moved.** That covers a coordinate, a ring, a value or an option that's out of range. The reason is true, except for a region or a share that's too small to measure, where `no_area` and `bad_value` are only proved to name a region that exists. Accepting a good map is therefore only tested.
-- **It ends, and doesn't panic,** with one assumption: that rounding never puts a ring outside the grid that was laid around it. That's tested on a grid of every size, with maps from 1e-154 to 1e150 across, and a call that broke it would abort. The proof puts no limit on time.
+- **The grid never folds.** Apart from rounding to your `step`, all points are carried by one series of small moves of a grid, and no move turns a cell inside out. The proof doesn't say which moves those are. So it's only tested that points follow the density, and that each ends in its own place and not another's.
+- **A move doesn't fold the inside of a cell either.** Of two points in a cell, the one that was mainly to the right of the other, or mainly above it, still is, by about a fifth as much or more. This is proved in the grid's units, for a move of up to 10,000 cells. It's only tested that moves are that short, that neighboring cells meet, and that your units are converted correctly.
+- **It's on your step.** With a `step`, every finite coordinate that comes back is a whole number times it, and isn't -0. It's only tested that they're all finite, that the map is exactly the one with no step, rounded, and that a step of 0 gives the same answers as before the option existed.
+- **Success means that every error is within the tolerance.** Each region has an error, measured on the map that you get back, and the outcome is `within_tolerance` exactly when all of them are within it. The measuring of areas and targets is only tested.
+- **It keeps to `max_passes`,** and only says `out_of_passes` if it used them all. A map that's already within the tolerance takes no pass. Without a pass, nothing moves except by rounding to your step.
+- **A coordinate, a ring, a value or an option that's out of range is refused.** After any refusal, nothing has moved. The reason is true, except that it's only tested which regions and values are too small to measure (`no_area` and `bad_value`).
+- **It ends, and doesn't panic,** assuming that floating-point error never puts a ring outside the grid that was laid around it. That's tested on a grid of every size, with maps from 1e-154 to 1e150 across, and a call that broke it would abort. The proof puts no limit on time.
 
 These hold for every call of `resize_cleanly`, unless memory runs out.
-- **It's still your map.** Each ring keeps its place, region and hole flag, begins with its first vertex, and has all of its vertices, bit for bit and in order. A vertex with an index in your list is that vertex.
-- **Its borders are still shared.** Edges of your map with the same two ends, in either direction, get the same added vertices. A ring that `resize` ignores gets none. That the same goes for edges that only match once they're joined is only tested.
-- **It's resized as `resize` would.** `resize` turns `before` into exactly the vertices, labels and report that come back, so all that's proved above holds for them, including that they're on your step.
-- **It keeps to your limit, and says `clean` exactly when** every error is within the tolerance, and `tangled` and `strayed` are empty. Those lists are worked out on the map that you get back. That they're right is only tested.
-- **A coordinate, a ring, a value, a step or a join distance that's out of range is refused.** That the reason and the index are those that `resize` gives is only tested, and so is accepting a good map.
+- **Your rings keep their vertices.** Each keeps its place, region and hole flag, begins with its first vertex, and has all of its vertices, bit for bit and in order. Where `sources` gives an index, the vertex is that one of yours. It's only tested that added vertices are on or near their edges, so that outlines keep their shape, and that vertices in no ring are kept.
+- **Borders are still shared.** Edges of your map with the same two ends, in either direction, get the same added vertices. For edges that only match once they're joined, that's only tested. A ring of fewer than three different vertices gets none.
+- **It's resized as `resize` would.** `resize` turns `before` into exactly the vertices, labels and report that come back, so all that's proved above holds for them.
+- **It keeps to your limit, and says `clean` exactly when** every error is within the tolerance, and `tangled` and `strayed` are empty.
+- **A coordinate, a ring, a value, a step or a join distance that's out of range is refused.** It's only tested that the reason and the index are those that `resize` gives.
 - **It ends, and doesn't panic,** with the same assumption as `resize`.
+
+Two things aren't proved for either call.
+- **That regions don't overlap.** Edges stay straight, so they can cross even though the grid doesn't fold. What's listed in `tangled` and `strayed` is only tested. And `tangled` leaves out borders that already crossed in the map before resizing, however slightly, or that pass through each other only at a vertex. So even a `clean` map can have a large overlap, as REVIEWS.md shows.
+- **That a good map is accepted, reaches the tolerance or comes out clean.** That's only tested.
 
 ## What's only tested or checked
 - Checked on every pass: one that would leave a region inside out, taking its rings together, or with too little area to measure, is undone. A single island can still flip if the rest of its region outweighs it, and is then listed in `tangled`. Rounding to a step is never undone.
