@@ -1,5 +1,6 @@
 import math { ExactSum }
 import random { Rng }
+import ./src/geometry { Bounds }
 import ./src/shapes { area_in_strips, at, rectangle }
 
 type Sheet {
@@ -76,6 +77,33 @@ fn Sheet.area(self, region: Int) -> F64 {
 // Returns what's colored in when a region is drawn, even if its rings cross.
 fn Sheet.drawn_area(self, region: Int) -> F64 {
   area_in_strips(@vertices, @rings.filter(ring => ring.region == region))
+}
+
+// Returns how much of the smaller of two regions they both cover.
+fn Sheet.overlap(self, one: Int, other: Int) -> F64 {
+  shared = area_in_strips(@vertices, @rings.filter(ring => [one, other].has(ring.region)))
+  shared / min(@drawn_area(one), @drawn_area(other))
+}
+
+// Returns the pairs of regions that share over a thousandth of the smaller one.
+fn Sheet.overlaps(self) -> List<(Int, Int)> {
+  boxes = List.filled_by(
+    @values.size,
+    region => Bounds.around(
+      @rings.filter(ring => ring.region == region).flat_map(ring => ring.outline(@vertices).list())
+    ) else panic("a region has rings"),
+  )
+
+  var pairs = List<(Int, Int)>()
+  for j, box in boxes {
+    for i in 0..j {
+      if boxes[i].overlaps(box) and @overlap(i, j) > 1e-3 and not (@is_flat(i) or @is_flat(j)) {
+        pairs.push((i, j))
+      }
+    }
+  }
+
+  pairs
 }
 
 // Returns true if a region's drawn area is so slight that it's only the noise of measuring it.

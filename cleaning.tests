@@ -428,3 +428,65 @@ test "the rules hold for a map of any size, with any step" (seed: Int) {
   _ = sheet.clean(no_passes, 200) catch _ { return }
   _ = sheet.clean_and_check(options, 200)
 }
+
+fn Sheet.expect_clean(self, options: Options = Options {}, join_distance: F64 = 0.0) {
+  map = @clean_and_check(options, join_distance: join_distance)
+  expect map.stop == :clean
+  expect Sheet { ..self, vertices: map.after, rings: map.rings }.overlaps().is_empty()
+}
+
+fn polygons(regions: [(List<(F64, F64)>, F64)]) -> Sheet {
+  var sheet = Sheet {}
+  for (corners, value) in regions { sheet.add_region(corners.map(((x, y)) => at(x, y)), value) }
+  sheet
+}
+
+// These meet at two corners, with a thin lake between them.
+const across_a_lake = polygons([
+  ([(0.0, 0.0), (10.0, 0.0), (10.0, 10.0), (0.0, 10.0)], 1.0),
+  ([(10.0, 0.0), (20.0, 0.0), (20.0, 10.0), (10.0, 10.0), (11.0, 5.0)], 10.0),
+])
+
+test "a neighbor that spreads across a lake is tangled, and more vertices cure it" {
+  lopsided = polygons([
+    ([(0.0, 0.0), (10.0, 1.0), (9.0, 10.0), (1.0, 9.0)], 1.0),
+    ([(10.0, 1.0), (21.0, 0.0), (19.0, 11.0), (9.0, 10.0), (10.2, 7.0), (10.7, 4.0)], 10.0),
+  ])
+  sheet = each(across_a_lake, lopsided)
+  report = resize_report(sheet)
+  expect report.outcome == :within_tolerance and report.tangled == [0, 1]
+  sheet.expect_clean()
+}
+
+test "so is an island that has sunk into a coast, with two vertices rounded onto it" {
+  var sheet = rectangles([([0.0, 0.0, 8.0, 4.0], 32.0)])
+  sheet.add_region(rectangle(3.5, 4.3, 4.5, 5.3, 3), 3.0)
+  expect resize_report(sheet, Options { step: 0.05 }).tangled == [0, 1]
+  sheet.expect_clean(Options { step: 0.05 })
+}
+
+test "an overlap that the added vertices make isn't hidden" {
+  sheet = Sheet {
+    ..rectangles([([0.0, 0.0, 10.00001, 10.0], 10.0), ([10.0, 0.0, 20.0, 10.0], 1.0)]),
+    labels: [at(9.0, 5.0)],
+  }
+
+  map = sheet.clean_and_check(Options { step: 0.01 }, join_distance: 0.01)
+  expect Sheet { ..sheet, vertices: map.after, rings: map.rings }.overlaps().is_empty()
+    or (map.report.tangled == [0, 1] and map.stop != :clean)
+}
+
+test "a lake that stays open isn't a tangle, and nor is an overlap that the map came with" {
+  sheet = each(Sheet { ..across_a_lake, values: [1.0, 1.1] }, rectangles([
+    ([0.0, 0.0, 2.0, 2.0], 1.0),
+    ([1.0, 1.0, 3.0, 3.0], 1.5),
+  ]))
+  expect resize_report(sheet).tangled.is_empty()
+  map = sheet.clean_and_check()
+  expect map.stop == :clean and map.before == sheet.vertices
+}
+
+test "a crossing is a tangle even if it overlaps by under a thousandth" {
+  sheet = Sheet { ..one_sided, values: [4.0, 1.01, 1.0] }
+  expect resize_report(sheet, Options { tolerance: 0.001 }).tangled == [0, 1, 2]
+}

@@ -22,8 +22,9 @@ pub fn rectangle(left: F64, bottom: F64, right: F64, top: F64, pieces: Size = 1)
 
 data Side { ring: Int, from: Point, to: Point }
 
-// Returns the area that's inside more land rings than holes, with none of the library's code. It
-// cuts the plane into upright strips in which no sides meet, and tries each gap between two sides.
+// Returns the area that's inside more land rings than holes of each of the rings' regions, with
+// none of the library's code. It cuts the plane into upright strips in which no sides meet, and
+// tries each gap between two sides.
 pub fn area_in_strips(points: [Point], rings: [Ring]) -> F64 {
   sides = sides_of(points, rings)
   var cuts = sides.map(side => side.from.x), area = 0.0
@@ -86,15 +87,15 @@ fn Side.height(self, x: F64) -> F64 {
 }
 
 fn is_land_above(below: [Side], rings: [Ring]) -> Bool {
-  var depth = 0
+  var depths = Map.of(rings, ring => (ring.region, 0))
   for i, ring in rings {
     own = below.filter(side => side.ring == i)
     if 2 * own.count(side => side.from.x < side.to.x) != own.size {
-      depth += if ring.is_hole { -1 } else { 1 }
+      depths.get_or_insert(ring.region, 0) += if ring.is_hole { -1 } else { 1 }
     }
   }
 
-  depth > 0
+  depths.size > 0 and depths.values().all(depth => depth > 0)
 }
 
 // Returns 1 if all of a tiny circle of dots around a point is covered, -1 if none is, and else 0.
