@@ -181,6 +181,14 @@ fn Sheet.check_result(self, before: Sheet, report: Report, options: Options) {
   is_close = report.errors.all(error => error.abs() <= options.tolerance)
   expect (report.outcome is :within_tolerance) == is_close
   expect report.passes <= options.max_passes
+  @check_overlaps(before, report)
+}
+
+// However two regions have come to overlap, the report says so.
+fn Sheet.check_overlaps(self, before: Sheet, report: Report) {
+  for (i, j) in @overlaps() {
+    if before.overlap(i, j) < 1e-5 { expect report.tangled.has(i) and report.tangled.has(j) }
+  }
 }
 
 test "regions take the areas of their values, and keep their labels" {

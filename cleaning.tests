@@ -26,6 +26,7 @@ fn Sheet.clean_and_check(
   var again = Sheet { ..self, vertices: map.before, rings: map.rings }
   expect again.resize(options) == map.report
   expect bits(again.vertices) == bits(map.after) and bits(again.labels) == bits(map.labels)
+  again.check_overlaps(Sheet { ..again, vertices: map.before }, map.report)
 
   is_close = map.report.errors.all(error => error.abs() <= options.tolerance)
   expect (map.stop is :clean)
@@ -489,4 +490,35 @@ test "a lake that stays open isn't a tangle, and nor is an overlap that the map 
 test "a crossing is a tangle even if it overlaps by under a thousandth" {
   sheet = Sheet { ..one_sided, values: [4.0, 1.01, 1.0] }
   expect resize_report(sheet, Options { tolerance: 0.001 }).tangled == [0, 1, 2]
+}
+
+// Returns six squares that meet at their corners. A side may have a dent, which makes a lake, and a
+// corner may be pushed a little way into its neighbors.
+fn dented_squares(edit rng: random.Rng) -> Sheet {
+  var sheet = Sheet {}
+  for i in 0..6 {
+    (x, y) = (F64(i % 3), F64(i / 3))
+    (corners, center) = (rectangle(x, y, x + 1.0, y + 1.0), at(x + 0.5, y + 0.5))
+    var outline = List<Point>()
+    for k, from in corners {
+      outline.push(from.toward(center, if rng.chance(0.1) { -1e-6 } else { 0.0 }))
+      if rng.chance(0.3) {
+        dent = from.toward(corners[(k + 1) % 4], 0.2 + 0.6 * rng.float())
+        outline.push(dent.toward(center, 0.2 * rng.float()))
+      }
+    }
+
+    sheet.add_region(outline, 10.0.pow(rng.float()))
+  }
+
+  sheet
+}
+
+test "no overlap is hidden, in either call, with or without a step" (seed: Int) {
+  var rng = random.new(seed)
+  sheet = dented_squares(edit rng)
+  (step, options) = ([0.0, 0.05, 0.125][rng.below(3)], Options { max_passes: 6, max_grid_size: 16 })
+  var resized = copy sheet
+  _ = resized.resize_to_step(step, options)
+  _ = sheet.clean_and_check(Options { ..options, step }, 80, [0.0, 0.001][rng.below(2)])
 }
