@@ -1,8 +1,7 @@
 # Notes
 
 ## Open questions about the spec
-- **What if the passes reach the tolerance, and rounding to the step then takes a region out of it?** It can't be a success (rules 4 and 5), and a higher limit on passes wouldn't change anything, so it says `stalled`. It takes no more passes, so that the map is always the one that a step of 0 gives, rounded. This is common: at a step of 0.1, all four maps of 676 districts that I tried, about 600 wide, had a few districts end 1.1% to 1.4% off. A few more passes brought three of them back under 1%. Would you rather have those passes, or an outcome of its own?
-- **Should a border that passes through another exactly at a vertex count as tangled?** It never has, and I kept that, since a step of 0 has to give the old answers. But rounding makes it likelier, chiefly where a long edge ends up level or upright, and then a real overlap can be called clean. In one symmetrical map, an island that had sunk deep into a level coast was listed with no step, and wasn't with a step of 0.001.
+None.
 
 ## Rules that must always hold
 1. **Borders stay joined.** Vertices that were identical are still exactly identical afterward, and so is a label that sat on one.
@@ -16,7 +15,8 @@
 9. **The new map is resized as any other is.** Giving it to `resize`, with my labels, values and options, yields exactly the vertices, labels and report that `resize_cleanly` returned.
 10. **Clean means clean.** `resize_cleanly` says so exactly when every region is within the tolerance, none is tangled, and no label has strayed. It never exceeds my limit on vertices.
 11. **The map is on my step.** With a step, every resized coordinate that comes back is a multiple of it, whatever the outcome. The map before resizing isn't rounded.
-12. **A step of 0 changes nothing.** Every answer is, bit for bit, what it was before there was a step.
+12. **A step of 0 changes nothing.** Every answer is, bit for bit, what it was before there was a step, except where a rule below needs another.
+13. **No overlap is hidden.** Two regions are both tangled if they end up sharing over a thousandth of the smaller one's area, having begun by sharing under a hundred-thousandth. That holds in both calls, with or without a step. Regions that only touch aren't tangled.
 
 ## Other rules that a user would notice
 - A value of zero is refused. The tool can leave that region's rings out, and its vertices are then carried along like the sea.
@@ -26,10 +26,10 @@
 - A ring of fewer than three different vertices is ignored, and they're carried along as if they were in no ring. A region that encloses nothing is refused. So is one whose loops or holes cancel its land. And so is one that fills under a billionth of the rectangles around its rings, or whose islets are under a billionth as wide as they are far apart, since rounding would spoil its error.
 - An area, a target or a share of the values that's under about 2e-308 is refused, since a float that small has lost digits. So is a region that's under about 2e-317 wide.
 - Regions that overlap are accepted, and each is measured by itself.
-- Edges that only touch aren't `tangled`, even where one border passes through the other exactly at a vertex. Nor are two edges that already crossed, or a ring that has passed into or out of another while touching it.
+- Only rule 13 lists a border that passes through another exactly at a vertex, two edges that already crossed, or a ring that has passed into or out of another while touching it. Its areas at the beginning are those of the map before resizing, and a region that rounding has flattened overlaps nothing.
 - A map with no regions succeeds, and nothing moves. One that's already within the tolerance takes no pass. With a step, both are still rounded.
 - A pass is undone if it would leave a region inside out, or with so little area that it would be refused as input.
-- Rounding to the step is never undone or refused. A region that it flattens, to under a trillionth of the rectangles around its rings, has an error of -1, and a ring that it flips is `tangled`. If it brings every region within the tolerance, that's a success, however the passes ended.
+- Rounding to the step is never undone or refused. A region that it flattens, to under a trillionth of the rectangles around its rings, has an error of -1, and a ring that it flips is `tangled`. If it brings every region within the tolerance, that's a success, however the passes ended. If it costs a success, that's `stalled`, and no more passes are taken.
 - A bad step is the reason if the other three options are good, whatever is wrong with the map.
 - When passes first stop helping, the worst regions are no longer pushed, so that the rest can still be fitted. Then they all get one more round of passes, before the map is called `stalled`.
 - Joining is judged once, on the map as given, so a vertex that's only near an edge that joining made isn't put into it. At a distance of 0 a vertex has to be exactly on the edge, with no allowance for rounding. 0 and -0 are the same coordinate.

@@ -4,6 +4,7 @@ part cleaning
 
 import ./src/frame { GridSize, off_the_grid }
 import ./src/geometry { Point, Ring, stay_joined }
+import ./src/overlaps { overlapped_regions }
 import ./src/problem { Problem }
 import ./src/regions { Regions }
 import ./src/rounding { are_on_step, are_rounded, is_valid_step, round_to_step }
@@ -27,10 +28,11 @@ pub data Report {
   outcome: Outcome,
   // Each region's remaining error, where 0.02 is 2% too large, and -0.02 is 2% too small.
   errors: List<F64>,
-  // The regions, in order, with a border that has come to cross another, or a ring that has flipped
-  // or passed wholly into or out of another. That can happen beside a long straight edge, whatever
-  // the outcome. The cure is to give the first map to `resize_cleanly`, which adds vertices.
-  // Rounding can do it too, and then it may take a finer step.
+  // The regions, in order, that have come to overlap by over a thousandth of the smaller, or have a
+  // border that has come to cross another, or a ring that has flipped or passed wholly into or out
+  // of another. That can happen beside a long straight edge, whatever the outcome. The cure is to
+  // give the first map to `resize_cleanly`, which adds vertices. Rounding can do it too, and then
+  // it may take a finer step.
   tangled: List<Int>,
   // The number of passes that were tried, including any that were undone.
   passes: Int,
@@ -144,7 +146,9 @@ export fn resize(
     solution = solution.with_errors(regions.rounded_errors(points), options.tolerance)
   }
 
-  tangled = tangled_regions(vertices, points, regions.rings)
+  var found = overlapped_regions(vertices, points[..vertices.size], regions.rings, values.size)
+  found.extend(tangled_regions(vertices, points, regions.rings))
+  tangled = found.keys().sorted()
   vertices.copy_from(points[..vertices.size])
   labels.copy_from(points[vertices.size..])
   Report { outcome: solution.outcome, errors: solution.errors, tangled, passes: solution.passes }

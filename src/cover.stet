@@ -3,7 +3,10 @@
 
 import ./geometry { Point }
 
-pub data Outline { points: List<Point>, is_hole: Bool }
+pub data Outline { points: List<Point>, is_hole: Bool, region: Int = 0 }
+
+// Two regions, whose shared ground is measured. A region shares all of its ground with itself.
+pub type Pair = (Int, Int)
 
 // An edge that isn't level. `direction` is 1 if its outline goes up it, and -1 if it goes down.
 data Edge { low: Point, high: Point, outline: Size, direction: Int where -1 <= it <= 1 }
@@ -14,26 +17,41 @@ const max_swept = 128
 // This is far more halvings than a real map needs, and what's left after them is swept as it is.
 const max_cuts = 64
 
-// Returns the area that more land outlines than holes wind around.
+// Returns the area that more of one region's land outlines than its holes wind around.
 pub fn covered_area(outlines: [Outline]) -> F64 {
   // Measuring from a vertex keeps the digits of a small region that's far from the origin.
-  origin = outlines.first()?.points.first() else return 0.0
-  moved = outlines.map(outline => Outline {
-    points: outline.points.map(point => point.minus(origin)),
-    is_hole: outline.is_hole,
-  })
+  first = outlines.first() else return 0.0
+  origin = first.points.first() else return 0.0
+  shared_area(measured_from(origin, outlines), (first.region, first.region))
+}
 
-  var area = 0.0, parts: List<List<Outline>> = [moved]
+pub fn measured_from(origin: Point, outlines: [Outline]) -> List<Outline> {
+  outlines.map(outline => Outline {
+    ..outline,
+    points: outline.points.map(point => point.minus(origin)),
+  })
+}
+
+// Returns the area that both of two regions cover.
+pub fn shared_area(take outlines: List<Outline>, pair: Pair) -> F64 {
+  var area = 0.0
+  for_each_part(outlines, part => { area += swept_area(part, pair) })
+  area
+}
+
+// Cuts the plane into parts that are quick to sweep.
+pub fn for_each_part(take outlines: List<Outline>, visit: fn([Outline])) {
+  var parts: List<List<Outline>> = [outlines]
   for _ in 0..max_cuts {
     for whole in replace(edit parts, []) {
       match useful_halves(whole) {
         some(cut) => parts.extend([cut.low, cut.high])
-        none => area += swept_area(whole)
+        none => visit(whole)
       }
     }
   }
 
-  area + parts.sum(rest => swept_area(rest))
+  for rest in parts { visit(rest) }
 }
 
 // Returns none if the outlines are small, or most of their edges would be in both halves.
@@ -65,10 +83,11 @@ fn Halves.work(self) -> F64 { work(@low) + work(@high) }
 fn halves(outlines: [Outline], axis: Axis) -> Halves {
   cut = outlines.sum(outline => outline.points.sum(point => axis.of(point)))
     / vertex_count(outlines)
-  var parts = Halves { low: [], high: [] }
+  var parts = Halves { low: [], high: [] }, low = List<Point>(), high = List<Point>()
   for outline in outlines {
     var from = outline.points.last() else continue
-    var low = List<Point>(), high = List<Point>()
+    low.clear()
+    high.clear()
     for to in outline.points {
       (start, end) = (axis.of(from) - cut, axis.of(to) - cut)
       if start < 0.0 < end or end < 0.0 < start {
@@ -82,19 +101,15 @@ fn halves(outlines: [Outline], axis: Axis) -> Halves {
       from = to
     }
 
-    if low.size >= 3 {
-      parts.low.push(Outline { points: low, is_hole: outline.is_hole })
-    }
+    if low.size >= 3 { parts.low.push(Outline { ..outline, points: low }) }
 
-    if high.size >= 3 {
-      parts.high.push(Outline { points: high, is_hole: outline.is_hole })
-    }
+    if high.size >= 3 { parts.high.push(Outline { ..outline, points: high }) }
   }
 
   parts
 }
 
-fn swept_area(outlines: [Outline]) -> F64 {
+fn swept_area(outlines: [Outline], pair: Pair) -> F64 {
   edges = edges_of(outlines)
   heights = heights_of(edges)
 
@@ -113,28 +128,37 @@ fn swept_area(outlines: [Outline]) -> F64 {
 
     middle = (bottom + top) / 2.0
     active.sort_by(edge => edge.x_at(middle))
-    area += (top - bottom) * covered_width(active, middle, outlines, edit windings)
+    area += (top - bottom) * covered_width(active, middle, outlines, pair, edit windings)
   }
 
   area
 }
 
 // Takes the edges that cross a height, from left to right, and room to count each outline's turns.
-fn covered_width(edges: [Edge], y: F64, outlines: [Outline], edit windings: [Int]) -> F64 {
+fn covered_width(
+  edges: [Edge],
+  y: F64,
+  outlines: [Outline],
+  pair: Pair,
+  edit windings: [Int],
+) -> F64 {
   proved require windings.size == outlines.size
   proved require every edge in edges { edge.outline < outlines.size }
 
   windings.fill(0)
-  var width = 0.0, left = 0.0, depth = 0
+  var width = 0.0, left = 0.0, depths = (0, 0)
   for edge in edges {
     x = edge.x_at(y)
-    if depth > 0 { width += x - left }
+    if depths.0 > 0 and depths.1 > 0 { width += x - left }
     left = x
 
-    weight = if outlines[edge.outline].is_hole { -1 } else { 1 }
-    if windings[edge.outline] == 0 { depth += weight }
+    (outline, was) = (outlines[edge.outline], windings[edge.outline])
     windings[edge.outline] += edge.direction
-    if windings[edge.outline] == 0 { depth -= weight }
+    if was != 0 and windings[edge.outline] != 0 { continue }
+
+    change = if (was == 0) == outline.is_hole { -1 } else { 1 }
+    if outline.region == pair.0 { depths.0 += change }
+    if outline.region == pair.1 { depths.1 += change }
   }
 
   width

@@ -105,6 +105,24 @@ pub fn Bounds.including(self, point: Point) -> Bounds {
 
 pub fn Bounds.joined(self, other: Bounds) -> Bounds { @including(other.low).including(other.high) }
 
+pub fn around_all(boxes: [Bounds]) -> Bounds? {
+  var whole = try boxes.first()
+  for box in boxes { whole = whole.joined(box) }
+  whole
+}
+
+// Returns none unless they share some area.
+pub fn Bounds.shared_with(self, other: Bounds) -> Bounds? {
+  low = Point { x: max(@low.x, other.low.x), y: max(@low.y, other.low.y) }
+  high = Point { x: min(@high.x, other.high.x), y: min(@high.y, other.high.y) }
+  if low.x < high.x and low.y < high.y { Bounds { low, high } } else { none }
+}
+
+// Returns the largest x and y in it, ignoring sign.
+pub fn Bounds.farthest(self) -> Point {
+  Point { x: max(-@low.x, @high.x), y: max(-@low.y, @high.y) }
+}
+
 pub fn Bounds.widened(self, margin: F64) -> Bounds {
   Bounds {
     low: Point { x: @low.x - margin, y: @low.y - margin },

@@ -1,6 +1,6 @@
 // Finds the points that are in a rectangle, without looking at the many that are far from it.
 
-import ./geometry { Bounds, Point }
+import ./geometry { Bounds, Point, around_all }
 
 // Each box holds up to this many points, or boxes of the level below.
 const fan_out = 4
@@ -44,12 +44,6 @@ fn put_neighbors_together(edit entries: [Entry]) {
       group.sort_by(entry => if extent.x > extent.y { entry.point.x } else { entry.point.y })
     }
   }
-}
-
-fn around_all(boxes: [Bounds]) -> Bounds? {
-  var whole = try boxes.first()
-  for box in boxes { whole = whole.joined(box) }
-  whole
 }
 
 // Returns the indexes of the points that are in a rectangle or on its sides, in no special order.

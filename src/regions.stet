@@ -83,12 +83,7 @@ pub fn Regions.errors(self, points: [Point]) -> List<F64> {
 pub fn Regions.rounded_errors(self, points: [Point]) -> List<F64> {
   proved require points.size >= @vertex_count
 
-  var areas = @areas(points, :covered)
-  for i, footprint in footprints(points, @rings, @targets.size) {
-    if areas[i] < flat_fill * footprint { areas[i] = 0.0 }
-  }
-
-  @errors_of(areas)
+  @errors_of(visible_areas(points, @rings, @targets.size))
 }
 
 pub fn Regions.errors_of(self, areas: [F64]) -> List<F64> {
@@ -155,6 +150,20 @@ fn find_unmeasurable(points: [Point], rings: [Ring], areas: [F64]) -> Size? {
 
 fn is_enough(area: F64, footprint: F64) -> Bool {
   area >= min_precise and area >= min_fill * footprint
+}
+
+// Returns the covered areas, with 0 for a region that's flat.
+pub fn visible_areas(points: [Point], rings: [Ring], region_count: Size) -> List<F64> {
+  proved require every ring in rings { ring.fits(points.size, region_count) }
+
+  claim result.size == region_count
+
+  var areas = covered_areas(points, rings, region_count)
+  for i, footprint in footprints(points, rings, region_count) {
+    if areas[i] < flat_fill * footprint { areas[i] = 0.0 }
+  }
+
+  areas
 }
 
 fn covered_areas(points: [Point], rings: [Ring], region_count: Size) -> List<F64> {
