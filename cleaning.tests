@@ -527,3 +527,37 @@ test "no overlap is hidden, in either call, with or without a step" (seed: Int) 
 
   _ = sheet.clean_and_check(Options { ..options, step }, 80, [0.0, 0.001][rng.below(2)])
 }
+
+// Returns rows of hexagons as a tool computes them, so that neighbors' corners differ by rounding.
+fn hexagons(width: Int, values: [F64]) -> Sheet {
+  var sheet = Sheet {}
+  for n, value in values {
+    (i, j) = (n % width, n / width)
+    center = at(3.0.sqrt() * 10.0 * (F64(i) + F64(j % 2) / 2.0), 15.0 * F64(j))
+    angles = List.filled_by(6, k => F64(30 + 60 * k).to_radians())
+    sheet.add_region(
+      angles.map(angle => at(center.x + 10.0 * angle.cos(), center.y + 10.0 * angle.sin())),
+      value,
+    )
+    sheet.labels.push(center)
+  }
+
+  sheet
+}
+
+test "hexagons whose corners differ by rounding aren't tangled" {
+  sheet = Sheet { ..hexagons(7, List.filled_by(49, n => F64(1 + 7 * n % 10))), labels: [] }
+  report = resize_report(sheet)
+  expect report.outcome == :within_tolerance and report.tangled.is_empty()
+  sheet.expect_clean(join_distance: each(0.0, 1e-9, 0.1))
+}
+
+test "nor are they when one grows far more than the rest" {
+  sheet = hexagons(4, List.filled_by(16, n => if n == 8 { 30.0 } else { 1.0 }))
+  sheet.expect_clean(join_distance: each(0.0, 0.001))
+}
+
+test "nor is a border whose two copies are on either side of half a step" {
+  sheet = rectangles([([0.0, 0.0, 0.1 + 0.2, 1.0], 1.0), ([0.3, 0.0, 0.6, 1.0], 1.0)])
+  expect resize_report(sheet, Options { step: 0.2 }).tangled.is_empty()
+}
