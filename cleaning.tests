@@ -561,3 +561,44 @@ test "nor is a border whose two copies are on either side of half a step" {
   sheet = rectangles([([0.0, 0.0, 0.1 + 0.2, 1.0], 1.0), ([0.3, 0.0, 0.6, 1.0], 1.0)])
   expect resize_report(sheet, Options { step: 0.2 }).tangled.is_empty()
 }
+
+// Returns nine crooked fields with labels. One has an enclave, and an islet that's only a line.
+// Some repeat their first vertex. The largest coordinate is over 3.
+fn fields(edit rng: random.Rng) -> Sheet {
+  corners = List.filled_by(16, i => {
+    at(F64(i % 4) + F64(rng.between(1, 7)) / 20.0, F64(i / 4) + F64(rng.between(1, 7)) / 20.0)
+  })
+
+  var sheet = Sheet {}
+  for i in [0, 1, 2, 4, 5, 6, 8, 9, 10] {
+    indexes = [i, i + 1, i + 5, i + 4, i]
+    outline = indexes[..rng.between(4, 5)].map(k => corners[k])
+    sheet.add_region(outline, 8.0.pow(rng.float()))
+    sheet.labels.push(outline[0].toward(outline[2], 0.1 + 0.2 * rng.float()))
+  }
+
+  enclave = [at(1.6, 1.6), at(1.9, 1.65), at(1.7, 1.9)]
+  sheet.add_region(enclave, 0.2)
+  sheet.add_ring(enclave, 4, is_hole: true)
+  sheet.add_ring([at(1.0, 1.0), at(1.0, 1.0), at(1.0, 1.0)], 4)
+  sheet
+}
+
+// Moves each vertex by itself, so that copies of a corner differ by up to three trillionths.
+fn Sheet.blurred(self, edit rng: random.Rng) -> Sheet {
+  blur = [1e-15, 3e-12][rng.below(2)]
+  vertices =
+    @vertices.map(p => at(p.x + blur * (rng.float() - 0.5), p.y + blur * (rng.float() - 0.5)))
+  Sheet { ..self, vertices }
+}
+
+test "corners that differ within a trillionth have the tangles of identical ones" (seed: Int) {
+  var rng = random.new(seed)
+  exact = fields(edit rng)
+  var blurred = exact.blurred(edit rng)
+  expect blurred.resize_and_check().tangled == resize_report(exact, quick).tangled
+
+  // Half of the coordinates are halfway between two steps.
+  expect resize_report(exact.blurred(edit rng), Options { max_passes: 0, step: 0.1 }).tangled
+    .is_empty()
+}
