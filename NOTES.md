@@ -17,6 +17,7 @@ None.
 11. **The map is on my step.** With a step, every resized coordinate that comes back is a multiple of it, whatever the outcome. The map before resizing isn't rounded.
 12. **A step of 0 changes nothing.** Every answer is, bit for bit, what it was before there was a step, except where a rule below needs another.
 13. **No overlap is hidden.** Two regions are both tangled if they end up sharing over a thousandth of the smaller one's area, having begun by sharing under a hundred-thousandth. That holds in both calls, with or without a step. Regions that only touch aren't tangled.
+14. **Rounding in my corners isn't a tangle.** Corners that differ by no more than a trillionth of the map's largest coordinate, ignoring sign, are one corner, and a crossing that's no deeper isn't a tangle. Rule 13 outranks this one.
 
 ## Other rules that a user would notice
 - A value of zero is refused. The tool can leave that region's rings out, and its vertices are then carried along like the sea.
@@ -27,9 +28,11 @@ None.
 - An area, a target or a share of the values that's under about 2e-308 is refused, since a float that small has lost digits. So is a region that's under about 2e-317 wide.
 - Regions that overlap are accepted, and each is measured by itself.
 - Only rule 13 lists a border that passes through another exactly at a vertex, two edges that already crossed, or a ring that has passed into or out of another while touching it. Its areas at the beginning are those of the map before resizing, and a region that rounding has flattened overlaps nothing.
+- The trillionth is of the largest coordinate in any ring that isn't ignored, before resizing, so a far label or river doesn't widen it. Two corners are compared in x and in y separately. A ring with fewer than three corners that differ by more crosses nothing.
 - A map with no regions succeeds, and nothing moves. One that's already within the tolerance takes no pass. With a step, both are still rounded.
 - A pass is undone if it would leave a region inside out, or with so little area that it would be refused as input.
 - Rounding to the step is never undone or refused. A region that it flattens, to under a trillionth of the rectangles around its rings, has an error of -1, and a ring that it flips is `tangled`. If it brings every region within the tolerance, that's a success, however the passes ended. If it costs a success, that's `stalled`, and no more passes are taken.
+- Copies of one corner that end within a thousandth of a step of each other, and of half a step, are rounded to the same place, so that their border isn't torn. Without a step, they each move by themselves.
 - A bad step is the reason if the other three options are good, whatever is wrong with the map.
 - When passes first stop helping, the worst regions are no longer pushed, so that the rest can still be fitted. Then they all get one more round of passes, before the map is called `stalled`.
 - Joining is judged once, on the map as given, so a vertex that's only near an edge that joining made isn't put into it. At a distance of 0 a vertex has to be exactly on the edge, with no allowance for rounding. 0 and -0 are the same coordinate.

@@ -2,13 +2,14 @@
 
 part cleaning
 
+import ./src/corners { slack_of, with_three_corners }
 import ./src/frame { GridSize, off_the_grid }
 import ./src/geometry { Point, Ring, stay_joined }
 import ./src/overlaps { overlapped_regions }
 import ./src/problem { Problem }
 import ./src/regions { Regions }
-import ./src/rounding { are_on_step, are_rounded, is_valid_step, round_to_step }
-import ./src/route { carried_nowhere, were_carried, were_carried_and_rounded }
+import ./src/rounding { are_on_step, is_valid_step, round_to_step, with_ties_settled }
+import ./src/route { carried_nowhere, were_carried, were_carried_and_rounded, were_rounded }
 import ./src/solver { Outcome, solve }
 import ./src/tangles { tangled_regions }
 
@@ -54,10 +55,11 @@ export fn resize(
   claim stay_joined(old vertices + old labels, vertices + labels)
 
   // Some one series of steps, none of which folds, takes each vertex and label to where it ends,
-  // or with a step, to where it's rounded from.
+  // or with a step, to where it's rounded from. Copies of one corner may be rounded as one.
   claim if options.step == 0.0 { were_carried(old vertices + old labels, vertices + labels) }
-  claim if succeeds {
-    were_carried_and_rounded(old vertices + old labels, vertices + labels, options.step)
+  claim if succeeds and options.step != 0.0 {
+    spec slack = slack_of(old vertices, Regions.new(old vertices, old labels, rings, values).rings)
+    were_carried_and_rounded(old vertices + old labels, vertices + labels, slack, options.step)
   }
 
   // With a step, everything comes back on it, whatever the outcome.
@@ -92,8 +94,13 @@ export fn resize(
   }
 
   claim if succeeds and result.passes == 0 {
-    are_rounded(old vertices, vertices, options.step)
-      and are_rounded(old labels, labels, options.step)
+    spec start = old vertices + old labels
+    spec slack = slack_of(old vertices, Regions.new(old vertices, old labels, rings, values).rings)
+    if options.step == 0.0 {
+      identical(vertices + labels, start)
+    } else {
+      were_rounded(start, start, vertices + labels, slack, options.step)
+    }
   }
 
   // Bad input is always refused.
@@ -142,12 +149,14 @@ export fn resize(
 
   // Rounding changes areas and can make borders cross, so it comes before the map is judged.
   if options.step != 0.0 {
+    slack = slack_of(vertices, regions.rings)
+    points = with_ties_settled(vertices + labels, points, regions.rings, slack, options.step)
     round_to_step(edit points, options.step)
     solution = solution.with_errors(regions.rounded_errors(points), options.tolerance)
   }
 
   var found = overlapped_regions(vertices, points[..vertices.size], regions.rings, values.size)
-  found.extend(tangled_regions(vertices, points, regions.rings))
+  found.extend(tangled_regions(vertices, points, with_three_corners(vertices, regions.rings)))
   tangled = found.keys().sorted()
   vertices.copy_from(points[..vertices.size])
   labels.copy_from(points[vertices.size..])

@@ -588,8 +588,17 @@ fn Sheet.resize_to_step(edit self, step: F64, options: Options = Options {}) -> 
   report = @resize(stepped)
   @check_result(before, report, stepped)
 
-  expect bits(@vertices + @labels)
-    == bits((plain.vertices + plain.labels).map(p => at(on_step(p.x, step), on_step(p.y, step))))
+  // Only another copy of the same corner, which ended right beside it, may stand in for a point.
+  (starts, ends) = (before.vertices + before.labels, plain.vertices + plain.labels)
+  slack = 1e-12 * (before.vertices.map(point => gap(point, at(0.0, 0.0))).max() else 0.0)
+  for i, point in @vertices + @labels {
+    expect List.filled_by(starts.size, j => j).any(j => {
+      gap(starts[i], starts[j]) <= slack
+        and gap(ends[i], ends[j]) <= step / 1000.0
+        and bits([point]) == bits([at(on_step(ends[j].x, step), on_step(ends[j].y, step))])
+    })
+  }
+
   expect report.passes == plain_report.passes
   if report.outcome is not :within_tolerance {
     expect (report.outcome is :out_of_passes) == (plain_report.outcome is :out_of_passes)
@@ -597,6 +606,8 @@ fn Sheet.resize_to_step(edit self, step: F64, options: Options = Options {}) -> 
 
   report
 }
+
+fn gap(one: Point, other: Point) -> F64 { max((one.x - other.x).abs(), (one.y - other.y).abs()) }
 
 fn on_step(coordinate: F64, step: F64) -> F64 {
   steps = coordinate.abs() / step

@@ -33,7 +33,8 @@ pub fn joined_borders(
   borders
 }
 
-fn joins(point: Point, from: Point, to: Point, distance: F64) -> Bool {
+// Returns true if a point is within a distance of an edge, and farther than that from its ends.
+pub fn joins(point: Point, from: Point, to: Point, distance: F64) -> Bool {
   if point.distance(from) <= distance or point.distance(to) <= distance { return false }
   if Bounds.of(from).including(to).overlaps(Bounds.of(point)) and exact_turn(from, to, point) == 0 {
     return true

@@ -1,9 +1,11 @@
 // Finds rings that have passed all the way through a border, so that no edges cross to show it.
 
+import ./corners { are_one_corner }
 import ./geometry { Bounds, Point, Ring, turn }
+import ./joining { joins }
 
 // Returns the regions on both sides of each ring that has passed wholly into or out of another.
-pub fn renested_regions(before: [Point], after: [Point], rings: [Ring]) -> Set<Int> {
+pub fn renested_regions(before: [Point], after: [Point], rings: [Ring], slack: F64) -> Set<Int> {
   proved require every ring in rings { ring.is_within(before.size) and ring.is_within(after.size) }
 
   // If all of a ring has changed sides then its first vertex has, and that's quick to find.
@@ -12,7 +14,8 @@ pub fn renested_regions(before: [Point], after: [Point], rings: [Ring]) -> Set<I
   for (i, j) in was.difference(now).union(now.difference(was)) {
     (inner, outer) = (rings[i], rings[j])
     (start, end) = if was.has((i, j)) { (before, after) } else { (after, before) }
-    if is_all_on(:inside, inner, outer, start) and is_all_on(:outside, inner, outer, end) {
+    if is_all_on(:inside, inner, outer, start, slack)
+        and is_all_on(:outside, inner, outer, end, slack) {
       regions.extend([inner.region, outer.region])
     }
   }
@@ -58,11 +61,23 @@ spec fn are_indexes(pairs: Set<(Int, Int)>, size: Int) -> Bool {
 
 type Side = inside | outside | border
 
-fn is_all_on(side: Side, inner: Ring, outer: Ring, points: [Point]) -> Bool {
+// A ring that only hugs the other's border, as an enclave does its hole, is on neither side.
+fn is_all_on(side: Side, inner: Ring, outer: Ring, points: [Point], slack: F64) -> Bool {
   proved require inner.is_within(points.size) and outer.is_within(points.size)
 
   border = outer.outline(points)
   inner.outline(points).all(point => side_of(point, border) == side)
+    and inner.outline(points).any(point => is_clear(point, border, slack))
+}
+
+fn is_clear(point: Point, outline: [Point], slack: F64) -> Bool {
+  var from = outline.last() else return true
+  for to in outline {
+    if are_one_corner(point, to, slack) or joins(point, from, to, slack) { return false }
+    from = to
+  }
+
+  true
 }
 
 fn side_of(point: Point, outline: [Point]) -> Side {

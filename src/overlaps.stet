@@ -50,11 +50,16 @@ fn overlaps(points: [Point], rings: [Ring], region_count: Size) -> Map<Pair, F64
     region: ring.region,
   }))
 
-  areas = visible_areas(points, rings_of(regions_of(shared), rings), region_count)
-  var parts = Map<Pair, F64>()
+  var areas = Map<Int, F64>(), parts = Map<Pair, F64>()
+  for region, area in visible_areas(points, rings_of(regions_of(shared), rings), region_count) {
+    if area > 0.0 { areas[region] = area }
+  }
+
+  // A region that's flat has no area to share.
   for (one, other), area in shared {
-    smaller = min(areas[one], areas[other])
-    if smaller > 0.0 { parts[(one, other)] = area / smaller }
+    if areas.get(one) is some(first) and areas.get(other) is some(second) {
+      parts[(one, other)] = area / min(first, second)
+    }
   }
 
   parts

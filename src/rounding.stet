@@ -1,9 +1,68 @@
 // Rounds a resized map to the caller's step. That has nothing to do with the steps of the flow.
 
-import ./geometry { Point }
+import ./corners { Corners, are_one_corner }
+import ./geometry { Point, Ring, stay_joined }
 
 // Any coordinate divided by a step is finite. At 0, nothing is rounded.
 pub fn is_valid_step(step: F64) -> Bool { step == 0.0 or 1e-100 <= step <= 1e100 }
+
+// Two copies of a corner are only rounded as one if they end within this much of a step.
+const tie_width = 1e-3
+
+// Returns the places to round from. Two copies of a corner that end on either side of half a step
+// would be rounded a whole step apart, so one takes the other's place.
+pub fn with_ties_settled(
+  before: [Point],
+  after: [Point],
+  rings: [Ring],
+  slack: F64,
+  step: F64,
+) -> List<Point> {
+  proved require stay_joined(before, after) and every ring in rings { ring.is_within(before.size) }
+
+  claim stay_joined(before, result)
+  claim are_settled(before, after, result, slack, step)
+
+  var tied = List<Size>()
+  for ring in rings {
+    for i in ring.first..ring.first + ring.size {
+      if is_near_tie(after[i].x, step) or is_near_tie(after[i].y, step) { tied.push(i) }
+    }
+  }
+
+  corners = Corners.new(tied.map(i => before[i]), slack)
+  List.filled_by(after.size, i => {
+    first = tied[corners.first_copy(before[i]) else return after[i]]
+    if round_as_one(before, after, i, first, slack, step) { after[first] } else { after[i] }
+  })
+}
+
+fn is_near_tie(coordinate: F64, step: F64) -> Bool {
+  count = coordinate / step
+  (count - count.round()).abs() >= 0.5 - tie_width
+}
+
+fn round_as_one(before: [Point], after: [Point], i: Size, j: Size, slack: F64, step: F64) -> Bool {
+  proved require after.size == before.size and i < before.size and j < before.size
+
+  are_one_corner(before[i], before[j], slack)
+    and are_one_corner(after[i], after[j], tie_width * step)
+}
+
+// Says that each point is where it ended, or where another copy of its corner did, right beside it.
+pub spec fn are_settled(
+  before: [Point],
+  after: [Point],
+  settled: [Point],
+  slack: F64,
+  step: F64,
+) -> Bool {
+  after.size == before.size and settled.size == before.size and every i in 0..before.size {
+    identical(settled[i], after[i]) or any j in 0..before.size {
+      identical(settled[i], after[j]) and round_as_one(before, after, i, j, slack, step)
+    }
+  }
+}
 
 pub fn round_to_step(edit points: [Point], step: F64) {
   proved require step != 0.0

@@ -30,3 +30,12 @@ test "a step that no float holds exactly is multiplied as it is" {
 test "the largest coordinate can be rounded to the smallest step and the largest" {
   expect F64.from_bits(rounded_bits(1e100, each(1e-100, 1e100))).is_near(1e100, 1e85)
 }
+
+test "copies of a corner that would be rounded apart end at one place, and nothing else moves" {
+  // The last point is a label on the second copy, and the one before it is too far to be a copy.
+  points = [0.25, 0.25 - 9e-13, 0.25 - 2e-12, 0.25 - 9e-13].map(x => at(x, 1.0))
+  rings = [Ring { first: 0, size: 3, region: 0 }]
+  expect with_ties_settled(points, points, rings, 1e-12, 0.5)
+    == [points[0], points[0], points[2], points[0]]
+  expect with_ties_settled(points, points, rings, 1e-12, 0.2) == points
+}

@@ -1,11 +1,17 @@
 // Finds borders that have come to cross. The flow never folds the plane, but an edge stays straight
 // while the ground under it bends, so a long one can be overtaken by a border that was beside it.
 
+import ./corners { are_one_corner, slack_of }
 import ./geometry { Bounds, Point, Ring, min_fill, signed_area, turn }
+import ./joining { joins }
 import ./nesting { renested_regions }
 
 // Some edges that follow each other in a ring, and so are close together.
 data Run { ring: Ring, start: Int, end: Int, bounds: Bounds }
+
+spec fn Run.is_within(self, points: [Point]) -> Bool {
+  @ring.is_within(points.size) and 0 <= @start and @end <= @ring.size
+}
 
 const run_size = 8
 
@@ -13,17 +19,22 @@ const run_size = 8
 const max_band_size = 1024
 const max_cuts = 64
 
+// A border that runs along an edge for more vertices than this is taken to touch it.
+const max_along = 256
+
 // The indexes of an edge's two vertices.
 data Edge { from: Int, to: Int }
 
 // Returns, in order, the regions with an edge that crosses another one that it didn't cross before,
-// or with a ring that has turned inside out, or has passed wholly into or out of another.
+// or with a ring that has turned inside out, or has passed wholly into or out of another. None of
+// those counts if it's no deeper than the map's slack.
 pub fn tangled_regions(before: [Point], after: [Point], rings: [Ring]) -> List<Int> {
   proved require every ring in rings { ring.is_within(before.size) and ring.is_within(after.size) }
 
-  var tangled = renested_regions(before, after, rings)
+  slack = slack_of(before, rings)
+  var tangled = renested_regions(before, after, rings, slack)
   for ring in rings {
-    (was, now) = (winding(ring.outline(before)), winding(ring.outline(after)))
+    (was, now) = (winding(ring.outline(before), 0.0), winding(ring.outline(after), slack))
     if was * now < 0 { tangled.add(ring.region) }
   }
 
@@ -32,7 +43,8 @@ pub fn tangled_regions(before: [Point], after: [Point], rings: [Ring]) -> List<I
     for i, run in runs {
       for other in runs[i..] {
         if other.bounds.low.x > run.bounds.high.x { break }
-        if run.bounds.overlaps(other.bounds) and have_come_to_cross(run, other, before, after) {
+        if run.bounds.overlaps(other.bounds)
+            and have_come_to_cross(run, other, before, after, slack) {
           tangled.extend([run.ring.region, other.ring.region])
         }
       }
@@ -70,11 +82,12 @@ fn bands_of(take runs: List<Run>, max_size: Size) -> List<List<Run>> {
   bands + parts
 }
 
-// Returns the sign of an outline's area, or 0 if it's so thin that rounding could have chosen that.
-fn winding(outline: [Point]) -> Int {
+// Returns the sign of an outline's area, or 0 if it's so thin that rounding could have chosen that,
+// or is no thicker than the slack.
+fn winding(outline: [Point], slack: F64) -> Int {
   extent = (Bounds.around(outline) else return 0).extent()
-  (area, noise) = (signed_area(outline), min_fill * extent.x * extent.y)
-  if area > noise { 1 } else if area < -noise { -1 } else { 0 }
+  noise = max(min_fill * extent.x * extent.y, slack * extent.x.hypot(extent.y))
+  sign_beyond(noise, signed_area(outline))
 }
 
 fn runs_of(points: [Point], rings: [Ring]) -> List<Run> {
@@ -102,14 +115,24 @@ fn edge_of(ring: Ring, i: Int) -> Edge {
   Edge { from: ring.first + i, to: ring.first + if i + 1 == ring.size { 0 } else { i + 1 } }
 }
 
-fn have_come_to_cross(one: Run, other: Run, before: [Point], after: [Point]) -> Bool {
+fn have_come_to_cross(one: Run, other: Run, before: [Point], after: [Point], slack: F64) -> Bool {
+  proved require one.is_within(before) and other.is_within(before)
+  proved require one.is_within(after) and other.is_within(after)
+
   for i in one.start..one.end {
     first = edge_of(one.ring, i)
     if not first.bounds(after).overlaps(other.bounds) { continue }
 
     for j in other.start..other.end {
       second = edge_of(other.ring, j)
-      if first.crosses(second, after) and not first.crosses(second, before) { return true }
+      if not first.crosses(second, after) or first.crosses(second, before) { continue }
+
+      // The flow can stretch the gap between two copies of a corner to far more than the slack.
+      if not first.meets(second, before, slack)
+          and second.is_passed_by(one.ring.outline(after), i, after, slack)
+          and first.is_passed_by(other.ring.outline(after), j, after, slack) {
+        return true
+      }
     }
   }
 
@@ -130,4 +153,43 @@ fn Edge.separates(self, other: Edge, points: [Point]) -> Bool {
   start = turn(points[@from], points[@to], points[other.from])
   end = turn(points[@from], points[@to], points[other.to])
   (start < 0.0 and end > 0.0) or (start > 0.0 and end < 0.0)
+}
+
+// Returns true if two edges end at different copies of one corner.
+fn Edge.meets(self, other: Edge, points: [Point], slack: F64) -> Bool {
+  [points[@from], points[@to]].any(one => [points[other.from], points[other.to]].any(end => {
+    end != one and are_one_corner(one, end, slack)
+  }))
+}
+
+// Takes an outline whose edge `i` crosses this one, and returns true if it gets clear on both
+// sides. Its own ends needn't be, since a border that has a vertex on this edge may still go deep.
+fn Edge.is_passed_by(self, outline: [Point], i: Int, points: [Point], slack: F64) -> Bool {
+  (from, to) = (points[@from], points[@to])
+  side_left_by(outline, i, -1, from, to, slack) * side_left_by(outline, i + 1, 1, from, to, slack)
+    < 0
+}
+
+// Follows an outline from a vertex until it's off an edge, and returns the side that it left by.
+// That's 0 if it stays in line with the edge.
+fn side_left_by(
+  outline: [Point],
+  start: Int,
+  direction: Int,
+  from: Point,
+  to: Point,
+  slack: F64,
+) -> Int {
+  for count in 0..min(outline.size, max_along) {
+    point = outline[(start + direction * count).floor_mod(outline.size)]
+    if not joins(point, from, to, slack) {
+      return sign_beyond(slack * from.distance(to), turn(from, to, point))
+    }
+  }
+
+  0
+}
+
+fn sign_beyond(noise: F64, value: F64) -> Int {
+  if value > noise { 1 } else if value < -noise { -1 } else { 0 }
 }

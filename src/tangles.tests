@@ -195,3 +195,46 @@ test "they still are when whole rings jump and flip" (seed: Int) {
   expect tangled_regions(before.map(dot => dot.point()), after.map(dot => dot.point()), rings)
     == slowly_tangled(before, after, rings)
 }
+
+const triangle_rings = [
+  Ring { first: 0, size: 4, region: 0 },
+  Ring { first: 4, size: 3, region: 1 },
+]
+
+// The largest coordinate is 1,000, so the slack is a billionth.
+fn with_tip(y: F64) -> List<Point> {
+  rectangle(-1000.0, -9.0, 9.0, 0.0) + [at(0.0, y), at(1.0, 1.0), at(-1.0, 1.0)]
+}
+
+test "a crossing is a tangle just if it's deeper than a trillionth of the largest coordinate" {
+  expect tangled_regions(with_tip(0.5), with_tip(-0.9e-9), triangle_rings).is_empty()
+  expect tangled_regions(with_tip(0.5), with_tip(-1.1e-9), triangle_rings) == [0, 1]
+
+  // A vertex that's in no ring doesn't count.
+  far = [at(1e50, 0.0)]
+  expect tangled_regions(with_tip(0.5) + far, with_tip(-1.1e-9) + far, triangle_rings) == [0, 1]
+}
+
+test "a deep crossing is one even if its vertices are only just off the edge" {
+  (left, right) = (each(1e-12, -1e-12), each(1e-12, -1e-12))
+  tip = [at(-1.0, 1.0), at(-0.5, left), at(0.0, -1.0), at(0.5, right), at(1.0, 1.0)]
+  before = rectangle(-1000.0, -9.0, 9.0, 0.0) + tip.map(point => at(point.x, point.y + 2.0))
+  rings = [triangle_rings[0], Ring { first: 4, size: 5, region: each(0, 1) }]
+  expect tangled_regions(before, before[..4] + tip, rings).has(0)
+}
+
+test "an islet that's swallowed is tangled even if it began only just off the coast" {
+  before = with_tip(1e-12)
+  after = before[..4] + before[4..].map(point => at(point.x, point.y - 5.0))
+  expect tangled_regions(before, after, triangle_rings) == [0, 1]
+}
+
+test "an enclave hasn't left its hole if the two only differ by rounding" {
+  (hole, center) = ([at(0.0, 0.0), at(3.0, 0.0), at(0.0, 3.0)], at(1.0, 1.0))
+  (before, after) = (hole.map(p => p.toward(center, 1e-13)), hole.map(p => p.toward(center, -1e-9)))
+  rings = [
+    Ring { first: 0, size: 3, region: 0, is_hole: true },
+    Ring { first: 3, size: 3, region: 1 },
+  ]
+  expect tangled_regions(hole[..] + before, hole[..] + after, rings).is_empty()
+}

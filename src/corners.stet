@@ -1,0 +1,71 @@
+// A tool that computes a corner once for each region gets copies that differ by rounding. This says
+// which vertices are meant as one corner.
+
+import ./geometry { Bounds, Point, Ring }
+import ./point_tree { PointTree }
+
+// Returns how far apart the copies of a corner may be, and how deep a crossing may be without being
+// a tangle. That's a trillionth of the largest coordinate in any of the rings.
+pub fn slack_of(points: [Point], rings: [Ring]) -> F64 {
+  proved require every ring in rings { ring.is_within(points.size) }
+
+  var largest = 0.0
+  for ring in rings {
+    for point in ring.outline(points) { largest = max(largest, max(point.x.abs(), point.y.abs())) }
+  }
+
+  largest * 1e-12
+}
+
+pub fn are_one_corner(one: Point, other: Point, slack: F64) -> Bool {
+  (one.x - other.x).abs() <= slack and (one.y - other.y).abs() <= slack
+}
+
+// Leaves out each ring that's only a point or a line, once the copies of a corner are taken as one.
+pub fn with_three_corners(points: [Point], rings: [Ring]) -> List<Ring> {
+  proved require every ring in rings { ring.is_within(points.size) }
+
+  claim every ring in result { rings.has(ring) }
+
+  slack = slack_of(points, rings)
+  rings.filter(ring => has_three_corners(ring.outline(points), slack))
+}
+
+fn has_three_corners(outline: [Point], slack: F64) -> Bool {
+  first = outline.first() else return false
+  second = outline.first_where(point => not are_one_corner(point, first, slack)) else return false
+  outline.any(
+    point => not (are_one_corner(point, first, slack) or are_one_corner(point, second, slack))
+  )
+}
+
+// Has the first copy of each corner stand for the rest. Each is within the slack of the one that
+// stands for it, so a row of close vertices doesn't all become one corner.
+pub type Corners { pub readonly size: Size, firsts: Map<(u64, u64), Size> }
+  claim every _, first in @firsts { first < @size }
+
+pub fn Corners.new(points: [Point], slack: F64) -> Corners {
+  claim result.size == points.size
+
+  tree = PointTree.new(points)
+  var firsts = Map<(u64, u64), Size>()
+  for first, point in points {
+    if firsts.has(key_of(point)) { continue }
+
+    for i in tree.within(Bounds.of(point).widened(slack)) {
+      _ = firsts.get_or_insert(key_of(points[i]), first)
+    }
+  }
+
+  Corners { size: points.size, firsts }
+}
+
+// Returns the index of the copy that stands for a point, or none if it isn't one of those given.
+pub fn Corners.first_copy(self, point: Point) -> Size? {
+  claim if result is some(first) { first < @size }
+
+  try @firsts.get(key_of(point))
+}
+
+// Adding 0 turns -0 into 0, which is the same place.
+fn key_of(point: Point) -> (u64, u64) { ((point.x + 0.0).bits(), (point.y + 0.0).bits()) }
