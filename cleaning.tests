@@ -602,3 +602,32 @@ test "corners that differ within a trillionth have the tangles of identical ones
   expect resize_report(exact.blurred(edit rng), Options { max_passes: 0, step: 0.1 }).tangled
     .is_empty()
 }
+
+fn with_border_at(x: F64) -> Sheet {
+  sheet = rectangles([([0.0, 0.0, x, 0.3], 10.0), ([0.3, 0.0, 0.6, 0.3], 1.0)])
+  Sheet { ..sheet, labels: [at(0.27, 0.15)] }
+}
+
+test "two copies of a border that differ by rounding are split as one is" {
+  (sheet, join_distance) = (with_border_at(0.1 + 0.2), each(0.0, 1e-9, 0.001))
+  sheet.expect_clean(join_distance: join_distance)
+  map = sheet.clean(Options {}, join_distance: join_distance)
+  expect map.before.size == with_border_at(0.3).clean(Options {}).before.size
+  expect map.before[2..5] == map.before[11..].reversed()
+}
+
+test "they still are if one has a vertex that the other lacks" {
+  rectangles([
+    ([0.0, 0.0, 0.1 + 0.2, 0.3], 1.0),
+    ([0.3, 0.0, 0.6, 0.1], 3.0),
+    ([0.3, 0.1, 0.6, 0.3], 1.0),
+  ]).expect_clean()
+}
+
+test "a neighbor is cured if its corner is across a slanted border by only rounding" {
+  polygons([
+    ([(0.0, 0.0), (2.0, 0.0), (2.6, 3.0), (0.0, 3.0)], 1.0),
+    ([(2.0, 0.0), (4.0, 0.0), (4.0, 2.0), (2.4, 2.0)], 3.0),
+    ([(2.4, 2.0), (4.0, 2.0), (4.0, 3.0), (2.6, 3.0)], 1.0),
+  ]).expect_clean()
+}
