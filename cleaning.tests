@@ -631,3 +631,30 @@ test "a neighbor is cured if its corner is across a slanted border by only round
     ([(2.4, 2.0), (4.0, 2.0), (4.0, 3.0), (2.6, 3.0)], 1.0),
   ]).expect_clean()
 }
+
+test "corners that differ within a trillionth get the vertices that identical ones do" (seed: Int) {
+  var rng = random.new(seed)
+  exact = fields(edit rng)
+  options = Options { max_grid_size: 16 }
+  (map, blurred) = (exact.clean(options), exact.blurred(edit rng).clean_and_check(options))
+  expect (blurred.stop, blurred.sources) == (map.stop, map.sources)
+  for i, point in map.after { expect gap(point, blurred.after[i]) < 1e-6 }
+}
+
+// Returns three rows of bricks, whose corners are on the edges of the next row.
+fn bricks(edit rng: random.Rng) -> Sheet {
+  var sheet = Sheet {}
+  for row in 0..3 {
+    (y, joint) = (F64(row), F64(row % 2 * 2 + 1) + rng.float() / 2.0)
+    sheet.add_region(rectangle(0.0, y, joint, y + 1.0), 4.0.pow(rng.float()))
+    sheet.add_region(rectangle(joint, y, 5.0, y + 1.0), 4.0.pow(rng.float()))
+  }
+
+  sheet
+}
+
+test "bricks come out clean even if their corners are only nearly on their neighbors" {
+  set_time_limit(120s)
+  var rng = random.new(each(0..30))
+  bricks(edit rng).blurred(edit rng).expect_clean(quick, [0.0, 1e-9][rng.below(2)])
+}
