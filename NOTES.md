@@ -11,7 +11,7 @@ None.
 5. **The errors are true.** Each region's reported error is that of the ground that it covers on the map that I got back, whether or not it succeeded.
 6. **Bad input costs me nothing.** It's refused with a reason, and my map is left as it was.
 7. **It doesn't take my tool down.** No map makes it panic or loop forever.
-8. **Added vertices keep borders shared.** Edges with the same two ends, as given or once joined, in either direction, get exactly the same added vertices.
+8. **Added vertices keep borders shared.** Edges with the same two ends, as given or once joined, in either direction, get exactly the same added vertices. When they're split, so do edges whose ends are the same corners by rule 14.
 9. **The new map is resized as any other is.** Giving it to `resize`, with my labels, values and options, yields exactly the vertices, labels and report that `resize_cleanly` returned.
 10. **Clean means clean.** `resize_cleanly` says so exactly when every region is within the tolerance, none is tangled, and no label has strayed. It never exceeds my limit on vertices.
 11. **The map is on my step.** With a step, every resized coordinate that comes back is a multiple of it, whatever the outcome. The map before resizing isn't rounded.
@@ -35,7 +35,8 @@ None.
 - Copies of one corner that end within a thousandth of a step of each other, and of half a step, are rounded to the same place, so that their border isn't torn. Without a step, they each move by themselves.
 - A bad step is the reason if the other three options are good, whatever is wrong with the map.
 - When passes first stop helping, the worst regions are no longer pushed, so that the rest can still be fitted. Then they all get one more round of passes, before the map is called `stalled`.
-- Joining is judged once, on the map as given, so a vertex that's only near an edge that joining made isn't put into it. At a distance of 0 a vertex has to be exactly on the edge, with no allowance for rounding. 0 and -0 are the same coordinate.
+- Joining is judged once, on the map as given, so a vertex that's only near an edge that joining made isn't put into it. At a distance of 0 a vertex has to be exactly on the edge, with no allowance for rounding. A copy of one of the edge's own corners never joins it. 0 and -0 are the same coordinate.
+- An edge that has to be split, and has corners within two trillionths of it, is split at those first. So a vertex that only rounding kept from joining is put in if the map needs it, whatever the join distance.
 - A ring that `resize` ignores comes back from `resize_cleanly` as it was. It joins nothing, and has no edges to split.
 - A label begins on the map that comes back as `before`, and not on the caller's.
 - A label that begins on a region's border can't stray from it, and one that ends on it hasn't. An edge with the region's ground on both sides, or on neither, isn't a border. A label in two regions has strayed if it leaves either.

@@ -3,10 +3,11 @@
 part of cartogram
 
 import ./src/borders { Borders, Edge, Layout }
+import ./src/corners { Corners }
 import ./src/geometry { is_collapsed }
 import ./src/joining { joined_borders }
 import ./src/patience { Patience }
-import ./src/splitting { Move, MovedRing, wanted_cuts }
+import ./src/splitting { Move, MovedRing, unjoined_edges, wanted_cuts }
 import ./src/strays { Stray, find_strays }
 
 pub data VertexOptions {
@@ -146,7 +147,7 @@ fn Job.split_until_clean(self, take borders: Borders, edit best: Trial) -> Stop 
     invariant @has_tried(best) and @has_tried(trial) and not best.is_clean()
     decreases @max_vertices - trial.before.vertices.size
 
-    round = @cut_within_limit(borders, @wanted_cuts(trial)) else return :out_of_vertices
+    round = @cut_within_limit(borders, @plan(trial)) else return :out_of_vertices
     if round.layout.vertices.size <= trial.before.vertices.size {
       return if round.is_cut_short { :out_of_vertices } else { :stalled }
     }
@@ -167,14 +168,15 @@ fn Job.split_until_clean(self, take borders: Borders, edit best: Trial) -> Stop 
 data Round { borders: Borders, layout: Layout, is_cut_short: Bool }
 
 // Makes as many of the first cuts as the limit allows, or returns none if it allows none of them.
-fn Job.cut_within_limit(self, borders: Borders, cuts: [Edge]) -> Round? {
+fn Job.cut_within_limit(self, borders: Borders, plan: Plan) -> Round? {
   claim if result is some(round) { @allows(round.layout) }
 
+  Plan { cuts, corners } = plan
   var found: Round? = none, count = cuts.size, fitting = 0, too_many = cuts.size + 1
   loop {
     decreases too_many - fitting
 
-    next = borders.split(cuts[..count])
+    next = borders.split(cuts[..count], corners)
     if next.lay_out(@vertices, @rings, @max_vertices) is some(layout) {
       found = Round { borders: next, layout, is_cut_short: count < cuts.size }
       fitting = count
@@ -275,25 +277,34 @@ fn Job.badness(self, trial: Trial) -> (Size, F64) {
   (@troubles(trial), worst)
 }
 
-fn Job.wanted_cuts(self, trial: Trial) -> List<Edge> {
+// The cuts that a map needs, with the most urgent first, and the corners that name their edges.
+data Plan { cuts: List<Edge>, corners: Corners }
+
+fn Job.plan(self, trial: Trial) -> Plan {
   proved require @has_tried(trial)
 
   Trial { before, after, strays } = trial
+  kept = before.rings.filter(ring => not is_collapsed(ring.outline(before.vertices)))
+  vertices =
+    kept.flat_map(ring => moves(ring.outline(before.vertices), ring.outline(after.vertices)))
+  corners = Corners.new(vertices.map(vertex => vertex.before), slack_of(before.vertices, kept))
+
+  // The cuts are chosen as if every copy of a corner were the same one.
   crossed = Set.of(after.report.tangled + strays.map(stray => stray.region))
   var rings = List<MovedRing>()
-  for ring in before.rings {
-    outline = ring.outline(before.vertices)
-    if is_collapsed(outline) { continue }
-
+  for ring in with_three_corners(before.vertices, kept) {
     rings.push(MovedRing {
-      moves: moves(outline, ring.outline(after.vertices)),
+      moves: ring.outline(before.vertices)
+        .filter_map(point => vertices[try corners.first_copy(point)]),
       region: ring.region,
       is_off: @is_off(after.report.errors[ring.region]),
       is_crossed: crossed.has(ring.region),
     })
   }
 
-  wanted_cuts(rings, moves(@labels, after.labels))
+  var cuts = unjoined_edges(rings, corners)
+  if cuts.is_empty() { cuts = wanted_cuts(rings, moves(@labels, after.labels)) }
+  Plan { cuts, corners }
 }
 
 fn moves(before: [Point], after: [Point]) -> List<Move> {

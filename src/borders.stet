@@ -1,6 +1,7 @@
 // Keeps the vertices that have been added to a map's edges. They're kept once for each pair of
 // ends, so both sides of a border can only ever get the same ones.
 
+import ./corners { Corners }
 import ./geometry { Point, Ring, is_collapsed }
 
 // An edge, whichever way it's walked. It holds the bits of its ends, so that it can be a key.
@@ -55,15 +56,17 @@ pub fn Borders.along(self, from: Point, to: Point) -> List<Point> {
 }
 
 // Cuts the edges that the map has by now into about equal pieces, with a cut for each time that an
-// edge is listed, up to seven.
-pub fn Borders.split(self, cuts: [Edge]) -> Borders {
+// edge is listed, up to seven. An edge is listed by the corners that stand for its ends, so every
+// copy of it gets the same vertices.
+pub fn Borders.split(self, cuts: [Edge], corners: Corners) -> Borders {
   by_edge = cuts.group_by(edge => edge)
   var next = copy self
   for edge, edit added in next.added {
     var from = edge.from()
     for to in replace(edit added, []) + [edge.to()] {
-      if by_edge.get(Edge.between(from, to)) is some(own) {
-        added.extend(points_between(from, to, own.size))
+      (start, end) = (corners.stand_in(from), corners.stand_in(to))
+      if by_edge.get(Edge.between(start, end)) is some(own) {
+        added.extend(points_between(start, end, own.size, corners))
       }
 
       added.push(to)
@@ -77,13 +80,17 @@ pub fn Borders.split(self, cuts: [Edge]) -> Borders {
 }
 
 // Spaces some points along an edge, the same in both directions. One that's too short gets fewer.
-fn points_between(from: Point, to: Point, count: Size) -> List<Point> {
+// One that has corners on it is cut at those instead, since they're where its neighbors bend.
+fn points_between(from: Point, to: Point, count: Size, corners: Corners) -> List<Point> {
   edge = Edge.between(from, to)
 
-  // Whole eighths keep round coordinates exact, so a label that's on a border stays on it.
-  var points = List.filled_by(count, i => {
-    edge.from().toward(edge.to(), (8.0 * F64(i + 1) / F64(count + 1)).round() / 8.0)
-  })
+  var points = corners.on_edge(edge.from(), edge.to())
+  if points.is_empty() {
+    // Whole eighths keep round coordinates exact, so a label that's on a border stays on it.
+    points = List.filled_by(count, i => {
+      edge.from().toward(edge.to(), (8.0 * F64(i + 1) / F64(count + 1)).round() / 8.0)
+    })
+  }
 
   points.retain(point => point != from and point != to)
   points.dedup()

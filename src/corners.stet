@@ -2,6 +2,7 @@
 // which vertices are meant as one corner.
 
 import ./geometry { Bounds, Point, Ring }
+import ./joining { points_joining }
 import ./point_tree { PointTree }
 
 // Returns how far apart the copies of a corner may be, and how deep a crossing may be without being
@@ -41,11 +42,17 @@ fn has_three_corners(outline: [Point], slack: F64) -> Bool {
 
 // Has the first copy of each corner stand for the rest. Each is within the slack of the one that
 // stands for it, so a row of close vertices doesn't all become one corner.
-pub type Corners { pub readonly size: Size, firsts: Map<(u64, u64), Size> }
-  claim every _, first in @firsts { first < @size }
+pub type Corners {
+  pub readonly points: List<Point>,
+  slack: F64,
+  tree: PointTree,
+  firsts: Map<(u64, u64), Size>,
+}
+  claim @tree.size == @points.size
+  claim every _, first in @firsts { first < @points.size }
 
-pub fn Corners.new(points: [Point], slack: F64) -> Corners {
-  claim result.size == points.size
+pub fn Corners.new(take points: List<Point>, slack: F64) -> Corners {
+  claim result.points.size == points.size
 
   tree = PointTree.new(points)
   var firsts = Map<(u64, u64), Size>()
@@ -57,14 +64,28 @@ pub fn Corners.new(points: [Point], slack: F64) -> Corners {
     }
   }
 
-  Corners { size: points.size, firsts }
+  Corners { points, slack, tree, firsts }
 }
 
 // Returns the index of the copy that stands for a point, or none if it isn't one of those given.
 pub fn Corners.first_copy(self, point: Point) -> Size? {
-  claim if result is some(first) { first < @size }
+  claim if result is some(first) { first < @points.size }
 
   try @firsts.get(key_of(point))
+}
+
+// Returns that copy itself. Any other point stands for itself.
+pub fn Corners.stand_in(self, point: Point) -> Point {
+  @points[@first_copy(point) else return point]
+}
+
+// Returns, in order, the corners that are on an edge but for rounding. Both they and its ends may
+// be off by the slack.
+pub fn Corners.on_edge(self, from: Point, to: Point) -> List<Point> {
+  var seen = Set<(u64, u64)>()
+  points_joining(from, to, 2.0 * @slack, @points, @tree)
+    .map(point => @stand_in(point))
+    .filter(point => seen.add(key_of(point)))
 }
 
 // Adding 0 turns -0 into 0, which is the same place.

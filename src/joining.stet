@@ -1,11 +1,13 @@
 // Joins a border that has a vertex on one side only, by putting that vertex into the other side.
 
 import ./borders { Borders, Edge }
+import ./corners { are_one_corner, slack_of }
 import ./geometry { Bounds, Point, Ring, exact_turn }
 import ./point_tree { PointTree }
 
 // Returns the rings' edges, each with the rings' vertices that are within `distance` of it, and
-// farther than that from its ends. Returns none as soon as those alone are over the limit.
+// farther than that from its ends, but not copies of them. Returns none as soon as those alone are
+// over the limit.
 pub fn joined_borders(
   points: [Point],
   rings: [Ring],
@@ -17,20 +19,37 @@ pub fn joined_borders(
   var places = rings.flat_map(ring => ring.outline(points).list())
   places.sort_by(point => (point.x + 0.0, point.y + 0.0))
   places.dedup()
-  tree = PointTree.new(places)
+  (tree, slack) = (PointTree.new(places), slack_of(points, rings))
 
   var borders = Borders.of(points, rings), room = max(max_vertices, 0)
   for edge, edit added in borders.added {
     (from, to) = (edge.from(), edge.to())
-    near = tree.within(Bounds.of(from).including(to).widened(distance)).map(i => places[i])
-    added = near.filter(point => joins(point, from, to, distance))
+    added = points_joining(from, to, distance, places, tree)
+    added.retain(
+      point => not (are_one_corner(point, from, slack) or are_one_corner(point, to, slack))
+    )
     if added.size > room { return none }
 
     room -= added.size
-    added.sort_by(point => (along_and_across(point, from, to).x, point.x, point.y))
   }
 
   borders
+}
+
+// Takes some points and their tree, and returns those that join an edge, in order along it.
+pub fn points_joining(
+  from: Point,
+  to: Point,
+  distance: F64,
+  points: [Point],
+  tree: PointTree,
+) -> List<Point> {
+  proved require tree.size == points.size
+
+  tree.within(Bounds.of(from).including(to).widened(distance))
+    .map(i => points[i])
+    .filter(point => joins(point, from, to, distance))
+    .sorted_by(point => (along_and_across(point, from, to).x, point.x, point.y))
 }
 
 // Returns true if a point is within a distance of an edge, and farther than that from its ends.

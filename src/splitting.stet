@@ -2,6 +2,7 @@
 // edge stays straight, and halving an edge leaves about a quarter of the gap between the two.
 
 import ./borders { Edge }
+import ./corners { Corners }
 import ./geometry { Bounds, Point, exact_turn }
 import ./point_tree { PointTree }
 
@@ -39,6 +40,23 @@ pub fn wanted_cuts(rings: [MovedRing], labels: [Move]) -> List<Edge> {
   }
 
   cuts
+}
+
+// Returns the crossed regions' edges that have a corner on them but for rounding. Until an edge has
+// that corner too, no other cut can make the two sides of its border agree.
+pub fn unjoined_edges(rings: [MovedRing], corners: Corners) -> List<Edge> {
+  var edges = Set<Edge>()
+  for ring in rings {
+    if not ring.is_crossed { continue }
+
+    for (from, to) in edges_of(ring.moves) {
+      if not corners.on_edge(from.before, to.before).is_empty() {
+        edges.add(Edge.between(from.before, to.before))
+      }
+    }
+  }
+
+  edges.keys()
 }
 
 // Returns the crossed regions' edges that a vertex or a label has passed through, or soon could.
