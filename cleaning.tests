@@ -658,3 +658,18 @@ test "bricks come out clean even if their corners are only nearly on their neigh
   var rng = random.new(each(0..30))
   bricks(edit rng).blurred(edit rng).expect_clean(quick, [0.0, 1e-9][rng.below(2)])
 }
+
+// The thin row on top swells, and squashes the border below it.
+const under_a_thin_row = rectangles([
+  ([0.0, 0.0, 46.0, 62.0], 20.0),
+  ([46.0, 0.0, 64.0, 62.0], 47.0),
+  ([0.0, 62.0, 12.0, 64.0], 22.0),
+  ([12.0, 62.0, 64.0, 64.0], 261.0),
+])
+
+test "a label that ends far from the edge that it passed through is brought home" {
+  set_time_limit(120s)
+  beside = List.filled_by(10, i => at(F64(47 + i % 2 * 2), F64(10 + i / 2 * 10)))
+  sheet = Sheet { ..under_a_thin_row, labels: [each(beside + [at(47.5, 34.5)])] }
+  expect sheet.clean_and_check(max_vertices: each(1000, 20)).stop == :clean
+}
