@@ -673,3 +673,19 @@ test "a label that ends far from the edge that it passed through is brought home
   sheet = Sheet { ..under_a_thin_row, labels: [each(beside + [at(47.5, 34.5)])] }
   expect sheet.clean_and_check(max_vertices: each(1000, 20)).stop == :clean
 }
+
+test "strayed labels alone don't stall a map, however far its borders are squashed" {
+  set_time_limit(120s)
+  var rng = random.new(each(0..80))
+  (x, y, z) = (F64(rng.between(20, 56)), F64(rng.between(56, 63)), F64(rng.between(4, 40)))
+  var sheet = rectangles([
+    ([0.0, 0.0, x, y], F64(rng.between(10, 50))),
+    ([x, 0.0, 64.0, y], F64(rng.between(10, 50))),
+    ([0.0, y, z, 64.0], F64(rng.between(10, 50))),
+    ([z, y, 64.0, 64.0], F64(rng.between(100, 300))),
+  ])
+
+  offset = 3.0 * 1e-6.pow(rng.float().powi(2)) * if rng.chance(0.5) { 1.0 } else { -1.0 }
+  sheet.labels = [at(x + offset, y * rng.float()), at(64.0 * rng.float(), 64.0 * rng.float())]
+  expect sheet.clean_and_check(quick).stop == :clean
+}
