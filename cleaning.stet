@@ -303,7 +303,11 @@ fn Job.plan(self, trial: Trial) -> Plan {
   }
 
   var cuts = unjoined_edges(rings, corners)
-  if cuts.is_empty() { cuts = wanted_cuts(rings, moves(@labels, after.labels)) }
+  if cuts.is_empty() {
+    labels = moves(@labels, after.labels)
+    cuts = wanted_cuts(rings, labels, strays.map(stray => labels[stray.label]))
+  }
+
   Plan { cuts, corners }
 }
 

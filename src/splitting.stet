@@ -26,8 +26,8 @@ const max_pieces = 4
 data Need { edge: Edge, pieces: F64 }
 
 // Returns the cuts that a map needs, with the most urgent first. An edge is listed once for each.
-pub fn wanted_cuts(rings: [MovedRing], labels: [Move]) -> List<Edge> {
-  var needs = crowded_edges(rings, labels)
+pub fn wanted_cuts(rings: [MovedRing], labels: [Move], strays: [Move] = []) -> List<Edge> {
+  var needs = passed_edges(rings, strays) + crowded_edges(rings, labels)
   has_no_lead = needs.is_empty()
   needs.extend(long_edges(rings.filter(ring => ring.is_off or (ring.is_crossed and has_no_lead))))
   needs.sort_by(need => -need.pieces)
@@ -57,6 +57,32 @@ pub fn unjoined_edges(rings: [MovedRing], corners: Corners) -> List<Edge> {
   }
 
   edges.keys()
+}
+
+// Returns the crossed regions' edges that a strayed label began beside, and has passed through. The
+// flow may have squashed one so much that the label ends nowhere near it.
+fn passed_edges(rings: [MovedRing], strays: [Move]) -> List<Need> {
+  tree = PointTree.new(strays.map(stray => stray.before))
+  var needs = List<Need>()
+  for ring in rings {
+    if not ring.is_crossed { continue }
+
+    for (from, to) in edges_of(ring.moves) {
+      (middle, radius) = (from.before.toward(to.before, 0.5), from.before.distance(to.before) / 2.0)
+      if tree.within(Bounds.of(middle).widened(radius)).any(i => {
+        strays[i].before.distance(middle) < radius and has_changed_sides(strays[i], from, to)
+      }) {
+        needs.push(Need { edge: Edge.between(from.before, to.before), pieces: F64(max_pieces) })
+      }
+    }
+  }
+
+  needs
+}
+
+fn has_changed_sides(point: Move, from: Move, to: Move) -> Bool {
+  exact_turn(from.before, to.before, point.before) * exact_turn(from.after, to.after, point.after)
+    < 0
 }
 
 // Returns the crossed regions' edges that a vertex or a label has passed through, or soon could.
@@ -106,8 +132,7 @@ fn without_repeats(moves: [Move]) -> List<Move> {
 fn pieces_to_clear(point: Move, from: Move, to: Move, bend: F64) -> F64 {
   if point.after == from.after or point.after == to.after { return 1.0 }
 
-  was = exact_turn(from.before, to.before, point.before)
-  if was * exact_turn(from.after, to.after, point.after) < 0 { return F64(max_pieces) }
+  if has_changed_sides(point, from, to) { return F64(max_pieces) }
 
   detour = angle(from.after, point.after, to.after).abs()
   if bend > detour { min((bend / detour).sqrt(), F64(max_pieces)) } else { 1.0 }

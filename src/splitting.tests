@@ -33,3 +33,8 @@ test "an edge is cut if its ends have bent, and a point is close beside it" {
   bent.moves[2].after = at(9.0, 2.0)
   expect Set.of(wanted_cuts([bent], [still(at(4.0, 0.1))])).keys() == [bottom]
 }
+
+test "an edge that a stray began beside and passed through is cut first, wherever the stray ends" {
+  far = Move { before: at(4.0, 1.9), after: at(4.0, 9.0) }
+  expect wanted_cuts([ring(field, true, true)], [far], [far]) == [top, bottom, top, top]
+}
