@@ -689,3 +689,17 @@ test "strayed labels alone don't stall a map, however far its borders are squash
   sheet.labels = [at(x + offset, y * rng.float()), at(64.0 * rng.float(), 64.0 * rng.float())]
   expect sheet.clean_and_check(quick).stop == :clean
 }
+
+test "a neighbor is kept from crossing a lake, however thin that is" {
+  set_time_limit(120s)
+  var rng = random.new(each(0..40))
+  (width, slant) = (1e-4.pow(rng.float()), rng.float())
+  shore = List.filled_by(rng.between(1, 3), i => {
+    at(10.0 + width * (0.5 + rng.float()), 9.5 - 3.0 * (F64(i) + rng.float()))
+  })
+
+  var sheet = rectangles([([0.0, 0.0, 10.0, 10.0], 1.0)])
+  sheet.add_region(rectangle(10.0, 0.0, 20.0, 10.0) + shore, 2.0 + 30.0 * rng.float())
+  for edit point in sheet.vertices { point.x += slant * point.y }
+  sheet.expect_clean(quick)
+}
