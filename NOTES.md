@@ -36,7 +36,8 @@ None.
 - A bad step is the reason if the other three options are good, whatever is wrong with the map.
 - When passes first stop helping, the worst regions are no longer pushed, so that the rest can still be fitted. Then they all get one more round of passes, before the map is called `stalled`.
 - Joining is judged once, on the map as given, so a vertex that's only near an edge that joining made isn't put into it. At a distance of 0 a vertex has to be exactly on the edge, with no allowance for rounding. A copy of one of the edge's own corners never joins it. 0 and -0 are the same coordinate.
-- An edge that has to be split, and has corners within two trillionths of it, is split at those first. So a vertex that only rounding kept from joining is put in if the map needs it, whatever the join distance.
+- A vertex that's within two trillionths of an edge, and wasn't joined, is put into it once one such edge's region is tangled or has lost a label. That takes a round, and needs no join distance.
+- Once a troubled region has a lake that's under a 32nd as wide as its shore is long, each such shore is cut across from the other shore's vertices, before it's halved.
 - A ring that `resize` ignores comes back from `resize_cleanly` as it was. It joins nothing, and has no edges to split.
 - A label begins on the map that comes back as `before`, and not on the caller's.
 - A label that begins on a region's border can't stray from it, and one that ends on it hasn't. An edge with the region's ground on both sides, or on neither, isn't a border. A label in two regions has strayed if it leaves either.

@@ -2,12 +2,12 @@
 
 part of cartogram
 
-import ./src/borders { Borders, Edge, Layout }
+import ./src/borders { Borders, Cut, Layout }
 import ./src/corners { Corners }
-import ./src/geometry { is_collapsed }
 import ./src/joining { joined_borders }
+import ./src/matching { has_thin_lake, matching_cuts }
 import ./src/patience { Patience }
-import ./src/splitting { Move, MovedRing, unjoined_edges, wanted_cuts }
+import ./src/splitting { Move, MovedRing, wanted_cuts }
 import ./src/strays { Stray, find_strays }
 
 pub data VertexOptions {
@@ -142,12 +142,13 @@ fn Job.split_until_clean(self, take borders: Borders, edit best: Trial) -> Stop 
   if @options.max_passes == 0 { return :stalled }
 
   var trial = copy best, patience = Patience.new(@troubles(best), best.before.vertices.size)
+  var has_lakes = false
   loop {
     // Whichever way this returns, `best` is a true trial, and the claims can be read from it.
     invariant @has_tried(best) and @has_tried(trial) and not best.is_clean()
     decreases @max_vertices - trial.before.vertices.size
 
-    round = @cut_within_limit(borders, @plan(trial)) else return :out_of_vertices
+    round = @cut_within_limit(borders, @plan(trial, edit has_lakes)) else return :out_of_vertices
     if round.layout.vertices.size <= trial.before.vertices.size {
       return if round.is_cut_short { :out_of_vertices } else { :stalled }
     }
@@ -278,13 +279,14 @@ fn Job.badness(self, trial: Trial) -> (Size, F64) {
 }
 
 // The cuts that a map needs, with the most urgent first, and the corners that name their edges.
-data Plan { cuts: List<Edge>, corners: Corners }
+data Plan { cuts: List<Cut>, corners: Corners }
 
-fn Job.plan(self, trial: Trial) -> Plan {
+// Once a thin lake has been in trouble, `has_lakes` stays true, since cutting it hides its tips.
+fn Job.plan(self, trial: Trial, edit has_lakes: Bool) -> Plan {
   proved require @has_tried(trial)
 
   Trial { before, after, strays } = trial
-  kept = before.rings.filter(ring => not is_collapsed(ring.outline(before.vertices)))
+  kept = with_three_corners(before.vertices, before.rings)
   vertices =
     kept.flat_map(ring => moves(ring.outline(before.vertices), ring.outline(after.vertices)))
   corners = Corners.new(vertices.map(vertex => vertex.before), slack_of(before.vertices, kept))
@@ -292,7 +294,7 @@ fn Job.plan(self, trial: Trial) -> Plan {
   // The cuts are chosen as if every copy of a corner were the same one.
   crossed = Set.of(after.report.tangled + strays.map(stray => stray.region))
   var rings = List<MovedRing>()
-  for ring in with_three_corners(before.vertices, kept) {
+  for ring in kept {
     rings.push(MovedRing {
       moves: ring.outline(before.vertices)
         .filter_map(point => vertices[try corners.first_copy(point)]),
@@ -302,10 +304,19 @@ fn Job.plan(self, trial: Trial) -> Plan {
     })
   }
 
-  var cuts = unjoined_edges(rings, corners)
+  has_lakes = has_lakes or has_thin_lake(rings, corners)
+  var cuts = matching_cuts(rings, corners, has_lakes)
   if cuts.is_empty() {
     labels = moves(@labels, after.labels)
-    cuts = wanted_cuts(rings, labels, strays.map(stray => labels[stray.label]))
+
+    // Curing the other troubles brings most labels home, so those that are left are traced last.
+    stranded = if @troubles(trial) == strays.size {
+      strays.map(stray => labels[stray.label])
+    } else {
+      []
+    }
+
+    cuts = wanted_cuts(rings, labels, stranded).map(edge => Cut { edge })
   }
 
   Plan { cuts, corners }

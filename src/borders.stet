@@ -55,18 +55,20 @@ pub fn Borders.along(self, from: Point, to: Point) -> List<Point> {
   if is_forward(from, to) { points } else { points.reversed() }
 }
 
-// Cuts the edges that the map has by now into about equal pieces, with a cut for each time that an
-// edge is listed, up to seven. An edge is listed by the corners that stand for its ends, so every
-// copy of it gets the same vertices.
-pub fn Borders.split(self, cuts: [Edge], corners: Corners) -> Borders {
-  by_edge = cuts.group_by(edge => edge)
+// One vertex to add to an edge, at a given point or else wherever spaces them evenly. The edge is
+// named by the corners that stand for its ends, so every copy of it gets the same vertices.
+pub data Cut { edge: Edge, point: Point? = none }
+
+// Cuts the edges that the map has by now.
+pub fn Borders.split(self, cuts: [Cut], corners: Corners) -> Borders {
+  by_edge = cuts.group_by(cut => cut.edge)
   var next = copy self
   for edge, edit added in next.added {
     var from = edge.from()
     for to in replace(edit added, []) + [edge.to()] {
       (start, end) = (corners.stand_in(from), corners.stand_in(to))
       if by_edge.get(Edge.between(start, end)) is some(own) {
-        added.extend(points_between(start, end, own.size, corners))
+        added.extend(points_between(start, end, own))
       }
 
       added.push(to)
@@ -79,16 +81,15 @@ pub fn Borders.split(self, cuts: [Edge], corners: Corners) -> Borders {
   next
 }
 
-// Spaces some points along an edge, the same in both directions. One that's too short gets fewer.
-// One that has corners on it is cut at those instead, since they're where its neighbors bend.
-fn points_between(from: Point, to: Point, count: Size, corners: Corners) -> List<Point> {
+// Returns the points of an edge's cuts, the same in both directions. If none is given, it spaces
+// out up to seven, or fewer on an edge that's too short.
+fn points_between(from: Point, to: Point, cuts: [Cut]) -> List<Point> {
   edge = Edge.between(from, to)
-
-  var points = corners.on_edge(edge.from(), edge.to())
+  var points = cuts.filter_map(cut => cut.point).sorted_by(point => point.distance(edge.from()))
   if points.is_empty() {
     // Whole eighths keep round coordinates exact, so a label that's on a border stays on it.
-    points = List.filled_by(count, i => {
-      edge.from().toward(edge.to(), (8.0 * F64(i + 1) / F64(count + 1)).round() / 8.0)
+    points = List.filled_by(cuts.size, i => {
+      edge.from().toward(edge.to(), (8.0 * F64(i + 1) / F64(cuts.size + 1)).round() / 8.0)
     })
   }
 

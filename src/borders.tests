@@ -36,7 +36,7 @@ test "a ring that the resize ignores gets nothing, even along a border" {
 fn no_corners() -> Corners { Corners.new([], 0.0) }
 
 test "a piece of a border is cut as often as it's listed" {
-  piece = Edge.between(at(1.0, 1.0), at(1.0, 0.5))
+  piece = Cut { edge: Edge.between(at(1.0, 1.0), at(1.0, 0.5)) }
   borders = with_border_in_three().split([piece, piece, piece], no_corners())
   expect borders.along(at(1.0, 0.0), at(1.0, 1.0))
     == [0.25, 0.5, 0.625, 0.75, 0.875].map(y => at(1.0, y))
@@ -49,11 +49,15 @@ test "a piece is cut alike in every edge that has it, whichever way it runs ther
     added: Map.of_pairs([(Edge.between(a, d), [b, c].list()), (Edge.between(b, c), [])]),
   }
 
-  next = borders.split([Edge.between(b, c), Edge.between(c, b)], no_corners())
+  next = borders.split(
+    [Cut { edge: Edge.between(b, c) }, Cut { edge: Edge.between(c, b) }],
+    no_corners(),
+  )
   expect next.along(b, c).size == 2
   expect next.along(a, d) == [b].list() + next.along(b, c) + [c]
 }
 
 test "an edge with no floats between its ends isn't cut" {
-  expect points_between(at(1.0, 0.0), at(1.0.nextafter(2.0), 0.0), 3, no_corners()).is_empty()
+  (from, to) = (at(1.0, 0.0), at(1.0.nextafter(2.0), 0.0))
+  expect points_between(from, to, List.filled(3, Cut { edge: Edge.between(from, to) })).is_empty()
 }

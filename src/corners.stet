@@ -1,18 +1,21 @@
 // A tool that computes a corner once for each region gets copies that differ by rounding. This says
 // which vertices are meant as one corner.
 
-import ./geometry { Bounds, Point, Ring }
+import ./geometry { Bounds, Point, Ring, is_collapsed }
 import ./joining { points_joining }
 import ./point_tree { PointTree }
 
 // Returns how far apart the copies of a corner may be, and how deep a crossing may be without being
-// a tangle. That's a trillionth of the largest coordinate in any of the rings.
+// a tangle. That's a trillionth of the largest coordinate in any ring that isn't ignored.
 pub fn slack_of(points: [Point], rings: [Ring]) -> F64 {
   proved require every ring in rings { ring.is_within(points.size) }
 
   var largest = 0.0
   for ring in rings {
-    for point in ring.outline(points) { largest = max(largest, max(point.x.abs(), point.y.abs())) }
+    outline = ring.outline(points)
+    if is_collapsed(outline) { continue }
+
+    for point in outline { largest = max(largest, max(point.x.abs(), point.y.abs())) }
   }
 
   largest * 1e-12
@@ -44,7 +47,7 @@ fn has_three_corners(outline: [Point], slack: F64) -> Bool {
 // stands for it, so a row of close vertices doesn't all become one corner.
 pub type Corners {
   pub readonly points: List<Point>,
-  slack: F64,
+  pub readonly slack: F64,
   tree: PointTree,
   firsts: Map<(u64, u64), Size>,
 }
@@ -79,13 +82,10 @@ pub fn Corners.stand_in(self, point: Point) -> Point {
   @points[@first_copy(point) else return point]
 }
 
-// Returns, in order, the corners that are on an edge but for rounding. Both they and its ends may
-// be off by the slack.
-pub fn Corners.on_edge(self, from: Point, to: Point) -> List<Point> {
-  var seen = Set<(u64, u64)>()
-  points_joining(from, to, 2.0 * @slack, @points, @tree)
-    .map(point => @stand_in(point))
-    .filter(point => seen.add(key_of(point)))
+// Returns, in order, the corners that are within a distance of an edge, and farther from its ends.
+pub fn Corners.beside(self, from: Point, to: Point, distance: F64) -> List<Point> {
+  near = points_joining(from, to, distance, @points, @tree).map(point => @stand_in(point))
+  Map.of(near, point => (key_of(point), point)).values()
 }
 
 // Adding 0 turns -0 into 0, which is the same place.

@@ -12,8 +12,8 @@ test "each point is within the slack of its stand-in, even in a row of close poi
   }
 }
 
-test "the corners on an edge are in order, with one copy of each, and not its ends" {
+test "the corners beside an edge are in order, with one copy of each, and not its ends" {
   points = [at(7.0, 0.1), at(0.0, 0.0), at(3.0, 0.0), at(7.1, 0.0), at(5.0, 0.3), at(0.1, 0.0)]
-  expect Corners.new(points, 0.125).on_edge(at(0.0, 0.0), at(9.0, 0.0))
+  expect Corners.new(points, 0.125).beside(at(0.0, 0.0), at(9.0, 0.0), 0.25)
     == [at(3.0, 0.0), at(7.0, 0.1)]
 }

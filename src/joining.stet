@@ -69,7 +69,7 @@ pub fn joins(point: Point, from: Point, to: Point, distance: F64) -> Bool {
 }
 
 // Returns how far a point is along an edge, and how far to its side, times its direction's length.
-fn along_and_across(point: Point, from: Point, to: Point) -> Point {
+pub fn along_and_across(point: Point, from: Point, to: Point) -> Point {
   (step, offset) = (direction(from, to), point.minus(from))
   Point { x: step.x * offset.x + step.y * offset.y, y: step.x * offset.y - step.y * offset.x }
 }

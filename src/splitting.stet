@@ -2,7 +2,6 @@
 // edge stays straight, and halving an edge leaves about a quarter of the gap between the two.
 
 import ./borders { Edge }
-import ./corners { Corners }
 import ./geometry { Bounds, Point, exact_turn }
 import ./point_tree { PointTree }
 
@@ -40,23 +39,6 @@ pub fn wanted_cuts(rings: [MovedRing], labels: [Move], strays: [Move] = []) -> L
   }
 
   cuts
-}
-
-// Returns the crossed regions' edges that have a corner on them but for rounding. Until an edge has
-// that corner too, no other cut can make the two sides of its border agree.
-pub fn unjoined_edges(rings: [MovedRing], corners: Corners) -> List<Edge> {
-  var edges = Set<Edge>()
-  for ring in rings {
-    if not ring.is_crossed { continue }
-
-    for (from, to) in edges_of(ring.moves) {
-      if not corners.on_edge(from.before, to.before).is_empty() {
-        edges.add(Edge.between(from.before, to.before))
-      }
-    }
-  }
-
-  edges.keys()
 }
 
 // Returns the crossed regions' edges that a strayed label began beside, and has passed through. The
@@ -165,6 +147,6 @@ fn long_edges(rings: [MovedRing]) -> List<Need> {
   needs
 }
 
-fn edges_of(moves: [Move]) -> List<(Move, Move)> {
+pub fn edges_of(moves: [Move]) -> List<(Move, Move)> {
   List.filled_by(moves.size, i => (moves[i], moves[(i + 1) % moves.size]))
 }
