@@ -80,6 +80,62 @@ static bool is_quick_when_flattened(void) {
   return seconds <= limit;
 }
 
+static void add_circle(Country *map, double x, double y, double radius, int size, int region, bool is_hole) {
+  map->rings[map->ring_count++] = (cartogram_Ring){map->vertex_count, size, region, is_hole};
+  for (int i = 0; i < size; i++) {
+    double angle = 2 * M_PI * i / size;
+    map->vertices[map->vertex_count++] = (cartogram_Point){x + radius * cos(angle), y + radius * sin(angle)};
+  }
+}
+
+// Returns half a disk, with 2n + 1 vertices and one straight edge, and room for n more. An enclave
+// swells, and pushes whatever is between it and that edge through the edge.
+static Country make_half_disk(int n) {
+  Country map = {
+    .district_count = 2,
+    .ring_count = 1,
+    .vertices = calloc(3 * n + 129, sizeof(cartogram_Point)),
+    .rings = calloc(n, sizeof(cartogram_Ring)),
+    .voters = calloc(n, sizeof(double)),
+  };
+  if (!map.vertices || !map.rings || !map.voters) abort();
+
+  map.rings[0] = (cartogram_Ring){.size = 2 * n + 1};
+  for (int i = 0; i <= 2 * n; i++) {
+    double angle = M_PI * i / (2 * n);
+    map.vertices[map.vertex_count++] = (cartogram_Point){50 - 50 * cos(angle), -50 * sin(angle)};
+  }
+  add_circle(&map, 50, -12, 3, 64, 0, true);
+  add_circle(&map, 50, -12, 3, 64, 1, false);
+  map.voters[0] = 1;
+  map.voters[1] = 0.3;
+  return map;
+}
+
+// Returns the processor time that it takes to resize such a map, and frees it.
+static double seconds_to_resize(Country map, size_t min_tangled) {
+  cartogram_Options options = cartogram_default_options();
+  clock_t start = clock();
+  cartogram_ReportOrProblem result = cartogram_resize(
+      (cartogram_MutablePointSlice){map.vertices, map.vertex_count}, (cartogram_MutablePointSlice){0},
+      (cartogram_RingSlice){map.rings, map.ring_count}, (cartogram_F64Slice){map.voters, map.district_count}, &options);
+  double seconds = (double)(clock() - start) / CLOCKS_PER_SEC;
+  if (result.kind != cartogram_ReportOrProblem_ok || result.ok.tangled.size < min_tangled) abort();
+  if (map.ring_count == 4 && (result.ok.outcome != cartogram_Outcome_within_tolerance || result.ok.passes != 4)) abort();
+  cartogram_drop_Report(&result.ok);
+  free_country(&map);
+  return seconds;
+}
+
+// A detailed lake that passes through the straight edge takes about as long as more coast would.
+static bool is_quick_with_lake(int n) {
+  Country map = make_half_disk(n);
+  add_circle(&map, 50, -4, 2, n, 0, true);
+  double limit = 10 * seconds_to_resize(make_half_disk(3 * n / 2), 0), seconds = seconds_to_resize(map, 2);
+  printf("lake: %.2f s, of %.2f s allowed\n", seconds, limit);
+  return seconds <= limit;
+}
+
 int main(void) {
   double limit = 10 * seconds_for(block);
   int failures = !is_quick("tall", tall, limit);
@@ -88,5 +144,6 @@ int main(void) {
   failures += !is_quick("cross", cross, limit);
   failures += !is_quick("archipelago", archipelago, limit);
   failures += !is_quick_when_flattened();
+  failures += !is_quick_with_lake(200000);
   return failures;
 }
