@@ -115,6 +115,9 @@ static Country make_half_disk(int n) {
 // Returns the processor time that it takes to resize such a map, and frees it.
 static double seconds_to_resize(Country map, size_t min_tangled) {
   cartogram_Options options = cartogram_default_options();
+
+  // Regions as small as ponds would otherwise take many passes, which isn't what this times.
+  if (map.district_count > 2) options.max_passes = 4;
   clock_t start = clock();
   cartogram_ReportOrProblem result = cartogram_resize(
       (cartogram_MutablePointSlice){map.vertices, map.vertex_count}, (cartogram_MutablePointSlice){0},
@@ -136,6 +139,34 @@ static bool is_quick_with_lake(int n) {
   return seconds <= limit;
 }
 
+// So does a row of ponds, however many there are, whichever way it runs, and even if they're regions.
+static int count_slow_with_ponds(int n) {
+  double limit = 10 * seconds_to_resize(make_half_disk(3 * n / 2), 0);
+  int failures = 0;
+  for (int size = 4; size <= 4000; size *= 10) {
+    for (int kind = 0; kind < 3; kind++) {
+      Country map = make_half_disk(n);
+      bool are_regions = kind == 2;
+      int count = n / size / (are_regions ? 2 : 1);
+      for (int i = 0; i < count; i++) {
+        double x = 40 + 20 * (i + 0.5) / count, radius = 6.0 / count;
+        add_circle(&map, x, -1, radius, size, 0, true);
+        if (!are_regions) continue;
+        add_circle(&map, x, -1, radius, size, map.district_count, false);
+        map.voters[map.district_count++] = radius * radius / 1250;
+      }
+      for (size_t i = 0; kind == 1 && i < map.vertex_count; i++) {
+        map.vertices[i] = (cartogram_Point){map.vertices[i].y, map.vertices[i].x};
+      }
+
+      double seconds = seconds_to_resize(map, are_regions ? count : 1);
+      printf("%d ponds of kind %d: %.2f s, of %.2f s allowed\n", count, kind, seconds, limit);
+      failures += seconds > limit;
+    }
+  }
+  return failures;
+}
+
 int main(void) {
   double limit = 10 * seconds_for(block);
   int failures = !is_quick("tall", tall, limit);
@@ -145,5 +176,6 @@ int main(void) {
   failures += !is_quick("archipelago", archipelago, limit);
   failures += !is_quick_when_flattened();
   failures += !is_quick_with_lake(200000);
+  failures += count_slow_with_ponds(100000);
   return failures;
 }
