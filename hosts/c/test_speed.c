@@ -153,7 +153,9 @@ static int count_slow_with_ponds(int n) {
         add_circle(&map, x, -1, radius, size, 0, true);
         if (!are_regions) continue;
         add_circle(&map, x, -1, radius, size, map.district_count, false);
-        map.voters[map.district_count++] = radius * radius / 1250;
+
+        // It has as many voters for its area as the land around it.
+        map.voters[map.district_count++] = size / 2.0 * sin(2 * M_PI / size) * radius * radius / (1250 * M_PI);
       }
       for (size_t i = 0; kind == 1 && i < map.vertex_count; i++) {
         map.vertices[i] = (cartogram_Point){map.vertices[i].y, map.vertices[i].x};
