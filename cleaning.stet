@@ -310,10 +310,12 @@ fn Job.plan(self, trial: Trial, edit has_lakes: Bool) -> Plan {
     labels = moves(@labels, after.labels)
 
     // Curing the other troubles brings most labels home, so those that are left are traced last.
-    stranded = if @troubles(trial) == strays.size {
-      strays.map(stray => labels[stray.label])
-    } else {
-      []
+    var stranded = List<Move>()
+    if @troubles(trial) == strays.size {
+      strayed = Set.of(strayed_labels(strays))
+      for i, label in labels {
+        if strayed.has(i) { stranded.push(label) }
+      }
     }
 
     cuts = wanted_cuts(rings, labels, stranded).map(edge => Cut { edge })

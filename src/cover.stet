@@ -5,9 +5,6 @@ import ./geometry { Point }
 
 pub data Outline { points: List<Point>, is_hole: Bool, region: Int = 0 }
 
-// Two regions, whose shared ground is measured. A region shares all of its ground with itself.
-pub type Pair = (Int, Int)
-
 // An edge that isn't level. `direction` is 1 if its outline goes up it, and -1 if it goes down.
 data Edge { low: Point, high: Point, outline: Size, direction: Int where -1 <= it <= 1 }
 
@@ -20,9 +17,8 @@ const max_cuts = 64
 // Returns the area that more of one region's land outlines than its holes wind around.
 pub fn covered_area(outlines: [Outline]) -> F64 {
   // Measuring from a vertex keeps the digits of a small region that's far from the origin.
-  first = outlines.first() else return 0.0
-  origin = first.points.first() else return 0.0
-  shared_area(measured_from(origin, outlines), (first.region, first.region))
+  origin = outlines.first()?.points.first() else return 0.0
+  area_under(1, measured_from(origin, outlines))
 }
 
 pub fn measured_from(origin: Point, outlines: [Outline]) -> List<Outline> {
@@ -32,10 +28,10 @@ pub fn measured_from(origin: Point, outlines: [Outline]) -> List<Outline> {
   })
 }
 
-// Returns the area that both of two regions cover.
-pub fn shared_area(take outlines: List<Outline>, pair: Pair) -> F64 {
+// Returns the area that at least this many regions cover.
+pub fn area_under(layers: Int, take outlines: List<Outline>) -> F64 {
   var area = 0.0
-  for_each_part(outlines, part => { area += swept_area(part, pair) })
+  for_each_part(outlines, part => { area += swept_area(part, layers) })
   area
 }
 
@@ -109,13 +105,19 @@ fn halves(outlines: [Outline], axis: Axis) -> Halves {
   parts
 }
 
-fn swept_area(outlines: [Outline], pair: Pair) -> F64 {
+// The same as `area_under`, for outlines that won't be cut any further.
+pub fn swept_area(outlines: [Outline], layers: Int = 1) -> F64 {
   edges = edges_of(outlines)
   heights = heights_of(edges)
+  firsts = firsts_of(outlines)
+  var counts = Counts {
+    windings: List.filled(outlines.size, 0),
+    depths: List.filled(outlines.size, 0),
+  }
 
   // Between two heights no edge begins, ends or crosses another, so the land is a row of
   // trapezoids.
-  var area = 0.0, next = 0, active = List<Edge>(), windings = List.filled(outlines.size, 0)
+  var area = 0.0, next = 0, active = List<Edge>()
   for i in 1..heights.size {
     invariant every edge in active { edge.outline < outlines.size }
 
@@ -128,37 +130,55 @@ fn swept_area(outlines: [Outline], pair: Pair) -> F64 {
 
     middle = (bottom + top) / 2.0
     active.sort_by(edge => edge.x_at(middle))
-    area += (top - bottom) * covered_width(active, middle, outlines, pair, edit windings)
+    area += (top - bottom) * covered_width(active, middle, layers, outlines, firsts, edit counts)
   }
 
   area
 }
 
-// Takes the edges that cross a height, from left to right, and room to count each outline's turns.
+// Returns, for each outline, the index of the first one of its region.
+fn firsts_of(outlines: [Outline]) -> List<Size> {
+  claim result.size == outlines.size and every first in result { first < outlines.size }
+
+  var seen = Map<Int, Size>(), firsts = List<Size>()
+  for i, outline in outlines { firsts.push(seen.get_or_insert(outline.region, i)) }
+  firsts
+}
+
+// Room to count each outline's turns. The first outline of each region also has the region's depth,
+// which is how many more of its land outlines than holes wind around a point.
+data Counts { windings: List<Int>, depths: List<Int> }
+
+// Takes the edges that cross a height, from left to right.
 fn covered_width(
   edges: [Edge],
   y: F64,
+  layers: Int,
   outlines: [Outline],
-  pair: Pair,
-  edit windings: [Int],
+  firsts: [Size],
+  edit counts: Counts,
 ) -> F64 {
-  proved require windings.size == outlines.size
+  proved require counts.windings.size == outlines.size and counts.depths.size == outlines.size
+  proved require firsts.size == outlines.size and every first in firsts { first < outlines.size }
   proved require every edge in edges { edge.outline < outlines.size }
 
+  edit windings = counts.windings[..]
+  edit depths = counts.depths[..]
   windings.fill(0)
-  var width = 0.0, left = 0.0, depths = (0, 0)
+  depths.fill(0)
+  var width = 0.0, left = 0.0, regions = 0
   for edge in edges {
     x = edge.x_at(y)
-    if depths.0 > 0 and depths.1 > 0 { width += x - left }
+    if regions >= layers { width += x - left }
     left = x
 
-    (outline, was) = (outlines[edge.outline], windings[edge.outline])
+    (first, was) = (firsts[edge.outline], windings[edge.outline])
     windings[edge.outline] += edge.direction
     if was != 0 and windings[edge.outline] != 0 { continue }
 
-    change = if (was == 0) == outline.is_hole { -1 } else { 1 }
-    if outline.region == pair.0 { depths.0 += change }
-    if outline.region == pair.1 { depths.1 += change }
+    if depths[first] > 0 { regions -= 1 }
+    depths[first] += if (was == 0) == outlines[edge.outline].is_hole { -1 } else { 1 }
+    if depths[first] > 0 { regions += 1 }
   }
 
   width

@@ -46,7 +46,7 @@ test "the area is that of a slow model, for any scribbles" (seed: Int, is_on_lat
   // Most of these are too small to be cut otherwise.
   for axis in Axis.all {
     parts = halves(outlines, axis)
-    expect (swept_area(parts.low, (0, 0)) + swept_area(parts.high, (0, 0))).is_near(area, 1e-9)
+    expect (swept_area(parts.low) + swept_area(parts.high)).is_near(area, 1e-9)
   }
 }
 

@@ -1,7 +1,7 @@
 // Finds regions that have come to cover the same ground. No edges need have come to cross for that,
 // since borders can pass through each other at a vertex, or where they already crossed.
 
-import ./cover { Outline, Pair, for_each_part, measured_from, shared_area }
+import ./cover { Outline, area_under, for_each_part, measured_from, swept_area }
 import ./geometry { Bounds, Point, Ring, around_all }
 import ./regions { visible_areas }
 
@@ -9,6 +9,9 @@ import ./regions { visible_areas }
 // one, and now share over the second.
 const apart = 1e-5
 const overlapping = 1e-3
+
+// Two regions, with the lower one first.
+type Pair = (Int, Int)
 
 // Returns both regions of each pair that has come to overlap.
 pub fn overlapped_regions(
@@ -65,7 +68,7 @@ fn overlaps(points: [Point], rings: [Ring], region_count: Size) -> Map<Pair, F64
   parts
 }
 
-// Returns the area that each two regions both cover, with the lower region first.
+// Returns the area that each two regions both cover.
 fn shared_areas(outlines: [Outline]) -> Map<Pair, F64> {
   var areas = Map<Pair, F64>()
   Bounds { low, high } = bounds_of(outlines) else return areas
@@ -74,12 +77,18 @@ fn shared_areas(outlines: [Outline]) -> Map<Pair, F64> {
   origin = Point { x: min(max(0.0, low.x), high.x), y: min(max(0.0, low.y), high.y) }
   for_each_part(measured_from(origin, outlines), part => {
     pieces = pieces_of(part)
+    if pieces.size < 2 { return }
+
+    // Nearly every part of a map has no overlap at all, which one sweep shows.
+    doubled = swept_area(part, 2)
+    if pieces.all(piece => doubled <= trace_of_rounding(piece.bounds)) { return }
+
     for i, one in pieces {
       for other in pieces[i + 1..] {
         if other.bounds.low.x >= one.bounds.high.x { break }
         common = one.bounds.shared_with(other.bounds) else continue
         pair = (min(one.region, other.region), max(one.region, other.region))
-        area = shared_area(one.trimmed(common) + other.trimmed(common), pair)
+        area = area_under(2, copy one.outlines + other.outlines)
         if area > trace_of_rounding(common) { areas.get_or_insert(pair, 0.0) += area }
       }
     }
@@ -101,23 +110,6 @@ fn pieces_of(part: [Outline]) -> List<Piece> {
 
   pieces.sort_by(piece => piece.bounds.low.x)
   pieces
-}
-
-// Takes shortcuts past the vertices that are off to one side of a rectangle. That changes nothing
-// inside it, and leaves little more to sweep than the border between two neighbors.
-fn Piece.trimmed(self, window: Bounds) -> List<Outline> {
-  @outlines.map(outline => {
-    var points = List<Point>()
-    for point in outline.points {
-      if points is [.., a, b] and not window.overlaps(Bounds.of(a).including(b).including(point)) {
-        _ = points.pop()
-      }
-
-      points.push(point)
-    }
-
-    Outline { ..outline, points }
-  })
 }
 
 fn bounds_of(outlines: [Outline]) -> Bounds? {
