@@ -58,7 +58,7 @@ export fn resize(
   // or with a step, to where it's rounded from. Copies of one corner may be rounded as one.
   claim if options.step == 0.0 { were_carried(old vertices + old labels, vertices + labels) }
   claim if succeeds and options.step != 0.0 {
-    spec slack = slack_of(old vertices, Regions.new(old vertices, old labels, rings, values).rings)
+    spec slack = slack_of(old vertices, rings)
     were_carried_and_rounded(old vertices + old labels, vertices + labels, slack, options.step)
   }
 
@@ -95,7 +95,7 @@ export fn resize(
 
   claim if succeeds and result.passes == 0 {
     spec start = old vertices + old labels
-    spec slack = slack_of(old vertices, Regions.new(old vertices, old labels, rings, values).rings)
+    spec slack = slack_of(old vertices, rings)
     if options.step == 0.0 {
       identical(vertices + labels, start)
     } else {
@@ -149,7 +149,7 @@ export fn resize(
 
   // Rounding changes areas and can make borders cross, so it comes before the map is judged.
   if options.step != 0.0 {
-    slack = slack_of(vertices, regions.rings)
+    slack = slack_of(vertices, rings)
     points = with_ties_settled(vertices + labels, points, regions.rings, slack, options.step)
     round_to_step(edit points, options.step)
     solution = solution.with_errors(regions.rounded_errors(points), options.tolerance)
