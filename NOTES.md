@@ -15,7 +15,7 @@ None.
 9. **The new map is resized as any other is.** Giving it to `resize`, with my labels, values and options, yields exactly the vertices, labels and report that `resize_cleanly` returned.
 10. **Clean means clean.** `resize_cleanly` says so exactly when every region is within the tolerance, none is tangled, and no label has strayed. It never exceeds my limit on vertices.
 11. **The map is on my step.** With a step, every resized coordinate that comes back is a multiple of it, whatever the outcome. The map before resizing isn't rounded.
-12. **A step of 0 changes nothing.** Every answer is, bit for bit, what it was before there was a step, except where a rule below needs another.
+12. **A step of 0 changes nothing.** Every answer is, bit for bit, what it was before there was a step, except where it takes another to keep rule 13 or 14, to cure the tangles that they list, or to bring a strayed label home.
 13. **No overlap is hidden.** Two regions are both tangled if they end up sharing over a thousandth of the smaller one's area, having begun by sharing under a hundred-thousandth. That holds in both calls, with or without a step. Regions that only touch aren't tangled.
 14. **Rounding in my corners isn't a tangle.** Corners that differ by no more than a trillionth of the map's largest coordinate, ignoring sign, are one corner, and a crossing that's no deeper isn't a tangle. Rule 13 outranks this one.
 
@@ -35,7 +35,7 @@ None.
 - Copies of one corner that end within a thousandth of a step of each other, and of half a step, are rounded to the same place, so that their border isn't torn. Without a step, they each move by themselves.
 - A bad step is the reason if the other three options are good, whatever is wrong with the map.
 - When passes first stop helping, the worst regions are no longer pushed, so that the rest can still be fitted. Then they all get one more round of passes, before the map is called `stalled`.
-- Joining is judged once, on the map as given, so a vertex that's only near an edge that joining made isn't put into it. At a distance of 0 a vertex has to be exactly on the edge, with no allowance for rounding. A copy of one of the edge's own corners never joins it. 0 and -0 are the same coordinate.
+- Joining is judged once, on the map as given, so a vertex that's only near an edge that joining made isn't joined to it. At a distance of 0 a vertex has to be exactly on the edge, with no allowance for rounding. A copy of one of the edge's own corners never joins it. 0 and -0 are the same coordinate.
 - A vertex that's within two trillionths of an edge, and wasn't joined, is put into it once one such edge's region is tangled or has lost a label. That takes a round, and needs no join distance.
 - Once a troubled region has a lake that's under a 32nd as wide as its shore is long, each such shore is cut across from the other shore's vertices, before it's halved.
 - A ring that `resize` ignores comes back from `resize_cleanly` as it was. It joins nothing, and has no edges to split.
@@ -45,4 +45,5 @@ None.
 - The best map that `resize_cleanly` tried is the one with the fewest regions out of tolerance, tangled regions and strayed labels, added together, and then the one whose worst region is closest.
 - More vertices have stopped helping once that count hasn't fallen by a tenth in twelve rounds, where one that misses the tolerance counts as three, or while the map grew 32 times. They also have if splitting leaves a region too thin to measure.
 - With a limit of 0 passes, a map that isn't clean says that more vertices stopped helping.
+- Once strayed labels are all that's wrong, the edges that they began beside and passed through are the most urgent to split.
 - A round that doesn't fit in the limit makes its most urgent splits, and is the last. A limit that's never reached changes nothing.

@@ -14,7 +14,7 @@ pub data VertexOptions {
   // The most vertices that the new map may have, counting each ring's own and those in no ring.
   max_vertices: Int,
   // How near a vertex has to be to an edge to be put into it, in the map's units. At 0, it has to
-  // be exactly on it. It's finite and not negative.
+  // be exactly on it. It never merges two corners. It's finite and not negative.
   join_distance: F64 = 0.0,
 }
 
