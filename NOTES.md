@@ -1,7 +1,7 @@
 # Notes
 
 ## Open questions about the spec
-None.
+- **Should two copies of a corner be rounded as one, when they end on either side of half a step?** They are, since otherwise a border at 0.3 and 0.1+0.2 is torn by a whole step of 0.2, and a good map is tangled (rule 14). But one copy then comes back a step from where it used to, and not quite at its own nearest multiple.
 
 ## Rules that must always hold
 1. **Borders stay joined.** Vertices that were identical are still exactly identical afterward, and so is a label that sat on one.
