@@ -1,31 +1,6 @@
-import math { ExactSum }
 import random { Rng }
-import ./src/geometry { Bounds }
-import ./src/shapes { area_in_strips, at, rectangle }
-
-type Sheet {
-  vertices: List<Point> = [],
-  labels: List<Point> = [],
-  rings: List<Ring> = [],
-  values: List<F64> = [],
-}
-
-fn Sheet.add_ring(edit self, outline: [Point], region: Int, is_hole: Bool = false) {
-  @rings.push(Ring { first: @vertices.size, size: outline.size, region, is_hole })
-  @vertices.extend(outline)
-}
-
-fn Sheet.add_region(edit self, outline: [Point], value: F64) {
-  @add_ring(outline, @values.size)
-  @values.push(value)
-}
-
-// A small grid keeps the tests quick.
-const quick = Options { max_grid_size: 32 }
-
-fn Sheet.resize(edit self, options: Options = quick) -> Report {
-  resize(edit @vertices, edit @labels, @rings, @values, options)
-}
+import ./helpers/sheets { Sheet, are_multiples, bits, quick, resize_report }
+import ./src/shapes { at, rectangle }
 
 // Returns rows of unit squares, each with a label in its middle.
 fn squares(columns: Int, values: [F64], pieces: Size = 8) -> Sheet {
@@ -39,10 +14,6 @@ fn squares(columns: Int, values: [F64], pieces: Size = 8) -> Sheet {
   sheet
 }
 
-fn bits(points: [Point]) -> List<(u64, u64)> {
-  points.map(point => (point.x.bits(), point.y.bits()))
-}
-
 fn rectangles(regions: [([F64; 4], F64)]) -> Sheet {
   var sheet = Sheet {}
   for ([left, bottom, right, top], value) in regions {
@@ -50,145 +21,6 @@ fn rectangles(regions: [([F64; 4], F64)]) -> Sheet {
   }
 
   sheet
-}
-
-fn resize_report(take sheet: Sheet, options: Options = Options {}) -> Report {
-  sheet.resize(options)
-}
-
-// Rounds only once, and uses none of the library's code. The sign says how the ring winds.
-fn Sheet.ring_area(self, ring: Ring) -> F64 {
-  var twice_area = ExactSum.new()
-  for i in 0..ring.size {
-    (a, b) = (@vertices[ring.first + i], @vertices[ring.first + (i + 1) % ring.size])
-    twice_area.add_product(b.x, a.y)
-    twice_area.add_product(-a.x, b.y)
-  }
-
-  twice_area.value() / 2.0
-}
-
-fn Sheet.area(self, region: Int) -> F64 {
-  @rings
-    .filter(ring => ring.region == region)
-    .sum(ring => if ring.is_hole { -@ring_area(ring).abs() } else { @ring_area(ring).abs() })
-}
-
-// Returns what's colored in when a region is drawn, even if its rings cross.
-fn Sheet.drawn_area(self, region: Int) -> F64 {
-  area_in_strips(@vertices, @rings.filter(ring => ring.region == region))
-}
-
-// Returns how much of the smaller of two regions they both cover.
-fn Sheet.overlap(self, one: Int, other: Int) -> F64 {
-  shared = area_in_strips(@vertices, @rings.filter(ring => [one, other].has(ring.region)))
-  shared / min(@drawn_area(one), @drawn_area(other))
-}
-
-// Returns the pairs of regions that share over a thousandth of the smaller one.
-fn Sheet.overlaps(self) -> List<(Int, Int)> {
-  boxes = List.filled_by(
-    @values.size,
-    region => Bounds.around(
-      @rings.filter(ring => ring.region == region).flat_map(ring => ring.outline(@vertices).list())
-    ) else panic("a region has rings"),
-  )
-
-  var pairs = List<(Int, Int)>()
-  for j, box in boxes {
-    for i in 0..j {
-      if boxes[i].overlaps(box) and @overlap(i, j) > 1e-3 and not (@is_flat(i) or @is_flat(j)) {
-        pairs.push((i, j))
-      }
-    }
-  }
-
-  pairs
-}
-
-// Returns true if a region's drawn area is so slight that it's only the noise of measuring it.
-fn Sheet.is_flat(self, region: Int) -> Bool {
-  outlines = @rings.filter(ring => ring.region == region).map(ring => copy ring.outline(@vertices))
-  whole = extent_of(outlines.flat_map(outline => outline))
-  @drawn_area(region).abs()
-    <= 1e-12 * outlines.sum(outline => {
-      own = extent_of(outline)
-      own.x * whole.y + own.y * whole.x
-    })
-}
-
-fn extent_of(points: [Point]) -> Point {
-  (xs, ys) = (points.map(point => point.x), points.map(point => point.y))
-  at((xs.max() else 0.0) - (xs.min() else 0.0), (ys.max() else 0.0) - (ys.min() else 0.0))
-}
-
-// Returns what a ring adds to its region, with the wrong sign if it's been turned inside out.
-fn Sheet.upright_area(self, ring: Ring, before: Sheet) -> F64 {
-  (was, now) = (before.ring_area(ring), @ring_area(ring))
-
-  // A line or a balanced figure of eight had no winding to keep.
-  outline = before.vertices[ring.first..ring.first + ring.size]
-  width = outline.sum(point => (point.x - outline[0].x).abs())
-  height = outline.sum(point => (point.y - outline[0].y).abs())
-  if was.abs() <= 1e-14 * width * height { return now.abs() }
-
-  if (was < 0.0) == ring.is_hole { now } else { -now }
-}
-
-fn Sheet.encloses(self, ring: Ring, point: Point) -> Bool {
-  var is_inside = false
-  for i in 0..ring.size {
-    (a, b) = (@vertices[ring.first + i], @vertices[ring.first + (i + 1) % ring.size])
-    if (a.y > point.y) != (b.y > point.y)
-        and point.x < a.x + (b.x - a.x) * (point.y - a.y) / (b.y - a.y) {
-      is_inside = not is_inside
-    }
-  }
-
-  is_inside
-}
-
-// Resizes a map, and checks the rules that hold however that ends.
-fn Sheet.resize_and_check(edit self, options: Options = quick) -> Report {
-  before = copy self
-  report = @resize(options)
-  @check_result(before, report, options)
-  for region in 0..@values.size {
-    expect @rings.filter(ring => ring.region == region).sum(ring => @upright_area(ring, before))
-      > 0.0
-  }
-
-  report
-}
-
-// Checks the rules that hold even on a map that's been rounded, which can flatten a region.
-fn Sheet.check_result(self, before: Sheet, report: Report, options: Options) {
-  (was, now) = (before.vertices + before.labels, @vertices + @labels)
-  for i, point in now {
-    expect point.x.is_finite() and point.y.is_finite()
-    expect was.find(was[i]) is some(twin) and now[twin] == point
-  }
-
-  total = List.filled_by(@values.size, region => before.drawn_area(region)).sum()
-  expect report.errors.size == @values.size
-  for region, error in report.errors {
-    if options.step != 0.0 and error == -1.0 and @is_flat(region) { continue }
-
-    ratio = @drawn_area(region) / (total / @values.sum(value => value / @values[region]))
-    expect ratio.is_near(1.0 + error, 1e-7 * (1.0 + ratio))
-  }
-
-  is_close = report.errors.all(error => error.abs() <= options.tolerance)
-  expect (report.outcome is :within_tolerance) == is_close
-  expect report.passes <= options.max_passes
-  @check_overlaps(before, report)
-}
-
-// However two regions have come to overlap, the report says so.
-fn Sheet.check_overlaps(self, before: Sheet, report: Report) {
-  for (i, j) in @overlaps() {
-    if before.overlap(i, j) < 1e-5 { expect report.tangled.has(i) and report.tangled.has(j) }
-  }
 }
 
 test "regions take the areas of their values, and keep their labels" {
@@ -396,6 +228,7 @@ test "ground that two of a region's rings cover is counted once, and fitted" {
 }
 
 type Lattice = Int where 0 <= it <= 6
+
 type Weight = Int where 1 <= it <= 1000
 
 // Corners on a small lattice often coincide, and their outlines overlap, cross and double back.
@@ -577,46 +410,6 @@ test "a pass that would leave a region too thin to measure is undone" {
   sheet.add_region([at(1.0, 6e-30), at(6.0, 6e-30), at(6.0, 0.0)], 1.0)
   sheet.add_region([at(5.0, 3e-30), at(5.0, 7e-30), at(4.0, 2e-30)], 1e4)
   expect sheet.resize_and_check().outcome == :stalled
-}
-
-// Resizes a map with a step, and checks that it's the map with no step, rounded and judged again.
-fn Sheet.resize_to_step(edit self, step: F64, options: Options = Options {}) -> Report {
-  before = copy self
-  var plain = copy self
-  plain_report = plain.resize(options)
-  stepped = Options { ..options, step }
-  report = @resize(stepped)
-  @check_result(before, report, stepped)
-
-  // Only another copy of the same corner, which ended right beside it, may stand in for a point.
-  (starts, ends) = (before.vertices + before.labels, plain.vertices + plain.labels)
-  slack = 1e-12 * (before.vertices.map(point => gap(point, at(0.0, 0.0))).max() else 0.0)
-  for i, point in @vertices + @labels {
-    expect List.filled_by(starts.size, j => j).any(j => {
-      gap(starts[i], starts[j]) <= slack
-        and gap(ends[i], ends[j]) <= step / 1000.0
-        and bits([point]) == bits([at(on_step(ends[j].x, step), on_step(ends[j].y, step))])
-    })
-  }
-
-  expect report.passes == plain_report.passes
-  if report.outcome is not :within_tolerance {
-    expect (report.outcome is :out_of_passes) == (plain_report.outcome is :out_of_passes)
-  }
-
-  report
-}
-
-fn gap(one: Point, other: Point) -> F64 { max((one.x - other.x).abs(), (one.y - other.y).abs()) }
-
-fn on_step(coordinate: F64, step: F64) -> F64 {
-  steps = coordinate.abs() / step
-  whole = steps.floor() + if steps - steps.floor() >= 0.5 { 1.0 } else { 0.0 }
-  if whole == 0.0 { 0.0 } else { whole.copysign(coordinate) * step }
-}
-
-fn are_multiples(points: [Point], step: F64) -> Bool {
-  points.all(point => point.x.floor_mod(step) == 0.0 and point.y.floor_mod(step) == 0.0)
 }
 
 const two_squares = squares(2, [1000.0, 3000.0], 1)

@@ -1,95 +1,8 @@
 import random
+import ./helpers/sheets {
+  Sheet, are_multiples, bits, check_splits, gap, no_passes, quick, resize_report,
+}
 import ./src/shapes { at, rectangle, side_by_dots }
-
-fn Sheet.clean(
-  self,
-  options: Options,
-  max_vertices: Int = 1000,
-  join_distance: F64 = 0.0,
-) -> NewMap {
-  vertex_options = VertexOptions { max_vertices, join_distance }
-  resize_cleanly(@vertices, @labels, @rings, @values, options, vertex_options)
-}
-
-// Adds the vertices that a map needs, and checks the rules that hold however that ends.
-fn Sheet.clean_and_check(
-  self,
-  options: Options = Options {},
-  max_vertices: Int = 1000,
-  join_distance: F64 = 0.0,
-) -> NewMap {
-  map = @clean(options, max_vertices, join_distance)
-  expect map.before.size <= max_vertices
-  @check_vertices(map)
-  _ = check_borders(map, map.sources.map(source => source is not none))
-
-  var again = Sheet { ..self, vertices: map.before, rings: map.rings }
-  expect again.resize(options) == map.report
-  expect bits(again.vertices) == bits(map.after) and bits(again.labels) == bits(map.labels)
-  again.check_overlaps(Sheet { ..again, vertices: map.before }, map.report)
-
-  is_close = map.report.errors.all(error => error.abs() <= options.tolerance)
-  expect (map.stop is :clean)
-    == (is_close and map.report.tangled.is_empty() and map.strayed.is_empty())
-  map
-}
-
-// Each ring has all of its own vertices, ring after ring, and then come those in no ring.
-fn Sheet.check_vertices(self, map: NewMap) {
-  expect map.rings.size == @rings.size and map.sources.size == map.before.size
-  for i, source in map.sources {
-    if source is some(index) { expect bits([map.before[i]]) == bits([@vertices[index]]) }
-  }
-
-  var end = 0
-  for i, ring in map.rings {
-    given = @rings[i]
-    expect ring == Ring { ..given, first: end, size: ring.size }
-    end += ring.size
-    sources = map.sources[ring.first..end]
-    expect sources.filter_map(source => source) == List.filled_by(given.size, k => given.first + k)
-    expect sources.is_empty() or sources[0] == given.first
-  }
-
-  loose = List
-    .filled_by(@vertices.size, i => i)
-    .filter(i => not @rings.any(ring => ring.first <= i < ring.first + ring.size))
-  expect map.sources[end..].map(source => source else -1) == loose
-}
-
-// Takes the vertices that count as ends, and checks that any two edges with the same ends have the
-// same vertices between them. Returns each edge's ends and those vertices.
-fn check_borders(map: NewMap, is_end: [Bool]) -> List<List<Point>> {
-  var seen = Map<List<(u64, u64)>, List<(u64, u64)>>(), edges = List<List<Point>>()
-  for ring in map.rings {
-    outline = map.before[ring.first..ring.first + ring.size]
-    if Set.of(places(outline)).size < 3 {
-      expect is_end[ring.first..ring.first + ring.size].all(is_own => is_own)
-      continue
-    }
-
-    var edge: List<Point> = [outline[0]]
-    for k in 1..=ring.size {
-      edge.push(outline[k % ring.size])
-      if is_end[ring.first + k % ring.size] {
-        edges.push(replace(edit edge, [outline[k % ring.size]]))
-      }
-    }
-  }
-
-  for edge in edges + edges.map(forward => forward.reversed()) {
-    added = bits(edge[1..edge.size - 1])
-    expect seen.get_or_insert(places([edge[0], edge[edge.size - 1]]), added) == added
-  }
-
-  edges
-}
-
-fn places(points: [Point]) -> List<(u64, u64)> {
-  bits(points.map(point => at(point.x + 0.0, point.y + 0.0)))
-}
-
-const no_passes = Options { max_passes: 0 }
 
 test "a map that needs nothing is resized just as it is" {
   var sheet = squares(2, [1000.0, 3000.0], 1)
@@ -276,31 +189,6 @@ test "rows of squares whose values differ widely come out clean, and keep their 
   }
 }
 
-// Checks a map against the one that's only joined, which a limit of 0 passes gives.
-fn check_splits(map: NewMap, joined: NewMap) {
-  var is_joined = List.filled(map.before.size, true)
-  for i, ring in map.rings {
-    outline = joined.rings[i].outline(joined.before)
-    var next = 0
-    for k in ring.first..ring.first + ring.size {
-      is_joined[k] = next < outline.size and bits([outline[next]]) == bits([map.before[k]])
-      if is_joined[k] { next += 1 }
-    }
-
-    expect next == outline.size
-  }
-
-  // Each vertex is on its edge to within rounding, and is farther along than the one before it.
-  for edge in check_borders(map, is_joined) {
-    (from, to) = (edge[0], edge[edge.size - 1])
-    expect edge.is_sorted_by(point => point.distance(from))
-    for point in edge[1..edge.size - 1] {
-      closest = from.toward(to, point.distance(from) / to.distance(from))
-      expect point.distance(closest) <= 1e-14 * (from.x.hypot(from.y) + to.x.hypot(to.y))
-    }
-  }
-}
-
 test "the rules hold for any scribble, with any limit" (seed: Int) {
   // Corners on a small lattice often lie on edges, and their outlines overlap and double back.
   var rng = random.new(seed), sheet = Sheet {}
@@ -428,12 +316,6 @@ test "the rules hold for a map of any size, with any step" (seed: Int) {
   options = Options { max_passes: rng.below(4), max_grid_size: 16, step: odd_step(sheet, edit rng) }
   _ = sheet.clean(no_passes, 200) catch _ { return }
   _ = sheet.clean_and_check(options, 200)
-}
-
-fn Sheet.expect_clean(self, options: Options = Options {}, join_distance: F64 = 0.0) {
-  map = @clean_and_check(options, join_distance: join_distance)
-  expect map.stop == :clean
-  expect Sheet { ..self, vertices: map.after, rings: map.rings }.overlaps().is_empty()
 }
 
 fn polygons(regions: [(List<(F64, F64)>, F64)]) -> Sheet {
