@@ -1,27 +1,8 @@
-import random { Rng }
+import random
+import ./helpers/maps { bad_steps, equal_squares, off_the_step, rectangles, squares, two_squares }
+import ./helpers/odd_maps { resize_odd_map, round_odd_map }
 import ./helpers/sheets { Sheet, are_multiples, bits, quick, resize_report }
 import ./src/shapes { at, rectangle }
-
-// Returns rows of unit squares, each with a label in its middle.
-fn squares(columns: Int, values: [F64], pieces: Size = 8) -> Sheet {
-  var sheet = Sheet {}
-  for i, value in values {
-    (x, y) = (F64(i % columns), F64(i / columns))
-    sheet.add_region(rectangle(x, y, x + 1.0, y + 1.0, pieces), value)
-    sheet.labels.push(at(x + 0.5, y + 0.5))
-  }
-
-  sheet
-}
-
-fn rectangles(regions: [([F64; 4], F64)]) -> Sheet {
-  var sheet = Sheet {}
-  for ([left, bottom, right, top], value) in regions {
-    sheet.add_region(rectangle(left, bottom, right, top), value)
-  }
-
-  sheet
-}
 
 test "regions take the areas of their values, and keep their labels" {
   var sheet = squares(3, [1.0, 2.0, 1.0, 4.0, 12.0, 3.0, 0.5, 2.0, 1.5])
@@ -265,83 +246,14 @@ test "any numbers at all are refused or give a finite map" (
   expect sheet.vertices.all(point => point.x.is_finite() and point.y.is_finite())
 }
 
-// Sizes at which a coordinate is refused, or a sum or a product of two loses its digits.
-const odd_sizes = [5e-324, 1e-300, 1e-162, 1e-153, 1e-100, 1e-16, 1e-8, 1e8, 1e16, 1e99]
+test "the rules hold for a map of any size and shape" (seed: Int) { _ = resize_odd_map(seed) }
 
-// Returns 1 half of the time.
-fn odd_size(edit rng: Rng) -> F64 {
-  match rng.below(4) {
-    0 => odd_sizes[rng.below(odd_sizes.size)]
-    1 => 10.0.pow(400.0 * rng.float() - 300.0)
-    else => 1.0
-  }
+test "they hold for one that's only a few of the smallest floats wide" {
+  _ = resize_odd_map(-19467)
 }
-
-// Returns a scribble that may be tiny, huge, flat or far from the origin. It has islands, holes,
-// rings of too few vertices and rings that share them, and labels on it and far off it.
-fn odd_map(edit rng: Rng) -> Sheet {
-  width = odd_size(edit rng)
-  height = if rng.chance(0.5) { width } else { odd_size(edit rng) }
-  origin = if rng.chance(0.5) { at(0.0, -0.0) } else { at(width * 1e14, -odd_size(edit rng)) }
-
-  var sheet = Sheet {}
-  region_count = rng.between(1, 4)
-  for ring in 0..region_count + rng.below(4) {
-    (left, size) = (F64(rng.below(3)), if rng.chance(0.8) { 1.0 } else { 1e-7 })
-    is_on_lattice = rng.chance(0.5)
-    var outline = List<Point>()
-    for _ in 0..rng.between(if ring < region_count { 3 } else { 0 }, 7) {
-      var (x, y) = (4.0 * rng.float(), 4.0 * rng.float())
-      if is_on_lattice { (x, y) = (x.floor(), y.floor()) }
-      outline.push(at(origin.x + width * (left + size * x), origin.y + height * size * y))
-    }
-
-    if ring < region_count {
-      sheet.add_region(outline, (1.0 + 9.0 * rng.float()) / odd_size(edit rng).sqrt())
-    } else {
-      sheet.add_ring(outline, rng.below(region_count), is_hole: rng.chance(0.3))
-    }
-  }
-
-  if rng.chance(0.2) {
-    sheet.rings.push(Ring { ..sheet.rings[0], region: region_count - 1 })
-  }
-
-  sheet.labels = [
-    sheet.vertices[rng.below(sheet.vertices.size)],
-    at(origin.x + width, origin.y + height),
-    at(-1e100, odd_size(edit rng)),
-  ]
-
-  sheet
-}
-
-// Returns true if the map was resized, and false if it was refused or left as it was.
-fn try_odd_map(seed: Int) -> Bool {
-  var rng = random.new(seed)
-  before = odd_map(edit rng)
-  options = Options {
-    tolerance: if rng.chance(0.8) { 0.01 } else { 0.0 },
-    max_passes: rng.between(1, 8),
-    max_grid_size: rng.between(16, 40),
-  }
-
-  var sheet = copy before
-  _ = sheet.resize_and_check(options) catch problem {
-    expect problem is :no_area(_) | :bad_value(_) | :bad_vertex(_) | :bad_label(_)
-    expect sheet == before
-    return false
-  }
-
-  sheet != before
-}
-
-test "the rules hold for a map of any size and shape" (seed: Int) { _ = try_odd_map(seed) }
-
-test "they hold for one that's only a few of the smallest floats wide" { _ = try_odd_map(-19467) }
 
 test "many of those maps are resized, and not just refused" {
-  expect List.filled_by(2000, seed => try_odd_map(seed)).count(was_resized => was_resized) >= 250
+  expect List.filled_by(2000, seed => resize_odd_map(seed)).count(was_resized => was_resized) >= 250
 }
 
 test "a map is resized in the same way whatever its units and its origin" {
@@ -412,8 +324,6 @@ test "a pass that would leave a region too thin to measure is undone" {
   expect sheet.resize_and_check().outcome == :stalled
 }
 
-const two_squares = squares(2, [1000.0, 3000.0], 1)
-
 test "a map comes back on the step, even if it runs out of passes" {
   (max_passes, outcome) = each((100, Outcome.within_tolerance), (1, Outcome.out_of_passes))
   var sheet = copy two_squares
@@ -452,8 +362,6 @@ test "a map in meters is rounded to tens" {
   expect are_multiples(sheet.vertices, 10.0)
 }
 
-const equal_squares = rectangles([([0.0, 0.0, 4.0, 4.0], 1.0), ([4.0, 0.0, 8.0, 4.0], 1.0)])
-
 test "labels and vertices in no ring are rounded, with halves away from zero" {
   var sheet = Sheet { ..equal_squares, labels: [at(1.25, 2.2), at(6.74, 1.75)] }
   sheet.vertices.extend([at(-0.2, -1.25), at(9.1, 0.25)])
@@ -462,8 +370,6 @@ test "labels and vertices in no ring are rounded, with halves away from zero" {
   expect bits(sheet.vertices) == bits(equal_squares.vertices + [at(0.0, -1.5), at(9.0, 0.5)])
   expect sheet.labels == [at(1.5, 2.0), at(6.5, 2.0)]
 }
-
-const off_the_step = rectangles([([0.25, 0.25, 4.25, 4.25], 1.0), ([4.25, 0.25, 8.25, 4.25], 1.0)])
 
 test "a map that takes no pass is still rounded" {
   var sheet = copy off_the_step
@@ -524,8 +430,6 @@ test "so is an islet that it flips" {
   expect sheet.resize_to_step(1.0).tangled == [1]
 }
 
-const bad_steps = [-1.0, F64.nan(), F64.infinity(), 1e-101, 1e101]
-
 test "a bad step is refused, after the other options and before the map" {
   var sheet = copy two_squares
   step = each(bad_steps)
@@ -541,24 +445,6 @@ test "a bad step is refused, after the other options and before the map" {
 test "the smallest step is accepted" {
   var sheet = copy two_squares
   expect sheet.resize_to_step(1e-100, quick).outcome == :within_tolerance
-}
-
-// Returns a step that's usually between the size of a map and a ten-thousandth of that.
-fn odd_step(sheet: Sheet, edit rng: Rng) -> F64 {
-  width = sheet.vertices[0].distance(sheet.vertices[1])
-  step = if rng.chance(0.8) { width * 1e-4.pow(rng.float()) } else { odd_size(edit rng) }
-  step.clamp(1e-100, 1e100)
-}
-
-// Returns false if the map was refused.
-fn round_odd_map(seed: Int) -> Bool {
-  var rng = random.new(seed)
-  var sheet = odd_map(edit rng)
-  options = Options { max_passes: rng.below(4), max_grid_size: 16 }
-  step = odd_step(sheet, edit rng)
-  _ = resize_report(sheet, options) catch _ { return false }
-  _ = sheet.resize_to_step(step, options)
-  true
 }
 
 test "a map of any size and shape is rounded to any step, and its errors are true" (seed: Int) {

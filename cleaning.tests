@@ -1,4 +1,10 @@
 import random
+import ./helpers/maps {
+  across_a_lake, bad_steps, blurred, bricks, dented_squares, enclave_and_river, equal_squares,
+  fields, hexagons, off_the_step, one_sided, polygons, rectangles, six_squares, squares,
+  two_squares, under_a_thin_row, with_border_at,
+}
+import ./helpers/odd_maps { clean_odd_map, odd_map, odd_step }
 import ./helpers/sheets {
   Sheet, are_multiples, bits, check_splits, gap, no_passes, quick, resize_report,
 }
@@ -15,12 +21,6 @@ test "a map that needs nothing is resized just as it is" {
 test "a map with no regions is clean" {
   expect Sheet {}.clean_and_check(max_vertices: 0).stop == :clean
 }
-
-const one_sided = rectangles([
-  ([0.0, 0.0, 2.0, 2.0], 1.0),
-  ([2.0, 0.0, 3.0, 1.0], 3.0),
-  ([2.0, 1.0, 3.0, 2.0], 1.0),
-])
 
 test "a vertex that's on one side of a border is put into the other" {
   expect resize_report(one_sided).tangled == [0, 1, 2]
@@ -46,14 +46,6 @@ test "one that's nearly on it is put there if it's within the join distance" {
   expect sheet.clean(no_passes, join_distance: distance) fails :bad_join_distance
   sheet.values[1] = 0.0
   expect sheet.clean(no_passes, join_distance: each(0.0, distance)) fails :bad_value(1)
-}
-
-fn enclave_and_river() -> Sheet {
-  var sheet = Sheet { vertices: [at(-1.0, 2.0), at(5.0, 2.0)] }
-  sheet.add_region(rectangle(0.0, 0.0, 4.0, 4.0), 1.0)
-  sheet.add_region(rectangle(0.25, 1.5, 1.25, 2.5) + [at(0.25, 1.5)], 3.0)
-  sheet.rings.push(Ring { first: 6, size: 5, region: 0, is_hole: true })
-  sheet
 }
 
 test "each ring gets vertices of its own, and a river's come last" {
@@ -90,8 +82,6 @@ test "a region that joining flattens is refused" {
   _ = sheet.clean_and_check(no_passes)
   expect sheet.clean(no_passes, join_distance: 0.1) fails :no_area(1)
 }
-
-const six_squares = squares(3, [1.0, 1.0, 50.0, 1.0, 1.0, 1.0], 1)
 
 test "a map that stalls with few vertices comes out clean, and is still the same map" {
   set_time_limit(120s)
@@ -220,29 +210,6 @@ test "the rules hold for any scribble, with any limit" (seed: Int) {
   }
 }
 
-// Returns true if vertices were added to the map, and false if it was refused or got none.
-fn clean_odd_map(seed: Int) -> Bool {
-  var rng = random.new(seed)
-  sheet = odd_map(edit rng)
-  options = Options { max_passes: rng.between(1, 4), max_grid_size: 16 }
-  distance = if rng.chance(0.5) { 0.0 } else { odd_size(edit rng) }
-  _ = resize_report(sheet, no_passes) catch reason {
-    _ = sheet.clean(options, 200, distance) catch problem {
-      expect problem == reason
-      return false
-    }
-
-    panic("it should have been refused")
-  }
-
-  map = sheet.clean_and_check(options, 200, distance) catch problem {
-    expect problem is :no_area(_) | :bad_value(_) | :bad_max_vertices
-    return false
-  }
-
-  map.sources.has(none)
-}
-
 test "they hold for a map of any size, and what the resize refuses is refused" (seed: Int) {
   _ = clean_odd_map(seed)
 }
@@ -318,18 +285,6 @@ test "the rules hold for a map of any size, with any step" (seed: Int) {
   _ = sheet.clean_and_check(options, 200)
 }
 
-fn polygons(regions: [(List<(F64, F64)>, F64)]) -> Sheet {
-  var sheet = Sheet {}
-  for (corners, value) in regions { sheet.add_region(corners.map(((x, y)) => at(x, y)), value) }
-  sheet
-}
-
-// These meet at two corners, with a thin lake between them.
-const across_a_lake = polygons([
-  ([(0.0, 0.0), (10.0, 0.0), (10.0, 10.0), (0.0, 10.0)], 1.0),
-  ([(10.0, 0.0), (20.0, 0.0), (20.0, 10.0), (10.0, 10.0), (11.0, 5.0)], 10.0),
-])
-
 test "a neighbor that spreads across a lake is tangled, and more vertices cure it" {
   lopsided = polygons([
     ([(0.0, 0.0), (10.0, 1.0), (9.0, 10.0), (1.0, 9.0)], 1.0),
@@ -374,28 +329,6 @@ test "a crossing is a tangle even if it overlaps by under a thousandth" {
   expect resize_report(sheet, Options { tolerance: 0.001 }).tangled == [0, 1, 2]
 }
 
-// Returns six squares that meet at their corners. A side may have a dent, which makes a lake, and a
-// corner may be pushed a little way into its neighbors.
-fn dented_squares(edit rng: random.Rng) -> Sheet {
-  var sheet = Sheet {}
-  for i in 0..6 {
-    (x, y) = (F64(i % 3), F64(i / 3))
-    (corners, center) = (rectangle(x, y, x + 1.0, y + 1.0), at(x + 0.5, y + 0.5))
-    var outline = List<Point>()
-    for k, from in corners {
-      outline.push(from.toward(center, if rng.chance(0.1) { -1e-6 } else { 0.0 }))
-      if rng.chance(0.3) {
-        dent = from.toward(corners[(k + 1) % 4], 0.2 + 0.6 * rng.float())
-        outline.push(dent.toward(center, 0.2 * rng.float()))
-      }
-    }
-
-    sheet.add_region(outline, 10.0.pow(rng.float()))
-  }
-
-  sheet
-}
-
 test "no overlap is hidden, in either call, with or without a step" (seed: Int) {
   var rng = random.new(seed)
   sheet = dented_squares(edit rng)
@@ -408,23 +341,6 @@ test "no overlap is hidden, in either call, with or without a step" (seed: Int) 
   }
 
   _ = sheet.clean_and_check(Options { ..options, step }, 80, [0.0, 0.001][rng.below(2)])
-}
-
-// Returns rows of hexagons as a tool computes them, so that neighbors' corners differ by rounding.
-fn hexagons(width: Int, values: [F64]) -> Sheet {
-  var sheet = Sheet {}
-  for n, value in values {
-    (i, j) = (n % width, n / width)
-    center = at(3.0.sqrt() * 10.0 * (F64(i) + F64(j % 2) / 2.0), 15.0 * F64(j))
-    angles = List.filled_by(6, k => F64(30 + 60 * k).to_radians())
-    sheet.add_region(
-      angles.map(angle => at(center.x + 10.0 * angle.cos(), center.y + 10.0 * angle.sin())),
-      value,
-    )
-    sheet.labels.push(center)
-  }
-
-  sheet
 }
 
 test "hexagons whose corners differ by rounding aren't tangled" {
@@ -444,50 +360,15 @@ test "nor is a border whose two copies are on either side of half a step" {
   expect resize_report(sheet, Options { step: 0.2 }).tangled.is_empty()
 }
 
-// Returns nine crooked fields with labels. One has an enclave, and an islet that's only a line.
-// Some repeat their first vertex. The largest coordinate is over 3.
-fn fields(edit rng: random.Rng) -> Sheet {
-  corners = List.filled_by(16, i => {
-    at(F64(i % 4) + F64(rng.between(1, 7)) / 20.0, F64(i / 4) + F64(rng.between(1, 7)) / 20.0)
-  })
-
-  var sheet = Sheet {}
-  for i in [0, 1, 2, 4, 5, 6, 8, 9, 10] {
-    indexes = [i, i + 1, i + 5, i + 4, i]
-    outline = indexes[..rng.between(4, 5)].map(k => corners[k])
-    sheet.add_region(outline, 8.0.pow(rng.float()))
-    sheet.labels.push(outline[0].toward(outline[2], 0.1 + 0.2 * rng.float()))
-  }
-
-  enclave = [at(1.6, 1.6), at(1.9, 1.65), at(1.7, 1.9)]
-  sheet.add_region(enclave, 0.2)
-  sheet.add_ring(enclave, 4, is_hole: true)
-  sheet.add_ring([at(1.0, 1.0), at(1.0, 1.0), at(1.0, 1.0)], 4)
-  sheet
-}
-
-// Moves each vertex by itself, so that copies of a corner differ by up to three trillionths.
-fn Sheet.blurred(self, edit rng: random.Rng) -> Sheet {
-  blur = [1e-15, 3e-12][rng.below(2)]
-  vertices =
-    @vertices.map(p => at(p.x + blur * (rng.float() - 0.5), p.y + blur * (rng.float() - 0.5)))
-  Sheet { ..self, vertices }
-}
-
 test "corners that differ within a trillionth have the tangles of identical ones" (seed: Int) {
   var rng = random.new(seed)
   exact = fields(edit rng)
-  var blurred = exact.blurred(edit rng)
-  expect blurred.resize_and_check().tangled == resize_report(exact, quick).tangled
+  var sheet = blurred(exact, edit rng)
+  expect sheet.resize_and_check().tangled == resize_report(exact, quick).tangled
 
   // Half of the coordinates are halfway between two steps.
-  expect resize_report(exact.blurred(edit rng), Options { max_passes: 0, step: 0.1 }).tangled
+  expect resize_report(blurred(exact, edit rng), Options { max_passes: 0, step: 0.1 }).tangled
     .is_empty()
-}
-
-fn with_border_at(x: F64) -> Sheet {
-  sheet = rectangles([([0.0, 0.0, x, 0.3], 10.0), ([0.3, 0.0, 0.6, 0.3], 1.0)])
-  Sheet { ..sheet, labels: [at(0.27, 0.15)] }
 }
 
 test "two copies of a border that differ by rounding are split as one is" {
@@ -518,36 +399,16 @@ test "corners that differ within a trillionth get the vertices that identical on
   var rng = random.new(seed)
   exact = fields(edit rng)
   options = Options { max_grid_size: 16 }
-  (map, blurred) = (exact.clean(options), exact.blurred(edit rng).clean_and_check(options))
-  expect (blurred.stop, blurred.sources) == (map.stop, map.sources)
-  for i, point in map.after { expect gap(point, blurred.after[i]) < 1e-6 }
-}
-
-// Returns three rows of bricks, whose corners are on the edges of the next row.
-fn bricks(edit rng: random.Rng) -> Sheet {
-  var sheet = Sheet {}
-  for row in 0..3 {
-    (y, joint) = (F64(row), F64(row % 2 * 2 + 1) + rng.float() / 2.0)
-    sheet.add_region(rectangle(0.0, y, joint, y + 1.0), 4.0.pow(rng.float()))
-    sheet.add_region(rectangle(joint, y, 5.0, y + 1.0), 4.0.pow(rng.float()))
-  }
-
-  sheet
+  (map, other) = (exact.clean(options), blurred(exact, edit rng).clean_and_check(options))
+  expect (other.stop, other.sources) == (map.stop, map.sources)
+  for i, point in map.after { expect gap(point, other.after[i]) < 1e-6 }
 }
 
 test "bricks come out clean even if their corners are only nearly on their neighbors" {
   set_time_limit(120s)
   var rng = random.new(each(0..30))
-  bricks(edit rng).blurred(edit rng).expect_clean(quick, [0.0, 1e-9][rng.below(2)])
+  blurred(bricks(edit rng), edit rng).expect_clean(quick, [0.0, 1e-9][rng.below(2)])
 }
-
-// The thin row on top swells, and squashes the border below it.
-const under_a_thin_row = rectangles([
-  ([0.0, 0.0, 46.0, 62.0], 20.0),
-  ([46.0, 0.0, 64.0, 62.0], 47.0),
-  ([0.0, 62.0, 12.0, 64.0], 22.0),
-  ([12.0, 62.0, 64.0, 64.0], 261.0),
-])
 
 test "a label that ends far from the edge that it passed through is brought home" {
   set_time_limit(120s)
