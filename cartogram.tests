@@ -327,7 +327,7 @@ test "a pass that would leave a region too thin to measure is undone" {
 test "a map comes back on the step, even if it runs out of passes" {
   (max_passes, outcome) = each((100, Outcome.within_tolerance), (1, Outcome.out_of_passes))
   var sheet = copy two_squares
-  expect sheet.resize_to_step(1.0 / 1024.0, Options { max_passes }).outcome == outcome
+  expect sheet.resize_and_check(Options { step: 1.0 / 1024.0, max_passes }).outcome == outcome
   expect are_multiples(sheet.vertices + sheet.labels, 1.0 / 1024.0)
 }
 
@@ -358,14 +358,14 @@ test "with a step of 0, even -0 is left as it was" {
 
 test "a map in meters is rounded to tens" {
   var sheet = rectangles([([5e5, 4e6, 6e5, 4.1e6], 1000.0), ([6e5, 4e6, 7e5, 4.1e6], 3000.0)])
-  expect sheet.resize_to_step(10.0).outcome == :within_tolerance
+  expect sheet.resize_and_check(Options { step: 10.0 }).outcome == :within_tolerance
   expect are_multiples(sheet.vertices, 10.0)
 }
 
 test "labels and vertices in no ring are rounded, with halves away from zero" {
   var sheet = Sheet { ..equal_squares, labels: [at(1.25, 2.2), at(6.74, 1.75)] }
   sheet.vertices.extend([at(-0.2, -1.25), at(9.1, 0.25)])
-  report = sheet.resize_to_step(0.5)
+  report = sheet.resize_and_check(Options { step: 0.5 })
   expect (report.outcome, report.passes) == (:within_tolerance, 0)
   expect bits(sheet.vertices) == bits(equal_squares.vertices + [at(0.0, -1.5), at(9.0, 0.5)])
   expect sheet.labels == [at(1.5, 2.0), at(6.5, 2.0)]
@@ -373,30 +373,30 @@ test "labels and vertices in no ring are rounded, with halves away from zero" {
 
 test "a map that takes no pass is still rounded" {
   var sheet = copy off_the_step
-  report = sheet.resize_to_step(1.0, Options { max_passes: each(0, 100) })
+  report = sheet.resize_and_check(Options { step: 1.0, max_passes: each(0, 100) })
   expect (report.outcome, report.passes) == (:within_tolerance, 0)
   expect sheet == equal_squares
 }
 
 test "a map that rounding takes out of the tolerance isn't a success" {
   var sheet = rectangles([([0.0, 0.0, 1.25, 1.0], 1.0), ([1.25, 0.0, 2.5, 1.0], 1.0)])
-  report = sheet.resize_to_step(1.0, Options { max_passes: each(0, 100) })
+  report = sheet.resize_and_check(Options { step: 1.0, max_passes: each(0, 100) })
   expect (report.outcome, report.passes) == (:stalled, 0)
   expect report.errors[0].is_near(-0.2, 1e-15) and report.errors[1].is_near(0.6, 1e-15)
 
   var resized = copy two_squares
-  expect resized.resize_to_step(0.2).outcome == :stalled
+  expect resized.resize_and_check(Options { step: 0.2 }).outcome == :stalled
 }
 
 test "one that it brings within the tolerance is" {
   var sheet = rectangles([([0.0, 0.0, 1.25, 1.0], 1.0), ([1.25, 0.0, 2.0, 1.0], 1.0)])
-  report = sheet.resize_to_step(1.0, Options { max_passes: 0 })
+  report = sheet.resize_and_check(Options { step: 1.0, max_passes: 0 })
   expect report.outcome == :within_tolerance and report.errors == [0.0, 0.0]
 }
 
 test "a region that rounding flattens has lost all of its area" {
   var sheet = copy two_squares
-  report = sheet.resize_to_step(each(10.0, 1e100))
+  report = sheet.resize_and_check(Options { step: each(10.0, 1e100) })
   expect report.outcome == :stalled and report.errors == [-1.0, -1.0]
 }
 
@@ -404,13 +404,14 @@ test "so has one that it flattens to a slanted line, however tiny its target" {
   var sheet = rectangles([([5.0, 5.0, 6.0, 6.0], 1.0)])
   end = F64(each(2..12)) / 10.0
   sheet.add_region([at(0.0, 0.0), at(0.1, 0.32), at(end, 3.0 * end - 0.02)], 1e-30)
-  expect sheet.resize_to_step(0.1, Options { max_passes: 0 }).errors[1] == -1.0
+  expect sheet.resize_and_check(Options { step: 0.1, max_passes: 0 }).errors[1] == -1.0
 }
 
 test "a sliver that it doesn't flatten keeps its area" {
   var sheet = Sheet {}
   sheet.add_region([at(0.0, 0.0), at(1.0, 1.0), at(0.5, 0.5 + 2.1e-9)], 1.0)
-  expect sheet.resize_to_step(1.0 / F64(1 << 29)).errors[0].is_near(-0.113, 0.001)
+  expect sheet.resize_and_check(Options { step: 1.0 / F64(1 << 29) }).errors[0]
+    .is_near(-0.113, 0.001)
 }
 
 test "borders that rounding makes cross are tangled" {
@@ -419,7 +420,7 @@ test "borders that rounding makes cross are tangled" {
   sheet.add_region([at(0.0, 0.0), at(400.0, 0.0), at(400.0, 101.0)], 20200.0)
   sheet.add_region([at(100.0, 25.4), at(200.0, 200.0), at(0.0, 200.0)], 17460.0)
   expect resize_report(sheet).tangled.is_empty()
-  report = sheet.resize_to_step(1.0)
+  report = sheet.resize_and_check(Options { step: 1.0 })
   expect report.outcome == :within_tolerance and report.tangled == [0, 1]
 }
 
@@ -427,7 +428,7 @@ test "so is an islet that it flips" {
   var sheet = copy equal_squares
   sheet.add_ring([at(0.0, 6.4), at(2.0, 6.51), at(4.0, 6.7)], 1)
   expect resize_report(sheet).tangled.is_empty()
-  expect sheet.resize_to_step(1.0).tangled == [1]
+  expect sheet.resize_and_check(Options { step: 1.0 }).tangled == [1]
 }
 
 test "a bad step is refused, after the other options and before the map" {
@@ -444,7 +445,7 @@ test "a bad step is refused, after the other options and before the map" {
 
 test "the smallest step is accepted" {
   var sheet = copy two_squares
-  expect sheet.resize_to_step(1e-100, quick).outcome == :within_tolerance
+  expect sheet.resize_and_check(Options { ..quick, step: 1e-100 }).outcome == :within_tolerance
 }
 
 test "a map of any size and shape is rounded to any step, and its errors are true" (seed: Int) {

@@ -334,12 +334,7 @@ test "no overlap is hidden, in either call, with or without a step" (seed: Int) 
   sheet = dented_squares(edit rng)
   (step, options) = ([0.0, 0.05, 0.125][rng.below(3)], Options { max_passes: 6, max_grid_size: 16 })
   var resized = copy sheet
-  _ = if step == 0.0 {
-    resized.resize_and_check(options)
-  } else {
-    resized.resize_to_step(step, options)
-  }
-
+  _ = resized.resize_and_check(Options { ..options, step })
   _ = sheet.clean_and_check(Options { ..options, step }, 80, [0.0, 0.001][rng.below(2)])
 }
 

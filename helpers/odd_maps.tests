@@ -91,7 +91,7 @@ pub fn round_odd_map(seed: Int) -> Bool {
   options = Options { max_passes: rng.below(4), max_grid_size: 16 }
   step = odd_step(sheet, edit rng)
   _ = resize_report(sheet, options) catch _ { return false }
-  _ = sheet.resize_to_step(step, options)
+  _ = sheet.resize_and_check(Options { ..options, step })
   true
 }
 

@@ -37,27 +37,28 @@ pub fn resize_report(take sheet: Sheet, options: Options = Options {}) -> Report
   sheet.resize(options)
 }
 
-// Resizes a map, and checks the rules that hold however that ends.
+// Resizes a map, with or without a step, and checks the rules that hold however that ends.
 pub fn Sheet.resize_and_check(edit self, options: Options = quick) -> Report {
   before = copy self
   report = @resize(options)
   @check_result(before, report, options)
+  if options.step == 0.0 { @check_upright(before) } else { @check_rounded(before, report, options) }
+  report
+}
+
+// Passes never leave a region inside out, though rounding may.
+fn Sheet.check_upright(self, before: Sheet) {
   for region in 0..@values.size {
     expect @rings.filter(ring => ring.region == region).sum(ring => @upright_area(ring, before))
       > 0.0
   }
-
-  report
 }
 
-// Resizes a map with a step, and checks that it's the map with no step, rounded and judged again.
-pub fn Sheet.resize_to_step(edit self, step: F64, options: Options = Options {}) -> Report {
-  before = copy self
-  var plain = copy self
-  plain_report = plain.resize(options)
-  stepped = Options { ..options, step }
-  report = @resize(stepped)
-  @check_result(before, report, stepped)
+// The map is the one that no step would give, rounded and judged again.
+fn Sheet.check_rounded(self, before: Sheet, report: Report, options: Options) {
+  step = options.step
+  var plain = copy before
+  plain_report = plain.resize(Options { ..options, step: 0.0 })
 
   // Only another copy of the same corner, which ended right beside it, may stand in for a point.
   (starts, ends) = (before.vertices + before.labels, plain.vertices + plain.labels)
@@ -74,8 +75,6 @@ pub fn Sheet.resize_to_step(edit self, step: F64, options: Options = Options {})
   if report.outcome is not :within_tolerance {
     expect (report.outcome is :out_of_passes) == (plain_report.outcome is :out_of_passes)
   }
-
-  report
 }
 
 // Checks the rules that hold even on a map that's been rounded, which can flatten a region.
