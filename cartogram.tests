@@ -161,7 +161,7 @@ test "a region that can't be fitted doesn't spoil the others" {
   expect report.errors.count(error => error.abs() > 0.01) == 1
 }
 
-test "an island that grows across a long straight coast is reported, and more vertices cure it" {
+test "an island that grows across a long straight coast is tangled, and more vertices cure it" {
   (pieces, tangled) = each((1, [0, 1].list()), (32, List<Int>()))
   var sheet = Sheet {}
   sheet.add_region(rectangle(0.0, 0.0, 8.0, 4.0, pieces), 8.0)
@@ -169,7 +169,7 @@ test "an island that grows across a long straight coast is reported, and more ve
   expect sheet.resize_and_check().tangled == tangled
 }
 
-test "an islet that ends up wholly inside its neighbor is reported" {
+test "an islet that ends up wholly inside its neighbor is tangled" {
   var sheet = Sheet {}
   sheet.add_region(rectangle(0.0, 0.0, 8.0, 4.0), 8.0)
   sheet.add_region(rectangle(3.0, 5.0, 5.0, 7.0, 8), 2.0)
@@ -179,7 +179,7 @@ test "an islet that ends up wholly inside its neighbor is reported" {
   expect report.tangled == [0, 1]
 }
 
-test "an island that's turned inside out is reported" {
+test "an island that's turned inside out is tangled" {
   var sheet = Sheet {}
   sheet.add_region(rectangle(0.0, -9.0, 8.0, -5.0, 8), 30.0)
   sheet.add_ring([at(2.0, 0.0), at(6.0, 0.0), at(4.0, -0.1)], 0)
@@ -213,7 +213,7 @@ type Lattice = Int where 0 <= it <= 6
 type Weight = Int where 1 <= it <= 1000
 
 // Corners on a small lattice often coincide, and their outlines overlap, cross and double back.
-test "the rules hold for any scribble" (
+test "the rules of resizing hold for any scribble" (
   outlines: [([(Lattice, Lattice); 5], Weight); 3],
   hole: [(Lattice, Lattice); 3],
 ) {
@@ -246,13 +246,15 @@ test "any numbers at all are refused or give a finite map" (
   expect sheet.vertices.all(point => point.x.is_finite() and point.y.is_finite())
 }
 
-test "the rules hold for a map of any size and shape" (seed: Int) { _ = resize_odd_map(seed) }
+test "the rules of resizing hold for an odd map of any size and shape" (seed: Int) {
+  _ = resize_odd_map(seed)
+}
 
-test "they hold for one that's only a few of the smallest floats wide" {
+test "the rules of resizing hold for a map that's only a few of the smallest floats wide" {
   _ = resize_odd_map(-19467)
 }
 
-test "many of those maps are resized, and not just refused" {
+test "many odd maps are resized, and not just refused" {
   expect List.filled_by(2000, seed => resize_odd_map(seed)).count(was_resized => was_resized) >= 250
 }
 
@@ -295,7 +297,7 @@ test "a pass that would turn a thin region inside out is undone" {
   expect sheet.ring_area(sheet.rings[0]) * before > 0.0
 }
 
-test "a region isn't turned inside out over several passes either" {
+test "a region isn't turned inside out over several passes" {
   // The small island flips while the large one outweighs it, and then the large one shrinks.
   var sheet = Sheet {}
   sheet.add_region([at(3.0, 0.0), at(3.0, 3.0), at(0.0, 2.0)], 1.0)
@@ -331,7 +333,7 @@ test "a map comes back on the step, even if it runs out of passes" {
   expect are_multiples(sheet.vertices + sheet.labels, 1.0 / 1024.0)
 }
 
-test "with a step of 0, the answer is the one from before there was a step" {
+test "with a step of 0, two squares get their known answer, unrounded" {
   var sheet = copy two_squares
   report = sheet.resize(each(default_options(), Options { step: 0.0 }, Options { step: -0.0 }))
   errors = [0.0049013119997087795, -0.0026054930802897891].list()
@@ -388,7 +390,7 @@ test "a map that rounding takes out of the tolerance isn't a success" {
   expect resized.resize_and_check(Options { step: 0.2 }).outcome == :stalled
 }
 
-test "one that it brings within the tolerance is" {
+test "a map that rounding brings within the tolerance is a success" {
   var sheet = rectangles([([0.0, 0.0, 1.25, 1.0], 1.0), ([1.25, 0.0, 2.0, 1.0], 1.0)])
   report = sheet.resize_and_check(Options { step: 1.0, max_passes: 0 })
   expect report.outcome == :within_tolerance and report.errors == [0.0, 0.0]
@@ -400,14 +402,14 @@ test "a region that rounding flattens has lost all of its area" {
   expect report.outcome == :stalled and report.errors == [-1.0, -1.0]
 }
 
-test "so has one that it flattens to a slanted line, however tiny its target" {
+test "a region that's rounded to a slanted line has lost all of its area, however tiny its target" {
   var sheet = rectangles([([5.0, 5.0, 6.0, 6.0], 1.0)])
   end = F64(each(2..12)) / 10.0
   sheet.add_region([at(0.0, 0.0), at(0.1, 0.32), at(end, 3.0 * end - 0.02)], 1e-30)
   expect sheet.resize_and_check(Options { step: 0.1, max_passes: 0 }).errors[1] == -1.0
 }
 
-test "a sliver that it doesn't flatten keeps its area" {
+test "a sliver that rounding doesn't flatten keeps its area" {
   var sheet = Sheet {}
   sheet.add_region([at(0.0, 0.0), at(1.0, 1.0), at(0.5, 0.5 + 2.1e-9)], 1.0)
   expect sheet.resize_and_check(Options { step: 1.0 / F64(1 << 29) }).errors[0]
@@ -424,7 +426,7 @@ test "borders that rounding makes cross are tangled" {
   expect report.outcome == :within_tolerance and report.tangled == [0, 1]
 }
 
-test "so is an islet that it flips" {
+test "an islet that rounding flips is tangled" {
   var sheet = copy equal_squares
   sheet.add_ring([at(0.0, 6.4), at(2.0, 6.51), at(4.0, 6.7)], 1)
   expect resize_report(sheet).tangled.is_empty()
@@ -448,14 +450,16 @@ test "the smallest step is accepted" {
   expect sheet.resize_and_check(Options { ..quick, step: 1e-100 }).outcome == :within_tolerance
 }
 
-test "a map of any size and shape is rounded to any step, and its errors are true" (seed: Int) {
+test "an odd map of any size and shape is rounded to any step, and its errors are true" (
+  seed: Int,
+) {
   _ = round_odd_map(seed)
 }
 
-test "they are where a region with a tiny target is flattened" {
+test "the errors are true where rounding flattens a region with a tiny target" {
   expect round_odd_map(each(1003373, 1012243, 1023370, 1035592))
 }
 
-test "many of those maps are rounded, and not just refused" {
+test "many odd maps are rounded, and not just refused" {
   expect List.filled_by(2000, seed => round_odd_map(seed)).count(was_rounded => was_rounded) >= 250
 }

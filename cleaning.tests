@@ -32,7 +32,7 @@ test "a vertex that's on one side of a border is put into the other" {
   expect one_sided.clean(Options {}, each(12, 0, -1, Int.min_value())) fails :bad_max_vertices
 }
 
-test "one that's nearly on it is put there if it's within the join distance" {
+test "a vertex that's nearly on a border is put into it if it's within the join distance" {
   var sheet = copy one_sided
   sheet.vertices[7] = at(2.000001, 1.0)
   sheet.vertices[8] = at(2.000001, 1.0)
@@ -179,7 +179,7 @@ test "rows of squares whose values differ widely come out clean, and keep their 
   }
 }
 
-test "the rules hold for any scribble, with any limit" (seed: Int) {
+test "the rules of cleaning hold for any scribble, with any limit" (seed: Int) {
   // Corners on a small lattice often lie on edges, and their outlines overlap and double back.
   var rng = random.new(seed), sheet = Sheet {}
   for ring in 0..4 {
@@ -210,11 +210,13 @@ test "the rules hold for any scribble, with any limit" (seed: Int) {
   }
 }
 
-test "they hold for a map of any size, and what the resize refuses is refused" (seed: Int) {
+test "the rules of cleaning hold for an odd map of any size, and what the resize refuses is refused" (
+  seed: Int,
+) {
   _ = clean_odd_map(seed)
 }
 
-test "many of those maps get vertices, and aren't just refused" {
+test "many odd maps get vertices, and aren't just refused" {
   set_time_limit(120s)
   expect List.filled_by(1500, seed => clean_odd_map(seed)).count(has_more => has_more) >= 150
 }
@@ -277,7 +279,7 @@ test "a bad step is refused as the resize refuses it" {
   expect two_squares.clean(Options { step }, 0, -1.0) fails :bad_step
 }
 
-test "the rules hold for a map of any size, with any step" (seed: Int) {
+test "the rules of cleaning hold for an odd map of any size, with any step" (seed: Int) {
   var rng = random.new(seed)
   sheet = odd_map(edit rng)
   options = Options { max_passes: rng.below(4), max_grid_size: 16, step: odd_step(sheet, edit rng) }
@@ -296,7 +298,7 @@ test "a neighbor that spreads across a lake is tangled, and more vertices cure i
   sheet.expect_clean()
 }
 
-test "so is an island that has sunk into a coast, with two vertices rounded onto it" {
+test "an island that's rounded into a coast at two vertices is tangled, and more vertices cure it" {
   var sheet = rectangles([([0.0, 0.0, 8.0, 4.0], 32.0)])
   sheet.add_region(rectangle(3.5, 4.3, 4.5, 5.3, 3), 3.0)
   expect resize_report(sheet, Options { step: 0.05 }).tangled == [0, 1]
@@ -345,12 +347,12 @@ test "hexagons whose corners differ by rounding aren't tangled" {
   sheet.expect_clean(join_distance: each(0.0, 1e-9, 0.1))
 }
 
-test "nor are they when one grows far more than the rest" {
+test "hexagons whose corners differ by rounding come out clean when one grows far more than the rest" {
   sheet = hexagons(4, List.filled_by(16, n => if n == 8 { 30.0 } else { 1.0 }))
   sheet.expect_clean(join_distance: each(0.0, 0.001))
 }
 
-test "nor is a border whose two copies are on either side of half a step" {
+test "a border whose two copies are on either side of half a step isn't tangled" {
   sheet = rectangles([([0.0, 0.0, 0.1 + 0.2, 1.0], 1.0), ([0.3, 0.0, 0.6, 1.0], 1.0)])
   expect resize_report(sheet, Options { step: 0.2 }).tangled.is_empty()
 }
@@ -374,7 +376,7 @@ test "two copies of a border that differ by rounding are split as one is" {
   expect map.before[2..5] == map.before[11..].reversed()
 }
 
-test "they still are if one has a vertex that the other lacks" {
+test "two copies of a border that differ by rounding come out clean if one has an extra vertex" {
   rectangles([
     ([0.0, 0.0, 0.1 + 0.2, 0.3], 1.0),
     ([0.3, 0.0, 0.6, 0.1], 3.0),

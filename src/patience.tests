@@ -8,17 +8,17 @@ fn rounds_run(troubles: [Size], has_missed: Bool = false, vertex_count: Size = 2
   troubles.size
 }
 
-test "it gives up after twelve rounds with no progress, or four slow ones" {
+test "the search gives up after twelve rounds with no progress, or four slow ones" {
   wavering = List.filled_by(20, i => Size(99 - i % 9))
   expect rounds_run(wavering) == 12
   expect rounds_run(wavering, has_missed: true) == 4
 }
 
-test "progress starts the count again" {
+test "progress starts the count of strikes again" {
   expect rounds_run([100, 120, 100, 90, 90, 90, 90, 90, 90, 90], has_missed: true) == 8
 }
 
-test "it gives up at once on a map that has grown a lot for nothing" {
+test "the search gives up at once on a map that has grown a lot for nothing" {
   expect rounds_run([100, 100], vertex_count: 320) == 1
   expect rounds_run([50, 50, 50], vertex_count: 320) == 3
 }

@@ -178,7 +178,9 @@ test "the tangled regions are those that whole numbers say" (seed: Int) {
     == slowly_tangled(before, after, rings)
 }
 
-test "they still are when whole rings jump and flip" (seed: Int) {
+test "the tangled regions are those that whole numbers say, when whole rings jump and flip" (
+  seed: Int,
+) {
   // Two wide rings stay put, and islets land in them, on them and beside them.
   var rng = random.new(seed), before = List<Dot>(), after = List<Dot>(), rings = List<Ring>()
   for region in 0..6 {
@@ -215,7 +217,7 @@ test "a crossing is a tangle just if it's deeper than a trillionth of the larges
   expect tangled_regions(with_tip(0.5) + far, with_tip(-1.1e-9) + far, triangle_rings) == [0, 1]
 }
 
-test "a deep crossing is one even if its vertices are only just off the edge" {
+test "a deep crossing is a tangle even if its vertices are only just off the edge" {
   (left, right) = (each(1e-12, -1e-12), each(1e-12, -1e-12))
   tip = [at(-1.0, 1.0), at(-0.5, left), at(0.0, -1.0), at(0.5, right), at(1.0, 1.0)]
   before = rectangle(-1000.0, -9.0, 9.0, 0.0) + tip.map(point => at(point.x, point.y + 2.0))
