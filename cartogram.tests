@@ -1,8 +1,15 @@
+// Tests `resize`. Those that call `resize_cleanly` are in cleaning.tests.
+
 import random
-import ./helpers/maps { bad_steps, equal_squares, off_the_step, rectangles, squares, two_squares }
+import ./helpers/maps {
+  bad_steps, blurred, equal_squares, fields, off_the_step, one_sided, rectangles, squares,
+  two_squares,
+}
 import ./helpers/odd_maps { resize_odd_map, round_odd_map }
 import ./helpers/sheets { Sheet, are_multiples, bits, quick, resize_report }
 import ./src/shapes { at, rectangle }
+
+// ---- Areas ----
 
 test "regions take the areas of their values, and keep their labels" {
   var sheet = squares(3, [1.0, 2.0, 1.0, 4.0, 12.0, 3.0, 0.5, 2.0, 1.5])
@@ -37,6 +44,74 @@ test "a lake that's several cells wide keeps its size, and a pond follows the la
   expect (growth[3] / (sheet.area(0) / before.area(0))).is_near(1.0, 0.2)
 }
 
+test "ground that two of a region's rings cover is counted once, and fitted" {
+  var sheet = squares(2, [1.0, 3.0])
+  sheet.add_ring(rectangle(0.25, 0.25, 0.75, 0.75, 4), 0)
+  expect sheet.resize_and_check().outcome == :within_tolerance
+  expect sheet.ring_area(sheet.rings[0]).abs().is_near(0.5, 0.005)
+}
+
+test "a region that's twisted into a figure of eight is judged by both of its loops" {
+  var sheet = squares(3, [1.0, 1.0, 50.0, 1.0, 1.0, 1.0], 1)
+  report = sheet.resize_and_check()
+  expect report.tangled.has(4)
+
+  // Counts the dots that it covers, of 10,000 to each unit of area.
+  dots = List.filled_by(500 * 400, i => at(F64(i % 500) / 100.0 - 1.0, F64(i / 500) / 100.0 - 1.0))
+  area = F64(dots.count(dot => sheet.encloses(sheet.rings[4], dot))) / 1e4
+  expect report.errors[4].is_near(area / (6.0 / 55.0) - 1.0, 0.02)
+}
+
+test "a region that has to become narrower than a cell gets there" {
+  var sheet = squares(3, [1.0, 1.0, 1.0, 1.0, 0.005, 1.0, 1.0, 1.0, 1.0])
+  expect sheet.resize_and_check(Options { ..quick, max_passes: 30 }).outcome == :within_tolerance
+}
+
+test "a town that's far smaller than a cell grows to a third of the map" {
+  var sheet = squares(2, [1.0, 1.0], 16)
+  town = rectangle(0.4, 0.4, 0.4001, 0.4001, 8)
+  sheet.add_region(town, 1.0)
+  sheet.add_ring(town, 0, is_hole: true)
+  expect sheet.resize_and_check().outcome == :within_tolerance
+}
+
+test "a region that can't be fitted doesn't spoil the others" {
+  var sheet = squares(3, [1.0, 2.0, 3.0, 4.0, 1e-9, 3.0, 2.0, 1.0, 5.0])
+  report = sheet.resize_and_check()
+  expect report.outcome != :within_tolerance
+  expect report.errors.count(error => error.abs() > 0.01) == 1
+}
+
+test "small islands that are far apart are resized" {
+  var sheet = Sheet {}
+  sheet.add_region(rectangle(0.0, 0.0, 1.0, 1.0, 4), 1.0)
+  sheet.add_region(rectangle(100.0, 30.0, 101.0, 31.0, 4), 3.0)
+  expect sheet.resize_and_check().outcome == :within_tolerance
+}
+
+test "a map is resized in the same way whatever its units and its origin" {
+  (scale, offset) = each((1e-100, 0.0), (1e90, 0.0), (1000.0, 2e7), (-1.0, 0.0))
+  var plain = squares(2, [1.0, 2.0, 5.0, 3.0])
+  var other = copy plain
+  for edit point in other.vertices { point = at(point.x * scale + offset, point.y * scale.abs()) }
+
+  expect plain.resize().outcome == :within_tolerance
+  expect other.resize().outcome == :within_tolerance
+  for i, point in other.vertices {
+    expect ((point.x - offset) / scale).is_near(plain.vertices[i].x, 1e-6)
+    expect (point.y / scale.abs()).is_near(plain.vertices[i].y, 1e-6)
+  }
+}
+
+// ---- Points that push nothing ----
+
+test "a river that's in no ring moves as a label does, and pushes nothing" {
+  var dry = squares(2, [1.0, 4.0])
+  var wet = Sheet { ..dry, vertices: dry.vertices + dry.labels }
+  expect wet.resize_and_check() == dry.resize_and_check()
+  expect wet.vertices == dry.vertices + dry.labels
+}
+
 test "a ring of fewer than three vertices is accepted, and changes nothing" {
   var plain = squares(2, [1.0, 4.0])
   var marked = copy plain
@@ -45,12 +120,6 @@ test "a ring of fewer than three vertices is accepted, and changes nothing" {
   for i, point in marked.vertices {
     expect point.x.is_near(plain.vertices[i].x, 1e-9) and point.y.is_near(plain.vertices[i].y, 1e-9)
   }
-}
-
-test "a stray point that's far away doesn't stop a map from being resized" {
-  var sheet = squares(2, [1.0, 3.0])
-  sheet.add_ring([at(1e6, 1e6)], 0)
-  expect sheet.resize_and_check().outcome == :within_tolerance
 }
 
 // Simplifying a map can collapse an islet to a point or a line, and leave its vertices repeated.
@@ -66,6 +135,14 @@ test "a ring of fewer than three different vertices changes nothing, wherever it
   expect marked.resize() == plain.resize()
   expect (marked.vertices, marked.labels) == (plain.vertices, plain.labels)
 }
+
+test "a stray point that's far away doesn't stop a map from being resized" {
+  var sheet = squares(2, [1.0, 3.0])
+  sheet.add_ring([at(1e6, 1e6)], 0)
+  expect sheet.resize_and_check().outcome == :within_tolerance
+}
+
+// ---- When passes stop ----
 
 test "a map that's already close enough doesn't move" {
   before = each(squares(2, [1.0, 1.01]), squares(1, [7.0]), Sheet {})
@@ -121,170 +198,7 @@ test "passes end by themselves if no error at all is tolerated" {
   expect report.outcome == :stalled and report.passes < 1000
 }
 
-test "input that's refused is left as it was" {
-  before = squares(2, [1.0, 5.0])
-  var sheet = copy before
-  tolerance = each(-0.01, F64.nan(), F64.infinity())
-  expect sheet.resize(Options { tolerance }) fails :bad_tolerance
-  expect sheet.resize(Options { max_passes: -1 }) fails :bad_max_passes
-  expect sheet.resize(Options { max_grid_size: each(15, 8193) }) fails :bad_max_grid_size
-  sheet.values[1] = 0.0
-  expect sheet.resize() fails :bad_value(1)
-  expect (sheet.vertices, sheet.labels) == (before.vertices, before.labels)
-}
-
-test "a map that's too small to measure is refused, and isn't called a success" {
-  // These areas are a fifth off their targets, but both round to the smallest float there is.
-  var sheet = Sheet {}
-  sheet.add_region([at(0.0, 0.0), at(4e-162, 0.0), at(0.0, 2e-162)], 1.0)
-  sheet.add_region([at(0.0, 0.0), at(-4e-162, 0.0), at(0.0, -3e-162)], 1.0)
-  expect sheet.resize() fails :no_area(0)
-}
-
-test "a region that has to become narrower than a cell gets there" {
-  var sheet = squares(3, [1.0, 1.0, 1.0, 1.0, 0.005, 1.0, 1.0, 1.0, 1.0])
-  expect sheet.resize_and_check(Options { ..quick, max_passes: 30 }).outcome == :within_tolerance
-}
-
-test "a town that's far smaller than a cell grows to a third of the map" {
-  var sheet = squares(2, [1.0, 1.0], 16)
-  town = rectangle(0.4, 0.4, 0.4001, 0.4001, 8)
-  sheet.add_region(town, 1.0)
-  sheet.add_ring(town, 0, is_hole: true)
-  expect sheet.resize_and_check().outcome == :within_tolerance
-}
-
-test "a region that can't be fitted doesn't spoil the others" {
-  var sheet = squares(3, [1.0, 2.0, 3.0, 4.0, 1e-9, 3.0, 2.0, 1.0, 5.0])
-  report = sheet.resize_and_check()
-  expect report.outcome != :within_tolerance
-  expect report.errors.count(error => error.abs() > 0.01) == 1
-}
-
-test "an island that grows across a long straight coast is tangled, and more vertices cure it" {
-  (pieces, tangled) = each((1, [0, 1].list()), (32, List<Int>()))
-  var sheet = Sheet {}
-  sheet.add_region(rectangle(0.0, 0.0, 8.0, 4.0, pieces), 8.0)
-  sheet.add_region(rectangle(3.5, 4.2, 4.5, 5.2, 8), 2.0)
-  expect sheet.resize_and_check().tangled == tangled
-}
-
-test "an islet that ends up wholly inside its neighbor is tangled" {
-  var sheet = Sheet {}
-  sheet.add_region(rectangle(0.0, 0.0, 8.0, 4.0), 8.0)
-  sheet.add_region(rectangle(3.0, 5.0, 5.0, 7.0, 8), 2.0)
-  sheet.add_ring(rectangle(3.9, 4.05, 4.1, 4.15, 2), 1)
-  report = sheet.resize_and_check()
-  expect sheet.rings[2].outline(sheet.vertices).all(point => sheet.encloses(sheet.rings[0], point))
-  expect report.tangled == [0, 1]
-}
-
-test "an island that's turned inside out is tangled" {
-  var sheet = Sheet {}
-  sheet.add_region(rectangle(0.0, -9.0, 8.0, -5.0, 8), 30.0)
-  sheet.add_ring([at(2.0, 0.0), at(6.0, 0.0), at(4.0, -0.1)], 0)
-  sheet.add_region(rectangle(3.5, -2.0, 4.5, -1.0, 8), 5.0)
-  before = sheet.ring_area(sheet.rings[1])
-  report = sheet.resize_and_check()
-  expect sheet.ring_area(sheet.rings[1]) * before < 0.0
-  expect report.tangled == [0]
-}
-
-test "a region that's twisted into a figure of eight is judged by both of its loops" {
-  var sheet = squares(3, [1.0, 1.0, 50.0, 1.0, 1.0, 1.0], 1)
-  report = sheet.resize_and_check()
-  expect report.tangled.has(4)
-
-  // Counts the dots that it covers, of 10,000 to each unit of area.
-  dots = List.filled_by(500 * 400, i => at(F64(i % 500) / 100.0 - 1.0, F64(i / 500) / 100.0 - 1.0))
-  area = F64(dots.count(dot => sheet.encloses(sheet.rings[4], dot))) / 1e4
-  expect report.errors[4].is_near(area / (6.0 / 55.0) - 1.0, 0.02)
-}
-
-test "ground that two of a region's rings cover is counted once, and fitted" {
-  var sheet = squares(2, [1.0, 3.0])
-  sheet.add_ring(rectangle(0.25, 0.25, 0.75, 0.75, 4), 0)
-  expect sheet.resize_and_check().outcome == :within_tolerance
-  expect sheet.ring_area(sheet.rings[0]).abs().is_near(0.5, 0.005)
-}
-
-type Lattice = Int where 0 <= it <= 6
-
-type Weight = Int where 1 <= it <= 1000
-
-// Corners on a small lattice often coincide, and their outlines overlap, cross and double back.
-test "the rules of resizing hold for any scribble" (
-  outlines: [([(Lattice, Lattice); 5], Weight); 3],
-  hole: [(Lattice, Lattice); 3],
-) {
-  var sheet = Sheet { labels: [at(3.0, 3.0), at(-0.0, 0.0), at(-50.0, 1e100)] }
-  for (corners, weight) in outlines {
-    sheet.add_region(corners.map(((x, y)) => at(F64(x), F64(y))), F64(weight))
-  }
-
-  sheet.add_ring(hole.map(((x, y)) => at(F64(x), F64(y))), 0, is_hole: true)
-  options = Options { max_passes: 4, max_grid_size: 16 }
-  if [0, 1, 2].find_where(region => sheet.area(region) <= 0.0) is some(empty) {
-    expect sheet.resize(options) fails :no_area(empty)
-  } else {
-    before = copy sheet
-    _ = sheet.resize_and_check(options)
-
-    // These regions have one ring each, so if that changed its winding they'd be inside out.
-    for ring in sheet.rings[1..3] { expect sheet.ring_area(ring) * before.ring_area(ring) > 0.0 }
-  }
-}
-
-test "any numbers at all are refused or give a finite map" (
-  corners: [(F64, F64); 6],
-  values: [F64; 2],
-) {
-  var sheet = Sheet {}
-  sheet.add_region(corners[..3].map(((x, y)) => at(x, y)), values[0].abs())
-  sheet.add_region(corners[3..].map(((x, y)) => at(x, y)), values[1].abs())
-  _ = sheet.resize(Options { max_passes: 3, max_grid_size: 16 }) catch _ { return }
-  expect sheet.vertices.all(point => point.x.is_finite() and point.y.is_finite())
-}
-
-test "the rules of resizing hold for an odd map of any size and shape" (seed: Int) {
-  _ = resize_odd_map(seed)
-}
-
-test "the rules of resizing hold for a map that's only a few of the smallest floats wide" {
-  _ = resize_odd_map(-19467)
-}
-
-test "many odd maps are resized, and not just refused" {
-  expect List.filled_by(2000, seed => resize_odd_map(seed)).count(was_resized => was_resized) >= 250
-}
-
-test "a map is resized in the same way whatever its units and its origin" {
-  (scale, offset) = each((1e-100, 0.0), (1e90, 0.0), (1000.0, 2e7), (-1.0, 0.0))
-  var plain = squares(2, [1.0, 2.0, 5.0, 3.0])
-  var other = copy plain
-  for edit point in other.vertices { point = at(point.x * scale + offset, point.y * scale.abs()) }
-
-  expect plain.resize().outcome == :within_tolerance
-  expect other.resize().outcome == :within_tolerance
-  for i, point in other.vertices {
-    expect ((point.x - offset) / scale).is_near(plain.vertices[i].x, 1e-6)
-    expect (point.y / scale.abs()).is_near(plain.vertices[i].y, 1e-6)
-  }
-}
-
-test "a river that's in no ring moves as a label does, and pushes nothing" {
-  var dry = squares(2, [1.0, 4.0])
-  var wet = Sheet { ..dry, vertices: dry.vertices + dry.labels }
-  expect wet.resize_and_check() == dry.resize_and_check()
-  expect wet.vertices == dry.vertices + dry.labels
-}
-
-test "small islands that are far apart are resized" {
-  var sheet = Sheet {}
-  sheet.add_region(rectangle(0.0, 0.0, 1.0, 1.0, 4), 1.0)
-  sheet.add_region(rectangle(100.0, 30.0, 101.0, 31.0, 4), 3.0)
-  expect sheet.resize_and_check().outcome == :within_tolerance
-}
+// ---- Passes that are undone ----
 
 test "a pass that would turn a thin region inside out is undone" {
   // The town swells, and pushes the triangle's tip toward its base.
@@ -325,6 +239,55 @@ test "a pass that would leave a region too thin to measure is undone" {
   sheet.add_region([at(5.0, 3e-30), at(5.0, 7e-30), at(4.0, 2e-30)], 1e4)
   expect sheet.resize_and_check().outcome == :stalled
 }
+
+// ---- Tangles ----
+
+test "an island that grows across a long straight coast is tangled, and more vertices cure it" {
+  (pieces, tangled) = each((1, [0, 1].list()), (32, List<Int>()))
+  var sheet = Sheet {}
+  sheet.add_region(rectangle(0.0, 0.0, 8.0, 4.0, pieces), 8.0)
+  sheet.add_region(rectangle(3.5, 4.2, 4.5, 5.2, 8), 2.0)
+  expect sheet.resize_and_check().tangled == tangled
+}
+
+test "an islet that ends up wholly inside its neighbor is tangled" {
+  var sheet = Sheet {}
+  sheet.add_region(rectangle(0.0, 0.0, 8.0, 4.0), 8.0)
+  sheet.add_region(rectangle(3.0, 5.0, 5.0, 7.0, 8), 2.0)
+  sheet.add_ring(rectangle(3.9, 4.05, 4.1, 4.15, 2), 1)
+  report = sheet.resize_and_check()
+  expect sheet.rings[2].outline(sheet.vertices).all(point => sheet.encloses(sheet.rings[0], point))
+  expect report.tangled == [0, 1]
+}
+
+test "an island that's turned inside out is tangled" {
+  var sheet = Sheet {}
+  sheet.add_region(rectangle(0.0, -9.0, 8.0, -5.0, 8), 30.0)
+  sheet.add_ring([at(2.0, 0.0), at(6.0, 0.0), at(4.0, -0.1)], 0)
+  sheet.add_region(rectangle(3.5, -2.0, 4.5, -1.0, 8), 5.0)
+  before = sheet.ring_area(sheet.rings[1])
+  report = sheet.resize_and_check()
+  expect sheet.ring_area(sheet.rings[1]) * before < 0.0
+  expect report.tangled == [0]
+}
+
+test "a crossing is a tangle even if it overlaps by under a thousandth" {
+  sheet = Sheet { ..one_sided, values: [4.0, 1.01, 1.0] }
+  expect resize_report(sheet, Options { tolerance: 0.001 }).tangled == [0, 1, 2]
+}
+
+test "corners that differ within a trillionth have the tangles of identical ones" (seed: Int) {
+  var rng = random.new(seed)
+  exact = fields(edit rng)
+  var sheet = blurred(exact, edit rng)
+  expect sheet.resize_and_check().tangled == resize_report(exact, quick).tangled
+
+  // Half of the coordinates are halfway between two steps.
+  expect resize_report(blurred(exact, edit rng), Options { max_passes: 0, step: 0.1 }).tangled
+    .is_empty()
+}
+
+// ---- Rounding to a step ----
 
 test "a map comes back on the step, even if it runs out of passes" {
   (max_passes, outcome) = each((100, Outcome.within_tolerance), (1, Outcome.out_of_passes))
@@ -380,6 +343,11 @@ test "a map that takes no pass is still rounded" {
   expect sheet == equal_squares
 }
 
+test "the smallest step is accepted" {
+  var sheet = copy two_squares
+  expect sheet.resize_and_check(Options { ..quick, step: 1e-100 }).outcome == :within_tolerance
+}
+
 test "a map that rounding takes out of the tolerance isn't a success" {
   var sheet = rectangles([([0.0, 0.0, 1.25, 1.0], 1.0), ([1.25, 0.0, 2.5, 1.0], 1.0)])
   report = sheet.resize_and_check(Options { step: 1.0, max_passes: each(0, 100) })
@@ -433,6 +401,33 @@ test "an islet that rounding flips is tangled" {
   expect sheet.resize_and_check(Options { step: 1.0 }).tangled == [1]
 }
 
+test "a border whose two copies are on either side of half a step isn't tangled" {
+  sheet = rectangles([([0.0, 0.0, 0.1 + 0.2, 1.0], 1.0), ([0.3, 0.0, 0.6, 1.0], 1.0)])
+  expect resize_report(sheet, Options { step: 0.2 }).tangled.is_empty()
+}
+
+// ---- Refusals ----
+
+test "input that's refused is left as it was" {
+  before = squares(2, [1.0, 5.0])
+  var sheet = copy before
+  tolerance = each(-0.01, F64.nan(), F64.infinity())
+  expect sheet.resize(Options { tolerance }) fails :bad_tolerance
+  expect sheet.resize(Options { max_passes: -1 }) fails :bad_max_passes
+  expect sheet.resize(Options { max_grid_size: each(15, 8193) }) fails :bad_max_grid_size
+  sheet.values[1] = 0.0
+  expect sheet.resize() fails :bad_value(1)
+  expect (sheet.vertices, sheet.labels) == (before.vertices, before.labels)
+}
+
+test "a map that's too small to measure is refused, and isn't called a success" {
+  // These areas are a fifth off their targets, but both round to the smallest float there is.
+  var sheet = Sheet {}
+  sheet.add_region([at(0.0, 0.0), at(4e-162, 0.0), at(0.0, 2e-162)], 1.0)
+  sheet.add_region([at(0.0, 0.0), at(-4e-162, 0.0), at(0.0, -3e-162)], 1.0)
+  expect sheet.resize() fails :no_area(0)
+}
+
 test "a bad step is refused, after the other options and before the map" {
   var sheet = copy two_squares
   step = each(bad_steps)
@@ -445,9 +440,55 @@ test "a bad step is refused, after the other options and before the map" {
   expect sheet.resize(Options { step }) fails :bad_step
 }
 
-test "the smallest step is accepted" {
-  var sheet = copy two_squares
-  expect sheet.resize_and_check(Options { ..quick, step: 1e-100 }).outcome == :within_tolerance
+// ---- Scribbles and odd maps ----
+
+type Lattice = Int where 0 <= it <= 6
+type Weight = Int where 1 <= it <= 1000
+
+// Corners on a small lattice often coincide, and their outlines overlap, cross and double back.
+test "the rules of resizing hold for any scribble" (
+  outlines: [([(Lattice, Lattice); 5], Weight); 3],
+  hole: [(Lattice, Lattice); 3],
+) {
+  var sheet = Sheet { labels: [at(3.0, 3.0), at(-0.0, 0.0), at(-50.0, 1e100)] }
+  for (corners, weight) in outlines {
+    sheet.add_region(corners.map(((x, y)) => at(F64(x), F64(y))), F64(weight))
+  }
+
+  sheet.add_ring(hole.map(((x, y)) => at(F64(x), F64(y))), 0, is_hole: true)
+  options = Options { max_passes: 4, max_grid_size: 16 }
+  if [0, 1, 2].find_where(region => sheet.area(region) <= 0.0) is some(empty) {
+    expect sheet.resize(options) fails :no_area(empty)
+  } else {
+    before = copy sheet
+    _ = sheet.resize_and_check(options)
+
+    // These regions have one ring each, so if that changed its winding they'd be inside out.
+    for ring in sheet.rings[1..3] { expect sheet.ring_area(ring) * before.ring_area(ring) > 0.0 }
+  }
+}
+
+test "any numbers at all are refused or give a finite map" (
+  corners: [(F64, F64); 6],
+  values: [F64; 2],
+) {
+  var sheet = Sheet {}
+  sheet.add_region(corners[..3].map(((x, y)) => at(x, y)), values[0].abs())
+  sheet.add_region(corners[3..].map(((x, y)) => at(x, y)), values[1].abs())
+  _ = sheet.resize(Options { max_passes: 3, max_grid_size: 16 }) catch _ { return }
+  expect sheet.vertices.all(point => point.x.is_finite() and point.y.is_finite())
+}
+
+test "the rules of resizing hold for an odd map of any size and shape" (seed: Int) {
+  _ = resize_odd_map(seed)
+}
+
+test "the rules of resizing hold for a map that's only a few of the smallest floats wide" {
+  _ = resize_odd_map(-19467)
+}
+
+test "many odd maps are resized, and not just refused" {
+  expect List.filled_by(2000, seed => resize_odd_map(seed)).count(was_resized => was_resized) >= 250
 }
 
 test "an odd map of any size and shape is rounded to any step, and its errors are true" (

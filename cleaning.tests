@@ -326,11 +326,6 @@ test "a lake that stays open isn't a tangle, and nor is an overlap that the map 
   expect map.stop == :clean and map.before == sheet.vertices
 }
 
-test "a crossing is a tangle even if it overlaps by under a thousandth" {
-  sheet = Sheet { ..one_sided, values: [4.0, 1.01, 1.0] }
-  expect resize_report(sheet, Options { tolerance: 0.001 }).tangled == [0, 1, 2]
-}
-
 test "no overlap is hidden, in either call, with or without a step" (seed: Int) {
   var rng = random.new(seed)
   sheet = dented_squares(edit rng)
@@ -350,22 +345,6 @@ test "hexagons whose corners differ by rounding aren't tangled" {
 test "hexagons whose corners differ by rounding come out clean when one grows far more than the rest" {
   sheet = hexagons(4, List.filled_by(16, n => if n == 8 { 30.0 } else { 1.0 }))
   sheet.expect_clean(join_distance: each(0.0, 0.001))
-}
-
-test "a border whose two copies are on either side of half a step isn't tangled" {
-  sheet = rectangles([([0.0, 0.0, 0.1 + 0.2, 1.0], 1.0), ([0.3, 0.0, 0.6, 1.0], 1.0)])
-  expect resize_report(sheet, Options { step: 0.2 }).tangled.is_empty()
-}
-
-test "corners that differ within a trillionth have the tangles of identical ones" (seed: Int) {
-  var rng = random.new(seed)
-  exact = fields(edit rng)
-  var sheet = blurred(exact, edit rng)
-  expect sheet.resize_and_check().tangled == resize_report(exact, quick).tangled
-
-  // Half of the coordinates are halfway between two steps.
-  expect resize_report(blurred(exact, edit rng), Options { max_passes: 0, step: 0.1 }).tangled
-    .is_empty()
 }
 
 test "two copies of a border that differ by rounding are split as one is" {
