@@ -287,6 +287,18 @@ test "corners that differ within a trillionth have the tangles of identical ones
     .is_empty()
 }
 
+// This is the open question in NOTES.md.
+test "a far islet widens the trillionth for crossings, unless it's only a speck" {
+  (width, tangled) = each((1e-2, List<Int>()), (1e-4, [0, 1].list()))
+
+  // The tip is rounded to a four-thousandth below the slanted edge.
+  var sheet = Sheet {}
+  sheet.add_region([at(0.0, 0.0), at(0.0, -100.0), at(4000.0, 1.0)], 200_000.0)
+  sheet.add_region([at(1.0, 0.4), at(200.0, 200.0), at(0.0, 200.0)], 19_960.0)
+  sheet.add_ring([at(1e9, 0.0), at(1e9 + width, 0.0), at(1e9, width)], 0)
+  expect resize_report(sheet, Options { max_passes: 0, step: 1.0 }).tangled == tangled
+}
+
 // ---- Rounding to a step ----
 
 test "a map comes back on the step, even if it runs out of passes" {
@@ -401,9 +413,12 @@ test "an islet that rounding flips is tangled" {
   expect sheet.resize_and_check(Options { step: 1.0 }).tangled == [1]
 }
 
-test "a border whose two copies are on either side of half a step isn't tangled" {
-  sheet = rectangles([([0.0, 0.0, 0.1 + 0.2, 1.0], 1.0), ([0.3, 0.0, 0.6, 1.0], 1.0)])
-  expect resize_report(sheet, Options { step: 0.2 }).tangled.is_empty()
+test "a border whose two copies are on either side of half a step is rounded as one" {
+  var sheet = rectangles([([0.0, 0.0, 0.1 + 0.2, 1.0], 1.0), ([0.3, 0.0, 0.6, 1.0], 1.0)])
+  report = sheet.resize_and_check(Options { step: 0.2 })
+  expect [1, 2, 4, 7].all(i => sheet.vertices[i].x == 0.4)
+  expect (report.outcome, report.passes) == (:stalled, 0) and report.tangled.is_empty()
+  expect report.errors[0].is_near(1.0 / 3.0, 1e-9) and report.errors[1].is_near(-1.0 / 3.0, 1e-9)
 }
 
 // ---- Refusals ----
@@ -443,6 +458,7 @@ test "a bad step is refused, after the other options and before the map" {
 // ---- Scribbles and odd maps ----
 
 type Lattice = Int where 0 <= it <= 6
+
 type Weight = Int where 1 <= it <= 1000
 
 // Corners on a small lattice often coincide, and their outlines overlap, cross and double back.

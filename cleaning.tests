@@ -3,8 +3,8 @@
 import random
 import ./helpers/maps {
   across_a_lake, bad_steps, blurred, bricks, dented_squares, enclave_and_river, equal_squares,
-  fields, hexagons, off_the_step, one_sided, polygons, rectangles, six_squares, squares,
-  two_squares, under_a_thin_row, with_border_at,
+  fields, hexagons, nearly_joined, off_the_step, one_sided, polygons, rectangles, six_squares,
+  squares, two_squares, under_a_thin_row, with_border_at,
 }
 import ./helpers/odd_maps { clean_odd_map, odd_map, odd_step }
 import ./helpers/sheets {
@@ -68,11 +68,15 @@ test "a ring that the resize ignores joins nothing, and neither does a river" {
 }
 
 test "a neighbor is cured if its corner is across a slanted border by only rounding" {
-  polygons([
-    ([(0.0, 0.0), (2.0, 0.0), (2.6, 3.0), (0.0, 3.0)], 1.0),
-    ([(2.0, 0.0), (4.0, 0.0), (4.0, 2.0), (2.4, 2.0)], 3.0),
-    ([(2.4, 2.0), (4.0, 2.0), (4.0, 3.0), (2.6, 3.0)], 1.0),
-  ]).expect_clean()
+  nearly_joined.expect_clean()
+}
+
+test "a vertex that only rounding kept from joining isn't put in until the map is in trouble" {
+  waiting = nearly_joined.clean_and_check(no_passes)
+  expect waiting.stop == :stalled and waiting.before.size == 12
+
+  map = nearly_joined.clean_and_check()
+  expect map.stop == :clean and map.before.size == 13 and map.before[2] == at(2.4, 2.0)
 }
 
 test "bricks come out clean even if their corners are only nearly on their neighbors" {
@@ -149,6 +153,16 @@ test "an islet that the mainland would swallow stays outside it, however near it
   expect map.rings[1].size == 4
 }
 
+test "an islet that began touching the mainland is tangled, and more vertices cure it" {
+  var sheet = rectangles([([0.0, 0.0, 8.0, 4.0], 32.0), ([3.5, 5.0, 4.5, 6.0], 3.0)])
+  sheet.add_region([at(0.0, 4.0), at(4.05, 4.02), at(3.95, 4.12)], 0.2)
+  report = resize_report(sheet)
+  expect report.outcome == :within_tolerance and report.tangled == [0, 2]
+
+  map = sheet.clean_and_check()
+  expect map.stop == :clean and map.before.size == 14
+}
+
 test "a neighbor that spreads across a lake is tangled, and more vertices cure it" {
   lopsided = polygons([
     ([(0.0, 0.0), (10.0, 1.0), (9.0, 10.0), (1.0, 9.0)], 1.0),
@@ -158,6 +172,13 @@ test "a neighbor that spreads across a lake is tangled, and more vertices cure i
   report = resize_report(sheet)
   expect report.outcome == :within_tolerance and report.tangled == [0, 1]
   sheet.expect_clean()
+}
+
+test "a neighbor that spreads across a lake stays tangled until there's room for one more vertex" {
+  map = across_a_lake.clean_and_check(max_vertices: 9)
+  expect map.stop == :out_of_vertices
+  expect map.report.outcome == :within_tolerance and map.report.tangled == [0, 1]
+  expect across_a_lake.clean_and_check(max_vertices: 10).stop == :clean
 }
 
 test "a neighbor is kept from crossing a lake, however thin that is" {
@@ -359,6 +380,55 @@ test "a label that rounding takes out of its region has strayed" {
 test "a map that its step flattens isn't clean, and isn't split without end" {
   map = two_squares.clean_and_check(Options { step: each(10.0, 1e100) }, Int.max_value())
   expect map.stop == :stalled and map.strayed == [0, 1]
+}
+
+// ---- What a clean map can still have ----
+
+test "a map is clean even if its step erases an island" {
+  var sheet = rectangles([([0.0, 0.0, 100.0, 100.0], 1.0)])
+  sheet.add_ring(rectangle(110.1, 10.1, 110.4, 10.4), 0)
+  map = sheet.clean_and_check(Options { step: 1.0 })
+  expect map.stop == :clean and map.before.size == 8
+  expect map.after[4..] == List.filled(4, at(110.0, 10.0))
+
+  report = sheet.resize_and_check(Options { step: 1.0 })
+  expect (report.outcome, report.passes) == (:within_tolerance, 0) and report.tangled.is_empty()
+  expect sheet.vertices == map.after
+}
+
+test "a map is clean even if joining erases an island" {
+  var sheet = rectangles([([0.0, 0.0, 10.0, 10.0], 1.0), ([10.0, 0.0, 20.0, 10.0], 1.0)])
+  sheet.add_ring([at(22.0, 0.0), at(26.0, 0.0), at(24.0, 0.4)], 1)
+  map = sheet.clean_and_check(join_distance: 0.5)
+  expect map.stop == :clean and map.before.size == 12
+  expect map.rings[2].outline(map.after)
+    == [at(22.0, 0.0), at(24.0, 0.4), at(26.0, 0.0), at(24.0, 0.4)]
+  expect map.sources[8..] == [8, none, 9, 10]
+}
+
+test "a map is clean even if joining makes an overlap" {
+  border = [(10.0, 0.0), (6.0, 1.0), (10.0, 2.0), (8.0, 3.0), (8.0, 17.0), (10.0, 20.0)].list()
+  sheet = polygons([
+    ([(0.0, 0.0)].list() + border + [(0.0, 20.0)], 1.0),
+    ([(20.0, 0.0), (20.0, 20.0)].list() + border.reversed(), 3.0),
+  ])
+  expect sheet.overlap(0, 1).is_near(0.0, 1e-12)
+
+  map = sheet.clean_and_check(join_distance: 3.0)
+  expect map.stop == :clean and map.before.size == 19
+  expect Sheet { vertices: map.before, rings: map.rings }.overlap(0, 1).is_near(0.02, 0.005)
+  expect Sheet { vertices: map.after, rings: map.rings }.overlap(0, 1).is_near(0.03, 0.005)
+}
+
+test "a map is clean even if labels that began inside no region end inside one" {
+  sheet = Sheet {
+    ..rectangles([([0.0, 0.0, 10.0, 10.0], 1.0), ([10.0, 0.0, 20.0, 10.0], 10.0)]),
+    labels: [at(-0.5, 5.0), at(10.0, 5.0)],
+  }
+
+  map = sheet.clean_and_check()
+  expect map.stop == :clean and map.before.size == 8 and map.strayed.is_empty()
+  for label in map.labels { expect side_by_dots(label, map.after, map.rings[..1]) == 1 }
 }
 
 // ---- Refusals ----

@@ -71,6 +71,13 @@ pub const one_sided = rectangles([
   ([2.0, 1.0, 3.0, 2.0], 1.0),
 ])
 
+// In decimals (2.4, 2) is on the first ring's edge, but as a double it's just across it.
+pub const nearly_joined = polygons([
+  ([(0.0, 0.0), (2.0, 0.0), (2.6, 3.0), (0.0, 3.0)], 1.0),
+  ([(2.0, 0.0), (4.0, 0.0), (4.0, 2.0), (2.4, 2.0)], 3.0),
+  ([(2.4, 2.0), (4.0, 2.0), (4.0, 3.0), (2.6, 3.0)], 1.0),
+])
+
 // These meet at two corners, with a thin lake between them.
 pub const across_a_lake = polygons([
   ([(0.0, 0.0), (10.0, 0.0), (10.0, 10.0), (0.0, 10.0)], 1.0),

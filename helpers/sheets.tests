@@ -250,7 +250,7 @@ fn Sheet.drawn_area(self, region: Int) -> F64 {
 }
 
 // Returns how much of the smaller of two regions they both cover.
-fn Sheet.overlap(self, one: Int, other: Int) -> F64 {
+pub fn Sheet.overlap(self, one: Int, other: Int) -> F64 {
   shared = area_in_strips(@vertices, @rings.filter(ring => [one, other].has(ring.region)))
   shared / min(@drawn_area(one), @drawn_area(other))
 }
