@@ -1,5 +1,6 @@
 // Makes up a country, in place of the outlines that a real tool would read from a file. It has
 // winding borders, wide rural districts, and small crowded ones around three cities.
+#pragma once
 #include <math.h>
 #include <stdlib.h>
 #include "cartogram.h"
@@ -7,7 +8,7 @@
 typedef struct {
   size_t district_count, ring_count, vertex_count;
   cartogram_Point *vertices;
-  // Each ring has a label inside it. The districts' own outlines come first, in order.
+  // If there are labels, each ring has one inside it. The districts' own outlines come first, in order.
   cartogram_Point *labels;
   cartogram_Ring *rings;
   double *voters;

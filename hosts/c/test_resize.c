@@ -1,14 +1,7 @@
 // Calls the built library as a tool would, at real sizes.
 #include "cartogram.h"
 #include "checks.h"
-
-static cartogram_ReportOrProblem resize(Country *country, cartogram_Options options) {
-  return cartogram_resize(
-      (cartogram_MutablePointSlice){country->vertices, country->vertex_count},
-      (cartogram_MutablePointSlice){country->labels, country->ring_count},
-      (cartogram_RingSlice){country->rings, country->ring_count},
-      (cartogram_F64Slice){country->voters, country->district_count}, &options);
-}
+#include "calls.h"
 
 // Adds a wavy ring around a point of the checkerboard, and a label at that point.
 static void add_ring(Country *country, int side, double column, double row, int region, bool is_hole) {
@@ -154,15 +147,6 @@ static void test_null_pointers_of_an_empty_map(void) {
   cartogram_drop_Report(&result.ok);
 }
 
-static cartogram_NewMapOrProblem resize_cleanly(const Country *country, cartogram_VertexOptions vertex_options) {
-  cartogram_Options options = cartogram_default_options();
-  return cartogram_resize_cleanly(
-      (cartogram_PointSlice){country->vertices, country->vertex_count},
-      (cartogram_PointSlice){country->labels, country->ring_count},
-      (cartogram_RingSlice){country->rings, country->ring_count},
-      (cartogram_F64Slice){country->voters, country->district_count}, &options, &vertex_options);
-}
-
 static bool are_same(const cartogram_Point *one, const cartogram_Point *other, size_t count) {
   return memcmp(one, other, count * sizeof(cartogram_Point)) == 0;
 }
@@ -188,7 +172,8 @@ static void check_sources(const Country *original, const Country *passed, const 
 static void test_cleaning(Maker make, int side, int pieces, double spread, int64_t allowance) {
   Country original = make(side, pieces, spread), passed = make(side, pieces, spread);
   int64_t limit = original.vertex_count + allowance;
-  cartogram_NewMapOrProblem result = resize_cleanly(&passed, (cartogram_VertexOptions){.max_vertices = limit});
+  cartogram_Options options = cartogram_default_options();
+  cartogram_NewMapOrProblem result = resize_cleanly(&passed, options, (cartogram_VertexOptions){.max_vertices = limit});
   CHECK(result.kind == cartogram_NewMapOrProblem_ok);
   cartogram_NewMap *map = &result.ok;
   CHECK(map->stop == cartogram_Stop_clean && map->strayed.size == 0 && map->report.tangled.size == 0);
@@ -205,7 +190,7 @@ static void test_cleaning(Maker make, int side, int pieces, double spread, int64
   check_rings(&before, &after);
   check_tangles(&after, map->report.tangled);
 
-  cartogram_ReportOrProblem again = resize(&before, cartogram_default_options());
+  cartogram_ReportOrProblem again = resize(&before, options);
   CHECK(again.kind == cartogram_ReportOrProblem_ok && again.ok.passes == map->report.passes);
   CHECK(are_same(before.vertices, after.vertices, after.vertex_count));
   CHECK(are_same(before.labels, after.labels, after.ring_count));
@@ -217,13 +202,14 @@ static void test_cleaning(Maker make, int side, int pieces, double spread, int64
 
 static void test_refusals_of_cleaning(void) {
   Country country = make_country(3, 4, 5);
-  cartogram_NewMapOrProblem result = resize_cleanly(&country, (cartogram_VertexOptions){.max_vertices = 143});
+  cartogram_Options options = cartogram_default_options();
+  cartogram_NewMapOrProblem result = resize_cleanly(&country, options, (cartogram_VertexOptions){.max_vertices = 143});
   CHECK(result.kind == cartogram_NewMapOrProblem_failed && result.failed.kind == cartogram_Problem_bad_max_vertices);
-  result = resize_cleanly(&country, (cartogram_VertexOptions){.max_vertices = 144, .join_distance = NAN});
+  result = resize_cleanly(&country, options, (cartogram_VertexOptions){.max_vertices = 144, .join_distance = NAN});
   CHECK(result.kind == cartogram_NewMapOrProblem_failed && result.failed.kind == cartogram_Problem_bad_join_distance);
   free_country(&country);
 
-  result = resize_cleanly(&(Country){0}, (cartogram_VertexOptions){0});
+  result = resize_cleanly(&(Country){0}, options, (cartogram_VertexOptions){0});
   CHECK(result.kind == cartogram_NewMapOrProblem_ok && result.ok.stop == cartogram_Stop_clean);
   cartogram_drop_NewMap(&result.ok);
 }
