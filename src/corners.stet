@@ -1,8 +1,8 @@
 // A tool that computes a corner once for each region gets copies that differ by rounding. This says
 // which vertices are meant as one corner.
 
+import ./beside { points_beside }
 import ./geometry { Bounds, Point, Ring, is_collapsed }
-import ./joining { points_joining }
 import ./point_tree { PointTree }
 
 // Returns how far apart the copies of a corner may be, and how deep a crossing may be without being
@@ -84,7 +84,7 @@ pub fn Corners.stand_in(self, point: Point) -> Point {
 
 // Returns, in order, the corners that are within a distance of an edge, and farther from its ends.
 pub fn Corners.beside(self, from: Point, to: Point, distance: F64) -> List<Point> {
-  near = points_joining(from, to, distance, @points, @tree).map(point => @stand_in(point))
+  near = points_beside(from, to, distance, @points, @tree).map(point => @stand_in(point))
   Map.of(near, point => (key_of(point), point)).values()
 }
 

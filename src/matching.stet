@@ -1,10 +1,10 @@
 // Gives an edge a vertex for each corner that's on it or right beside it. Halving would leave the
 // two sides' vertices staggered, so they'd go on crossing however short their edges got.
 
+import ./beside { along_and_across }
 import ./borders { Cut, Edge }
 import ./corners { Corners }
 import ./geometry { Point }
-import ./joining { along_and_across }
 import ./splitting { MovedRing, edges_of }
 
 // A lake is thin if it's narrower than this much of its shore.

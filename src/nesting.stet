@@ -1,8 +1,8 @@
 // Finds rings that have passed all the way through a border, so that no edges cross to show it.
 
+import ./beside { is_beside }
 import ./corners { are_one_corner }
 import ./geometry { Bounds, Point, Ring, turn }
-import ./joining { joins }
 import ./point_tree { PointTree }
 
 // Returns the regions on both sides of each ring that has passed wholly into or out of another.
@@ -115,7 +115,7 @@ fn Place.look_at(edit self, point: Point, from: Point, to: Point, slack: F64) {
     @side = :border
   }
 
-  if are_one_corner(point, to, slack) or joins(point, from, to, slack) { @is_clear = false }
+  if are_one_corner(point, to, slack) or is_beside(point, from, to, slack) { @is_clear = false }
 }
 
 // A point is inside an outline if an odd number of its edges do this.

@@ -1,9 +1,9 @@
 // Finds borders that have come to cross. The flow never folds the plane, but an edge stays straight
 // while the ground under it bends, so a long one can be overtaken by a border that was beside it.
 
+import ./beside { is_beside }
 import ./corners { are_one_corner, slack_of }
 import ./geometry { Bounds, Point, Ring, min_fill, signed_area, turn }
-import ./joining { joins }
 import ./nesting { renested_regions }
 
 // Some edges that follow each other in a ring, and so are close together.
@@ -182,7 +182,7 @@ fn side_left_by(
 ) -> Int {
   for count in 0..min(outline.size, max_along) {
     point = outline[(start + direction * count).floor_mod(outline.size)]
-    if not joins(point, from, to, slack) {
+    if not is_beside(point, from, to, slack) {
       return sign_beyond(slack * from.distance(to), turn(from, to, point))
     }
   }
