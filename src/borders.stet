@@ -2,30 +2,23 @@
 // ends, so both sides of a border can only ever get the same ones.
 
 import ./corners { Corners }
-import ./geometry { Point, Ring, is_collapsed }
+import ./geometry { Point, PointKey, Ring, is_collapsed }
 
-// An edge, whichever way it's walked. It holds the bits of its ends, so that it can be a key.
-pub type Edge { bits: [u64; 4] }
+// An edge, whichever way it's walked. It holds the keys of its ends, so that it can be one too.
+pub type Edge { from_key: PointKey, to_key: PointKey }
 
 pub fn Edge.between(one: Point, other: Point) -> Edge {
   (from, to) = if is_forward(one, other) { (one, other) } else { (other, one) }
-  Edge { bits: [bits_of(from.x), bits_of(from.y), bits_of(to.x), bits_of(to.y)] }
+  Edge { from_key: from.key(), to_key: to.key() }
 }
-
-// Adding 0 turns -0 into 0, which is the same place.
-fn bits_of(coordinate: F64) -> u64 { (coordinate + 0.0).bits() }
 
 fn is_forward(from: Point, to: Point) -> Bool {
   from.x < to.x or (from.x == to.x and from.y < to.y)
 }
 
-pub fn Edge.from(self) -> Point {
-  Point { x: F64.from_bits(@bits[0]), y: F64.from_bits(@bits[1]) }
-}
+pub fn Edge.from(self) -> Point { Point.of_key(@from_key) }
 
-pub fn Edge.to(self) -> Point {
-  Point { x: F64.from_bits(@bits[2]), y: F64.from_bits(@bits[3]) }
-}
+pub fn Edge.to(self) -> Point { Point.of_key(@to_key) }
 
 // Each edge has the vertices that were added to it, in order from its `from` to its `to`.
 pub data Borders { added: Map<Edge, List<Point>> }
@@ -232,14 +225,12 @@ pub proof fn borders_are_shared(borders: Borders, a: Point, b: Point, c: Point, 
   claim identical(borders.passed(a, b), borders.passed(c, d))
   claim identical(borders.passed(a, b), borders.passed(d, c).reversed())
 
-  same_bits(a.x, c.x)
-  same_bits(a.y, c.y)
-  same_bits(b.x, d.x)
-  same_bits(b.y, d.y)
+  same_key(a, c)
+  same_key(b, d)
 }
 
-proof fn same_bits(one: F64, other: F64) {
+proof fn same_key(one: Point, other: Point) {
   require one == other
 
-  claim bits_of(one) == bits_of(other)
+  claim one.key() == other.key()
 }

@@ -2,7 +2,7 @@
 // which vertices are meant as one corner.
 
 import ./beside { points_beside }
-import ./geometry { Bounds, Point, Ring, is_collapsed }
+import ./geometry { Bounds, Point, PointKey, Ring, is_collapsed }
 import ./point_tree { PointTree }
 
 // Returns how far apart the copies of a corner may be, and how deep a crossing may be without being
@@ -49,7 +49,7 @@ pub type Corners {
   pub readonly points: List<Point>,
   pub readonly slack: F64,
   tree: PointTree,
-  firsts: Map<(u64, u64), Size>,
+  firsts: Map<PointKey, Size>,
 }
   claim @tree.size == @points.size
   claim every _, first in @firsts { first < @points.size }
@@ -58,12 +58,12 @@ pub fn Corners.new(take points: List<Point>, slack: F64) -> Corners {
   claim result.points.size == points.size
 
   tree = PointTree.new(points)
-  var firsts = Map<(u64, u64), Size>()
+  var firsts = Map<PointKey, Size>()
   for first, point in points {
-    if firsts.has(key_of(point)) { continue }
+    if firsts.has(point.key()) { continue }
 
     for i in tree.within(Bounds.of(point).widened(slack)) {
-      _ = firsts.get_or_insert(key_of(points[i]), first)
+      _ = firsts.get_or_insert(points[i].key(), first)
     }
   }
 
@@ -74,7 +74,7 @@ pub fn Corners.new(take points: List<Point>, slack: F64) -> Corners {
 pub fn Corners.first_copy(self, point: Point) -> Size? {
   claim if result is some(first) { first < @points.size }
 
-  try @firsts.get(key_of(point))
+  try @firsts.get(point.key())
 }
 
 // Returns that copy itself. Any other point stands for itself.
@@ -85,8 +85,5 @@ pub fn Corners.stand_in(self, point: Point) -> Point {
 // Returns, in order, the corners that are within a distance of an edge, and farther from its ends.
 pub fn Corners.beside(self, from: Point, to: Point, distance: F64) -> List<Point> {
   near = points_beside(from, to, distance, @points, @tree).map(point => @stand_in(point))
-  Map.of(near, point => (key_of(point), point)).values()
+  Map.of(near, point => (point.key(), point)).values()
 }
-
-// Adding 0 turns -0 into 0, which is the same place.
-fn key_of(point: Point) -> (u64, u64) { ((point.x + 0.0).bits(), (point.y + 0.0).bits()) }

@@ -12,6 +12,16 @@ pub fn Point.toward(self, other: Point, part: F64) -> Point {
   Point { x: @x + (other.x - @x) * part, y: @y + (other.y - @y) * part }
 }
 
+// Floats can't be keys, so this holds the bits of a point's coordinates.
+pub type PointKey = (u64, u64)
+
+// Points that are equal have the same key. Adding 0 turns -0 into 0, and changes nothing else.
+pub fn Point.key(self) -> PointKey { ((@x + 0.0).bits(), (@y + 0.0).bits()) }
+
+pub fn Point.of_key(key: PointKey) -> Point {
+  Point { x: F64.from_bits(key.0), y: F64.from_bits(key.1) }
+}
+
 // One closed outline, which is `size` vertices in a row, beginning at `first`. It may wind either
 // way, and may repeat its first vertex at its end. Two rings may use the same vertices, as an
 // enclave and the hole around it do.

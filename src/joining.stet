@@ -17,8 +17,9 @@ pub fn joined_borders(
 ) -> Borders? {
   proved require every ring in rings { ring.is_within(points.size) }
 
+  // Of the vertices that are at one place, only the first can join an edge.
   var places = rings.flat_map(ring => ring.outline(points).list())
-  places.sort_by(point => (point.x + 0.0, point.y + 0.0))
+  places.sort_by(point => point.key())
   places.dedup()
   (tree, slack) = (PointTree.new(places), slack_of(points, rings))
 
