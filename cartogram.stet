@@ -2,7 +2,7 @@
 
 part cleaning
 
-import ./src/corners { slack_of, with_three_corners }
+import ./src/corners { Cornered, slack_of }
 import ./src/frame { GridSize, off_the_grid }
 import ./src/geometry { Point, Ring, stay_joined }
 import ./src/overlaps { overlapped_regions }
@@ -149,14 +149,15 @@ export fn resize(
 
   // Rounding changes areas and can make borders cross, so it comes before the map is judged.
   if options.step != 0.0 {
-    slack = slack_of(vertices, rings)
-    points = with_ties_settled(vertices + labels, points, regions.rings, slack, options.step)
+    points =
+      with_ties_settled(vertices + labels, points, regions.rings, regions.slack, options.step)
     round_to_step(edit points, options.step)
     solution = solution.with_errors(regions.rounded_errors(points), options.tolerance)
   }
 
   var found = overlapped_regions(vertices, points[..vertices.size], regions.rings, values.size)
-  found.extend(tangled_regions(vertices, points, with_three_corners(vertices, regions.rings)))
+  cornered = Cornered.of(vertices, regions.rings)
+  found.extend(tangled_regions(vertices, points, cornered.rings, cornered.slack))
   tangled = found.keys().sorted()
   vertices.copy_from(points[..vertices.size])
   labels.copy_from(points[vertices.size..])

@@ -113,8 +113,8 @@ export fn resize_cleanly(
   if not (join_distance >= 0.0 and join_distance.is_finite()) { fail :bad_join_distance }
 
   job = Job { vertices, labels, rings, values, options, max_vertices }
-  borders =
-    joined_borders(vertices, regions.rings, join_distance, max_vertices) else fail :bad_max_vertices
+  borders = joined_borders(vertices, regions.rings, join_distance, regions.slack, max_vertices)
+    else fail :bad_max_vertices
   var best = job.trial(borders.lay_out(vertices, rings, max_vertices) else fail :bad_max_vertices)
   stop = job.split_until_clean(borders, edit best)
   best.finish(stop)
@@ -286,10 +286,10 @@ fn Job.plan(self, trial: Trial, edit has_lakes: Bool) -> Plan {
   proved require @has_tried(trial)
 
   Trial { before, after, strays } = trial
-  kept = with_three_corners(before.vertices, before.rings)
+  Cornered { rings: kept, slack } = Cornered.of(before.vertices, before.rings)
   vertices =
     kept.flat_map(ring => moves(ring.outline(before.vertices), ring.outline(after.vertices)))
-  corners = Corners.new(vertices.map(vertex => vertex.before), slack_of(before.vertices, kept))
+  corners = Corners.new(vertices.map(vertex => vertex.before), slack)
 
   // The cuts are chosen as if every copy of a corner were the same one.
   crossed = Set.of(after.report.tangled + strays.map(stray => stray.region))

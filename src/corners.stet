@@ -5,8 +5,8 @@ import ./beside { points_beside }
 import ./geometry { Bounds, Point, PointKey, Ring, is_collapsed }
 import ./point_tree { PointTree }
 
-// Returns how far apart the copies of a corner may be, and how deep a crossing may be without being
-// a tangle. That's a trillionth of the largest coordinate in any ring that isn't ignored.
+// Returns a map's slack, which is how far apart the copies of a corner may be. That's a trillionth
+// of the largest coordinate in any ring that isn't ignored. `Regions` keeps it for a caller's map.
 pub fn slack_of(points: [Point], rings: [Ring]) -> F64 {
   proved require every ring in rings { ring.is_within(points.size) }
 
@@ -25,14 +25,20 @@ pub fn are_one_corner(one: Point, other: Point, slack: F64) -> Bool {
   (one.x - other.x).abs() <= slack and (one.y - other.y).abs() <= slack
 }
 
-// Leaves out each ring that's only a point or a line, once the copies of a corner are taken as one.
-pub fn with_three_corners(points: [Point], rings: [Ring]) -> List<Ring> {
+// The rings that can cross or be cut, and how deep a crossing may be without being a tangle.
+pub data Cornered { rings: List<Ring>, slack: F64 }
+
+// Leaves out each speck, which is a ring that's only a point or a line once the copies of a corner
+// are taken as one. It takes the whole map's slack to say which those are. What's left is then
+// judged as a map of its own, whose slack is smaller only if a speck had the largest coordinate.
+pub fn Cornered.of(points: [Point], rings: [Ring]) -> Cornered {
   proved require every ring in rings { ring.is_within(points.size) }
 
-  claim every ring in result { rings.has(ring) }
+  claim every ring in result.rings { rings.has(ring) }
 
   slack = slack_of(points, rings)
-  rings.filter(ring => has_three_corners(ring.outline(points), slack))
+  kept = rings.filter(ring => has_three_corners(ring.outline(points), slack))
+  Cornered { rings: kept, slack: slack_of(points, kept) }
 }
 
 fn has_three_corners(outline: [Point], slack: F64) -> Bool {

@@ -2,7 +2,7 @@
 
 import ./beside { points_beside }
 import ./borders { Borders, Edge }
-import ./corners { are_one_corner, slack_of }
+import ./corners { are_one_corner }
 import ./geometry { Point, Ring }
 import ./point_tree { PointTree }
 
@@ -13,6 +13,7 @@ pub fn joined_borders(
   points: [Point],
   rings: [Ring],
   distance: F64,
+  slack: F64,
   max_vertices: Int,
 ) -> Borders? {
   proved require every ring in rings { ring.is_within(points.size) }
@@ -21,7 +22,7 @@ pub fn joined_borders(
   var places = rings.flat_map(ring => ring.outline(points).list())
   places.sort_by(point => point.key())
   places.dedup()
-  (tree, slack) = (PointTree.new(places), slack_of(points, rings))
+  tree = PointTree.new(places)
 
   var borders = Borders.of(points, rings), room = max(max_vertices, 0)
   for edge, edit added in borders.added {

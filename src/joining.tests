@@ -1,10 +1,15 @@
 import random
+import ./corners { slack_of }
 import ./shapes { at }
+
+fn borders_of(points: [Point], rings: [Ring], distance: F64, max_vertices: Int) -> Borders? {
+  joined_borders(points, rings, distance, slack_of(points, rings), max_vertices)
+}
 
 // Returns what's put into the edge from the first point to the second, of a ring through them all.
 fn joined(points: [Point], distance: F64) -> List<Point> {
   rings = [Ring { first: 0, size: points.size, region: 0 }]
-  (joined_borders(points, rings, distance, 99) else panic("it fits")).along(points[0], points[1])
+  (borders_of(points, rings, distance, 99) else panic("it fits")).along(points[0], points[1])
 }
 
 test "at a distance of 0, a vertex has to be exactly on the edge" {
@@ -26,8 +31,8 @@ test "the largest join distance joins nothing, since every vertex is near the en
 test "joining gives up once it's over the limit" {
   line = List.filled_by(10, i => at(F64(i), 0.0))
   rings = [Ring { first: 0, size: 10, region: 0 }]
-  expect joined_borders(line, rings, 0.0, 7) is none
-  expect joined_borders(line, rings, 0.0, 8) is not none
+  expect borders_of(line, rings, 0.0, 7) is none
+  expect borders_of(line, rings, 0.0, 8) is not none
 }
 
 data Dot { x: Int, y: Int }
@@ -53,7 +58,7 @@ test "the vertices that join are those that whole numbers say, at any size" (see
 
   // The last two vertices are in no ring.
   rings = List.filled_by(6, i => Ring { first: 5 * i, size: 5, region: i })
-  borders = joined_borders(points, rings, F64(halves) / 2.0 * unit, 999) else panic("it fits")
+  borders = borders_of(points, rings, F64(halves) / 2.0 * unit, 999) else panic("it fits")
   for i in 0..30 {
     next = i / 5 * 5 + (i + 1) % 5
     (a, b) = (dots[i], dots[next])

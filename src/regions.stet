@@ -1,5 +1,6 @@
 // Checks a caller's map, and measures how far each region is from the area that its value asks for.
 
+import ./corners { slack_of }
 import ./cover { Outline, covered_area }
 import ./geometry { Bounds, Point, Ring, is_collapsed, min_fill, signed_area }
 import ./problem { Problem }
@@ -25,6 +26,8 @@ pub type Regions {
   pub readonly vertex_count: Size,
   pub readonly rings: List<Ring>,
   pub readonly targets: List<F64>,
+  // How far apart the copies of a corner may be, for joining and for rounding.
+  pub readonly slack: F64,
   // For each ring, whether its signed area was negative on the caller's map.
   were_reversed: List<Bool>,
 }
@@ -36,6 +39,7 @@ pub type Regions {
 pub fn Regions.new(vertices: [Point], labels: [Point], rings: [Ring], values: [F64]) -> Regions
     fails Problem {
   claim if succeeds { result.targets.size == values.size }
+  claim if succeeds { identical(result.slack, slack_of(vertices, rings)) }
 
   if vertices.find_where(is_out_of_range) is some(i) { fail :bad_vertex(i) }
   if labels.find_where(is_out_of_range) is some(i) { fail :bad_label(i) }
@@ -59,7 +63,8 @@ pub fn Regions.new(vertices: [Point], labels: [Point], rings: [Ring], values: [F
   }
 
   were_reversed = List.filled_by(kept.size, i => signed_area(kept[i].outline(vertices)) < 0.0)
-  Regions { vertex_count: vertices.size, rings: kept, targets, were_reversed }
+  slack = slack_of(vertices, rings)
+  Regions { vertex_count: vertices.size, rings: kept, targets, slack, were_reversed }
 }
 
 pub fn Regions.areas(self, points: [Point], measure: Measure) -> List<F64> {

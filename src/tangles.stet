@@ -2,7 +2,7 @@
 // while the ground under it bends, so a long one can be overtaken by a border that was beside it.
 
 import ./beside { is_beside }
-import ./corners { are_one_corner, slack_of }
+import ./corners { are_one_corner }
 import ./geometry { Bounds, Point, Ring, min_fill, signed_area, turn }
 import ./nesting { renested_regions }
 
@@ -28,10 +28,9 @@ data Edge { from: Int, to: Int }
 // Returns, in order, the regions with an edge that crosses another one that it didn't cross before,
 // or with a ring that has turned inside out, or has passed wholly into or out of another. None of
 // those counts if it's no deeper than the map's slack.
-pub fn tangled_regions(before: [Point], after: [Point], rings: [Ring]) -> List<Int> {
+pub fn tangled_regions(before: [Point], after: [Point], rings: [Ring], slack: F64) -> List<Int> {
   proved require every ring in rings { ring.is_within(before.size) and ring.is_within(after.size) }
 
-  slack = slack_of(before, rings)
   var tangled = renested_regions(before, after, rings, slack)
   for ring in rings {
     (was, now) = (winding(ring.outline(before), 0.0), winding(ring.outline(after), slack))

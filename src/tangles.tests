@@ -1,5 +1,10 @@
 import random
+import ./corners { slack_of }
 import ./shapes { at, rectangle }
+
+fn tangled(before: [Point], after: [Point], rings: [Ring]) -> List<Int> {
+  tangled_regions(before, after, rings, slack_of(before, rings))
+}
 
 const three_squares =
   rectangle(0.0, 0.0, 1.0, 1.0) + rectangle(1.0, 0.0, 2.0, 1.0) + rectangle(3.0, 0.0, 4.0, 1.0)
@@ -13,26 +18,26 @@ fn with_vertex(i: Int, point: Point) -> List<Point> {
 }
 
 test "a shared border isn't a tangle" {
-  expect tangled_regions(three_squares, three_squares, three_rings).is_empty()
+  expect tangled(three_squares, three_squares, three_rings).is_empty()
 }
 
 test "a border that's pushed through another tangles both regions" {
-  expect tangled_regions(three_squares, with_vertex(5, at(3.5, 0.5)), three_rings) == [1, 2]
+  expect tangled(three_squares, with_vertex(5, at(3.5, 0.5)), three_rings) == [1, 2]
 }
 
 test "a region can tangle itself" {
-  expect tangled_regions(three_squares, with_vertex(9, at(3.5, 2.0)), three_rings) == [2]
+  expect tangled(three_squares, with_vertex(9, at(3.5, 2.0)), three_rings) == [2]
 }
 
 test "a crossing that the map came with isn't reported" {
   points = with_vertex(5, at(3.5, 0.5))
-  expect tangled_regions(points, points, three_rings).is_empty()
+  expect tangled(points, points, three_rings).is_empty()
 }
 
 test "a ring whose area is only rounding error has no winding to lose" {
   line = [at(0.1, 0.2), at(0.2, 0.5), at(0.4, 1.1)]
   bent = [at(0.1, 0.2), at(each(0.0, 0.4), 0.5), at(0.4, 1.1)]
-  expect tangled_regions(line, bent, [Ring { first: 0, size: 3, region: 0 }]).is_empty()
+  expect tangled(line, bent, [Ring { first: 0, size: 3, region: 0 }]).is_empty()
 }
 
 test "the sweep finds what trying every pair of edges does" (seed: u16, shake: u8) {
@@ -46,8 +51,7 @@ test "the sweep finds what trying every pair of edges does" (seed: u16, shake: u
 
   edges = List.filled_by(120, i => Edge { from: i, to: i / 20 * 20 + (i + 1) % 20 })
   crossed = edges.filter(a => edges.any(b => a.crosses(b, after) and not a.crosses(b, before)))
-  expect Set.of(tangled_regions(before, after, rings))
-    == Set.of(crossed.map(edge => edge.from / 20))
+  expect Set.of(tangled(before, after, rings)) == Set.of(crossed.map(edge => edge.from / 20))
 }
 
 test "any two runs whose heights overlap are in a band together" (spans: List<(u8, u8)>) {
@@ -103,17 +107,17 @@ fn twice_area(outline: [Dot]) -> Int {
 
 // Tries every ring, every pair of rings and every pair of edges.
 fn slowly_tangled(before: [Dot], after: [Dot], rings: [Ring]) -> List<Int> {
-  var tangled = Set<Int>()
+  var regions = Set<Int>()
   for one in rings {
     (was, now) = (before[one.first..one.first + one.size], after[one.first..one.first + one.size])
-    if twice_area(was) * twice_area(now) < 0 { tangled.add(one.region) }
+    if twice_area(was) * twice_area(now) < 0 { regions.add(one.region) }
 
     for other in rings {
       end = other.first + other.size
       (first, last) = (before[other.first..end], after[other.first..end])
       sides = Set.of(List.filled_by(one.size, i => (side_of(was[i], first), side_of(now[i], last))))
       if sides.keys() == [(1, -1)] or sides.keys() == [(-1, 1)] {
-        tangled.extend([one.region, other.region])
+        regions.extend([one.region, other.region])
       }
     }
   }
@@ -128,12 +132,12 @@ fn slowly_tangled(before: [Dot], after: [Dot], rings: [Ring]) -> List<Int> {
     for (_, c, d) in edges {
       if meet_inside(after[a], after[b], after[c], after[d])
           and not meet_inside(before[a], before[b], before[c], before[d]) {
-        tangled.add(region)
+        regions.add(region)
       }
     }
   }
 
-  tangled.keys().sorted()
+  regions.keys().sorted()
 }
 
 test "edges cross exactly when they meet inside both, for every pair on a small lattice" {
@@ -174,7 +178,7 @@ test "the tangled regions are those that whole numbers say" (seed: Int) {
     Dot { x: dot.x + rng.between(-6, 6), y: dot.y + rng.between(-6, 6) }
   })
 
-  expect tangled_regions(before.map(dot => dot.point()), after.map(dot => dot.point()), rings)
+  expect tangled(before.map(dot => dot.point()), after.map(dot => dot.point()), rings)
     == slowly_tangled(before, after, rings)
 }
 
@@ -194,7 +198,7 @@ test "the tangled regions are those that whole numbers say, when whole rings jum
     after.extend(shape.map(dot => Dot { x: end.x + flip * dot.x, y: end.y + dot.y }))
   }
 
-  expect tangled_regions(before.map(dot => dot.point()), after.map(dot => dot.point()), rings)
+  expect tangled(before.map(dot => dot.point()), after.map(dot => dot.point()), rings)
     == slowly_tangled(before, after, rings)
 }
 
@@ -209,12 +213,12 @@ fn with_tip(y: F64) -> List<Point> {
 }
 
 test "a crossing is a tangle just if it's deeper than a trillionth of the largest coordinate" {
-  expect tangled_regions(with_tip(0.5), with_tip(-0.9e-9), triangle_rings).is_empty()
-  expect tangled_regions(with_tip(0.5), with_tip(-1.1e-9), triangle_rings) == [0, 1]
+  expect tangled(with_tip(0.5), with_tip(-0.9e-9), triangle_rings).is_empty()
+  expect tangled(with_tip(0.5), with_tip(-1.1e-9), triangle_rings) == [0, 1]
 
   // A vertex that's in no ring doesn't count.
   far = [at(1e50, 0.0)]
-  expect tangled_regions(with_tip(0.5) + far, with_tip(-1.1e-9) + far, triangle_rings) == [0, 1]
+  expect tangled(with_tip(0.5) + far, with_tip(-1.1e-9) + far, triangle_rings) == [0, 1]
 }
 
 test "a deep crossing is a tangle even if its vertices are only just off the edge" {
@@ -222,13 +226,13 @@ test "a deep crossing is a tangle even if its vertices are only just off the edg
   tip = [at(-1.0, 1.0), at(-0.5, left), at(0.0, -1.0), at(0.5, right), at(1.0, 1.0)]
   before = rectangle(-1000.0, -9.0, 9.0, 0.0) + tip.map(point => at(point.x, point.y + 2.0))
   rings = [triangle_rings[0], Ring { first: 4, size: 5, region: each(0, 1) }]
-  expect tangled_regions(before, before[..4] + tip, rings).has(0)
+  expect tangled(before, before[..4] + tip, rings).has(0)
 }
 
 test "an islet that's swallowed is tangled even if it began only just off the coast" {
   before = with_tip(1e-12)
   after = before[..4] + before[4..].map(point => at(point.x, point.y - 5.0))
-  expect tangled_regions(before, after, triangle_rings) == [0, 1]
+  expect tangled(before, after, triangle_rings) == [0, 1]
 }
 
 test "an enclave hasn't left its hole if the two only differ by rounding" {
@@ -238,5 +242,5 @@ test "an enclave hasn't left its hole if the two only differ by rounding" {
     Ring { first: 0, size: 3, region: 0, is_hole: true },
     Ring { first: 3, size: 3, region: 1 },
   ]
-  expect tangled_regions(hole[..] + before, hole[..] + after, rings).is_empty()
+  expect tangled(hole[..] + before, hole[..] + after, rings).is_empty()
 }
