@@ -2,10 +2,9 @@
 
 part cleaning
 
-import ./src/corners { Cornered, slack_of }
+import ./src/corners { slack_of }
 import ./src/frame { GridSize, off_the_grid }
 import ./src/geometry { Point, Ring, stay_joined }
-import ./src/overlaps { overlapped_regions }
 import ./src/problem { Problem }
 import ./src/regions { Regions }
 import ./src/rounding { are_on_step, is_valid_step, round_to_step, with_ties_settled }
@@ -155,10 +154,7 @@ export fn resize(
     solution = solution.with_errors(regions.rounded_errors(points), options.tolerance)
   }
 
-  var found = overlapped_regions(vertices, points[..vertices.size], regions.rings, values.size)
-  cornered = Cornered.of(vertices, regions.rings)
-  found.extend(tangled_regions(vertices, points, cornered.rings, cornered.slack))
-  tangled = found.keys().sorted()
+  tangled = tangled_regions(vertices, points[..vertices.size], regions.rings, values.size)
   vertices.copy_from(points[..vertices.size])
   labels.copy_from(points[vertices.size..])
   Report { outcome: solution.outcome, errors: solution.errors, tangled, passes: solution.passes }

@@ -3,7 +3,7 @@
 part of cartogram
 
 import ./src/borders { Borders, Cut, Layout }
-import ./src/corners { Corners }
+import ./src/corners { Cornered, Corners }
 import ./src/joining { joined_borders }
 import ./src/matching { has_thin_lake, matching_cuts }
 import ./src/patience { Patience }

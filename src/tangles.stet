@@ -1,84 +1,56 @@
-// Finds borders that have come to cross. The flow never folds the plane, but an edge stays straight
-// while the ground under it bends, so a long one can be overtaken by a border that was beside it.
+// Says which regions are tangled. The flow never folds the plane, but an edge stays straight while
+// the ground under it bends, so a long one can be overtaken by a border that was beside it.
+
+part crossings
 
 import ./beside { is_beside }
-import ./corners { are_one_corner }
+import ./corners { Cornered, are_one_corner }
 import ./geometry { Bounds, Point, Ring, min_fill, signed_area, turn }
 import ./nesting { renested_regions }
+import ./overlaps { overlapped_regions }
 
-// Some edges that follow each other in a ring, and so are close together.
-data Run { ring: Ring, start: Int, end: Int, bounds: Bounds }
+// Returns the report's tangled regions, in order. They're those that have come to overlap, and
+// those that have a tangled ring.
+pub fn tangled_regions(
+  before: [Point],
+  after: [Point],
+  rings: [Ring],
+  region_count: Size,
+) -> List<Int> {
+  proved require every ring in rings {
+    ring.fits(before.size, region_count) and ring.is_within(after.size)
+  }
 
-spec fn Run.is_within(self, points: [Point]) -> Bool {
-  @ring.is_within(points.size) and 0 <= @start and @end <= @ring.size
+  // An overlap is judged by area, so every ring counts toward it, and no slack excuses it.
+  overlapped = overlapped_regions(before, after, rings, region_count)
+  cornered = Cornered.of(before, rings)
+  overlapped.union(regions_with_tangled_rings(before, after, cornered)).keys().sorted()
 }
 
-const run_size = 8
+// A ring is tangled if it has come to cross one, has flipped, or has passed wholly into or out of
+// another. None of those counts if it's no deeper than the slack.
+fn regions_with_tangled_rings(before: [Point], after: [Point], cornered: Cornered) -> Set<Int> {
+  proved require every ring in cornered.rings {
+    ring.is_within(before.size) and ring.is_within(after.size)
+  }
 
-// A band of more runs than this is cut in two, up to far more times than a real map needs.
-const max_band_size = 1024
-const max_cuts = 64
+  Cornered { rings, slack } = cornered
+  crossed_regions(before, after, rings, slack)
+    .union(flipped_regions(before, after, rings, slack))
+    .union(renested_regions(before, after, rings, slack))
+}
 
-// A border that runs along an edge for more vertices than this is taken to touch it.
-const max_along = 256
-
-// The indexes of an edge's two vertices.
-data Edge { from: Int, to: Int }
-
-// Returns, in order, the regions with an edge that crosses another one that it didn't cross before,
-// or with a ring that has turned inside out, or has passed wholly into or out of another. None of
-// those counts if it's no deeper than the map's slack.
-pub fn tangled_regions(before: [Point], after: [Point], rings: [Ring], slack: F64) -> List<Int> {
+// Returns the regions with a ring that has turned inside out.
+fn flipped_regions(before: [Point], after: [Point], rings: [Ring], slack: F64) -> Set<Int> {
   proved require every ring in rings { ring.is_within(before.size) and ring.is_within(after.size) }
 
-  var tangled = renested_regions(before, after, rings, slack)
+  var regions = Set<Int>()
   for ring in rings {
     (was, now) = (winding(ring.outline(before), 0.0), winding(ring.outline(after), slack))
-    if was * now < 0 { tangled.add(ring.region) }
+    if was * now < 0 { regions.add(ring.region) }
   }
 
-  for band in bands_of(runs_of(after, rings), max_band_size) {
-    runs = band.sorted_by(run => run.bounds.low.x)
-    for i, run in runs {
-      for other in runs[i..] {
-        if other.bounds.low.x > run.bounds.high.x { break }
-        if run.bounds.overlaps(other.bounds)
-            and have_come_to_cross(run, other, before, after, slack) {
-          tangled.extend([run.ring.region, other.ring.region])
-        }
-      }
-    }
-  }
-
-  tangled.keys().sorted()
-}
-
-// A sweep along x would pair each run with all those above it, so the map is first cut into level
-// bands. Any two runs whose heights overlap are together in at least one.
-fn bands_of(take runs: List<Run>, max_size: Size) -> List<List<Run>> {
-  claim every band in result {
-    every run in band {
-      any given in runs { identical(given, run) }
-    }
-  }
-
-  var bands = List<List<Run>>(), parts: List<List<Run>> = [runs]
-  for _ in 0..max_cuts {
-    for whole in replace(edit parts, []) {
-      cut = whole.sum(run => run.bounds.low.y + run.bounds.high.y) / (2.0 * F64(whole.size))
-      low = whole.filter(run => run.bounds.low.y <= cut)
-      high = whole.filter(run => run.bounds.high.y > cut)
-
-      // A cut only helps if it leaves fewer pairs.
-      if whole.size > max_size and F64(low.size).hypot(F64(high.size)) < F64(whole.size) {
-        parts.extend([low, high])
-      } else {
-        bands.push(whole)
-      }
-    }
-  }
-
-  bands + parts
+  regions
 }
 
 // Returns the sign of an outline's area, or 0 if it's so thin that rounding could have chosen that,
@@ -87,106 +59,6 @@ fn winding(outline: [Point], slack: F64) -> Int {
   extent = (Bounds.around(outline) else return 0).extent()
   noise = max(min_fill * extent.x * extent.y, slack * extent.x.hypot(extent.y))
   sign_beyond(noise, signed_area(outline))
-}
-
-fn runs_of(points: [Point], rings: [Ring]) -> List<Run> {
-  proved require every ring in rings { ring.is_within(points.size) }
-  claim every run in result {
-    rings.has(run.ring) and 0 <= run.start and run.end <= run.ring.size
-  }
-
-  var runs = List<Run>()
-  for ring in rings {
-    for start in 0..ring.size by run_size {
-      end = min(start + run_size, ring.size)
-      var bounds = Bounds.of(points[ring.first + start])
-      for i in start..end { bounds = bounds.including(points[edge_of(ring, i).to]) }
-
-      // A coarse step can round thousands of runs to one point, where they cross nothing.
-      if bounds.low != bounds.high { runs.push(Run { ring, start, end, bounds }) }
-    }
-  }
-
-  runs
-}
-
-fn edge_of(ring: Ring, i: Int) -> Edge {
-  Edge { from: ring.first + i, to: ring.first + if i + 1 == ring.size { 0 } else { i + 1 } }
-}
-
-fn have_come_to_cross(one: Run, other: Run, before: [Point], after: [Point], slack: F64) -> Bool {
-  proved require one.is_within(before) and other.is_within(before)
-  proved require one.is_within(after) and other.is_within(after)
-
-  for i in one.start..one.end {
-    first = edge_of(one.ring, i)
-    if not first.bounds(after).overlaps(other.bounds) { continue }
-
-    for j in other.start..other.end {
-      second = edge_of(other.ring, j)
-      if not first.crosses(second, after) or first.crosses(second, before) { continue }
-
-      // The flow can stretch the gap between two copies of a corner to far more than the slack.
-      if not first.meets(second, before, slack)
-          and second.is_passed_by(one.ring.outline(after), i, after, slack)
-          and first.is_passed_by(other.ring.outline(after), j, after, slack) {
-        return true
-      }
-    }
-  }
-
-  false
-}
-
-fn Edge.bounds(self, points: [Point]) -> Bounds { Bounds.of(points[@from]).including(points[@to]) }
-
-// Edges that only touch don't cross. The bounds come first, since rounding can put the ends of two
-// edges of one straight border on either side of each other's lines.
-fn Edge.crosses(self, other: Edge, points: [Point]) -> Bool {
-  @bounds(points).overlaps(other.bounds(points))
-    and @separates(other, points)
-    and other.separates(self, points)
-}
-
-fn Edge.separates(self, other: Edge, points: [Point]) -> Bool {
-  start = turn(points[@from], points[@to], points[other.from])
-  end = turn(points[@from], points[@to], points[other.to])
-  (start < 0.0 and end > 0.0) or (start > 0.0 and end < 0.0)
-}
-
-// Returns true if two edges end at different copies of one corner.
-fn Edge.meets(self, other: Edge, points: [Point], slack: F64) -> Bool {
-  [points[@from], points[@to]].any(one => [points[other.from], points[other.to]].any(end => {
-    end != one and are_one_corner(one, end, slack)
-  }))
-}
-
-// Takes an outline whose edge `i` crosses this one, and returns true if it gets clear on both
-// sides. Its own ends needn't be, since a border that has a vertex on this edge may still go deep.
-fn Edge.is_passed_by(self, outline: [Point], i: Int, points: [Point], slack: F64) -> Bool {
-  (from, to) = (points[@from], points[@to])
-  side_left_by(outline, i, -1, from, to, slack) * side_left_by(outline, i + 1, 1, from, to, slack)
-    < 0
-}
-
-// Follows an outline from a vertex until it's off an edge, and returns the side that it left by.
-// That's 0 if it stays in line with the edge.
-fn side_left_by(
-  outline: [Point],
-  start: Int,
-  direction: Int,
-  from: Point,
-  to: Point,
-  slack: F64,
-) -> Int {
-  for count in 0..min(outline.size, max_along) {
-    point = outline[(start + direction * count).floor_mod(outline.size)]
-    if not is_beside(point, from, to, slack) {
-      return sign_beyond(slack * from.distance(to), turn(from, to, point))
-    }
-  }
-
-  0
 }
 
 fn sign_beyond(noise: F64, value: F64) -> Int {

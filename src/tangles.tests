@@ -2,8 +2,10 @@ import random
 import ./corners { slack_of }
 import ./shapes { at, rectangle }
 
+// Leaves out overlaps, which have tests of their own.
 fn tangled(before: [Point], after: [Point], rings: [Ring]) -> List<Int> {
-  tangled_regions(before, after, rings, slack_of(before, rings))
+  cornered = Cornered { rings, slack: slack_of(before, rings) }
+  regions_with_tangled_rings(before, after, cornered).keys().sorted()
 }
 
 const three_squares =
