@@ -1,4 +1,4 @@
-// Says where a point is, beside a straight edge.
+// Says where a point is, beside a straight edge or an outline of them.
 
 import ./geometry { Bounds, Point, exact_turn }
 import ./point_tree { PointTree }
@@ -49,4 +49,14 @@ pub fn along_and_across(point: Point, from: Point, to: Point) -> Point {
 fn direction(from: Point, to: Point) -> Point {
   (_, exponent) = from.distance(to).frexp()
   Point { x: (to.x - from.x).ldexp(-exponent), y: (to.y - from.y).ldexp(-exponent) }
+}
+
+// Where a point is, beside an outline or the ground that a region covers.
+pub type Side = inside | outside | border
+
+// Returns true if a ray that goes right from a point meets an edge. Counting those edges gives the
+// point's side. `is_on_left` says whether the point is to the left of the edge, looking along it,
+// which each caller works out as exactly as it needs to.
+pub inline fn passes_right_of(from: Point, to: Point, point: Point, is_on_left: Bool) -> Bool {
+  (from.y > point.y) != (to.y > point.y) and is_on_left == (to.y > from.y)
 }

@@ -6,7 +6,7 @@ import ./geometry { Point }
 pub data Outline { points: List<Point>, is_hole: Bool, region: Int = 0 }
 
 // An edge that isn't level. `direction` is 1 if its outline goes up it, and -1 if it goes down.
-data Edge { low: Point, high: Point, outline: Size, direction: Int where -1 <= it <= 1 }
+data SweptEdge { low: Point, high: Point, outline: Size, direction: Int where -1 <= it <= 1 }
 
 // A sweep slows down faster than its edges grow in number, so more than this many are cut in two.
 const max_swept = 128
@@ -117,7 +117,7 @@ pub fn swept_area(outlines: [Outline], layers: Int = 1) -> F64 {
 
   // Between two heights no edge begins, ends or crosses another, so the land is a row of
   // trapezoids.
-  var area = 0.0, next = 0, active = List<Edge>()
+  var area = 0.0, next = 0, active = List<SweptEdge>()
   for i in 1..heights.size {
     invariant every edge in active { edge.outline < outlines.size }
 
@@ -151,7 +151,7 @@ data Counts { windings: List<Int>, depths: List<Int> }
 
 // Takes the edges that cross a height, from left to right.
 fn covered_width(
-  edges: [Edge],
+  edges: [SweptEdge],
   y: F64,
   layers: Int,
   outlines: [Outline],
@@ -185,19 +185,19 @@ fn covered_width(
 }
 
 // Returns the edges in the order of their lower ends.
-fn edges_of(outlines: [Outline]) -> List<Edge> {
+fn edges_of(outlines: [Outline]) -> List<SweptEdge> {
   claim every edge in result { edge.outline < outlines.size }
 
-  var edges = List<Edge>()
+  var edges = List<SweptEdge>()
   for i, outline in outlines {
     var from = outline.points.last() else continue
     for to in outline.points {
       if from.y < to.y {
-        edges.push(Edge { low: from, high: to, outline: i, direction: 1 })
+        edges.push(SweptEdge { low: from, high: to, outline: i, direction: 1 })
       }
 
       if from.y > to.y {
-        edges.push(Edge { low: to, high: from, outline: i, direction: -1 })
+        edges.push(SweptEdge { low: to, high: from, outline: i, direction: -1 })
       }
 
       from = to
@@ -209,7 +209,7 @@ fn edges_of(outlines: [Outline]) -> List<Edge> {
 }
 
 // Returns, in order, each height at which an edge begins, ends or crosses another.
-fn heights_of(edges: [Edge]) -> List<F64> {
+fn heights_of(edges: [SweptEdge]) -> List<F64> {
   var heights = List<F64>()
   for i, edge in edges {
     heights.extend([edge.low.y, edge.high.y])
@@ -229,6 +229,6 @@ fn heights_of(edges: [Edge]) -> List<F64> {
   heights
 }
 
-fn Edge.x_at(self, y: F64) -> F64 {
+fn SweptEdge.x_at(self, y: F64) -> F64 {
   @low.x + (@high.x - @low.x) * ((y - @low.y) / (@high.y - @low.y))
 }

@@ -20,7 +20,7 @@ const max_cuts = 64
 const max_along = 256
 
 // The indexes of an edge's two vertices.
-data Edge { from: Int, to: Int }
+data IndexedEdge { from: Int, to: Int }
 
 // Returns the regions with an edge that crosses another one that it didn't cross before.
 fn crossed_regions(before: [Point], after: [Point], rings: [Ring], slack: F64) -> Set<Int> {
@@ -92,8 +92,8 @@ fn runs_of(points: [Point], rings: [Ring]) -> List<Run> {
   runs
 }
 
-fn edge_of(ring: Ring, i: Int) -> Edge {
-  Edge { from: ring.first + i, to: ring.first + if i + 1 == ring.size { 0 } else { i + 1 } }
+fn edge_of(ring: Ring, i: Int) -> IndexedEdge {
+  IndexedEdge { from: ring.first + i, to: ring.first + if i + 1 == ring.size { 0 } else { i + 1 } }
 }
 
 fn have_come_to_cross(one: Run, other: Run, before: [Point], after: [Point], slack: F64) -> Bool {
@@ -120,24 +120,26 @@ fn have_come_to_cross(one: Run, other: Run, before: [Point], after: [Point], sla
   false
 }
 
-fn Edge.bounds(self, points: [Point]) -> Bounds { Bounds.of(points[@from]).including(points[@to]) }
+fn IndexedEdge.bounds(self, points: [Point]) -> Bounds {
+  Bounds.of(points[@from]).including(points[@to])
+}
 
 // Edges that only touch don't cross. The bounds come first, since rounding can put the ends of two
 // edges of one straight border on either side of each other's lines.
-fn Edge.crosses(self, other: Edge, points: [Point]) -> Bool {
+fn IndexedEdge.crosses(self, other: IndexedEdge, points: [Point]) -> Bool {
   @bounds(points).overlaps(other.bounds(points))
     and @separates(other, points)
     and other.separates(self, points)
 }
 
-fn Edge.separates(self, other: Edge, points: [Point]) -> Bool {
+fn IndexedEdge.separates(self, other: IndexedEdge, points: [Point]) -> Bool {
   start = turn(points[@from], points[@to], points[other.from])
   end = turn(points[@from], points[@to], points[other.to])
   (start < 0.0 and end > 0.0) or (start > 0.0 and end < 0.0)
 }
 
 // Returns true if two edges end at different copies of one corner.
-fn Edge.meets(self, other: Edge, points: [Point], slack: F64) -> Bool {
+fn IndexedEdge.meets(self, other: IndexedEdge, points: [Point], slack: F64) -> Bool {
   [points[@from], points[@to]].any(one => [points[other.from], points[other.to]].any(end => {
     end != one and are_one_corner(one, end, slack)
   }))
@@ -145,7 +147,7 @@ fn Edge.meets(self, other: Edge, points: [Point], slack: F64) -> Bool {
 
 // Takes an outline whose edge `i` crosses this one, and returns true if it gets clear on both
 // sides. Its own ends needn't be, since a border that has a vertex on this edge may still go deep.
-fn Edge.is_passed_by(self, outline: [Point], i: Int, points: [Point], slack: F64) -> Bool {
+fn IndexedEdge.is_passed_by(self, outline: [Point], i: Int, points: [Point], slack: F64) -> Bool {
   (from, to) = (points[@from], points[@to])
   side_left_by(outline, i, -1, from, to, slack) * side_left_by(outline, i + 1, 1, from, to, slack)
     < 0

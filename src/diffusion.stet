@@ -4,12 +4,12 @@
 // length, costs the same for each cell, keeps every density positive, and loses no mass at the
 // walls.
 
-import ./frame { Side }
+import ./frame { GridSide }
 import ./geometry { Point }
 
 pub type Diffusion {
-  pub readonly width: Side,
-  pub readonly height: Side,
+  pub readonly width: GridSide,
+  pub readonly height: GridSide,
   // Each cell's density, row by row.
   pub readonly density: List<F64>,
   // The densities that the proposed step would leave, if it only spread along the rows, only along
@@ -25,7 +25,7 @@ pub type Diffusion {
   claim @shifts.size == (@width + 1) * (@height + 1)
 
 // Every density has to be positive.
-pub fn Diffusion.new(width: Side, height: Side, take density: List<F64>) -> Diffusion {
+pub fn Diffusion.new(width: GridSide, height: GridSide, take density: List<F64>) -> Diffusion {
   require density.size == width * height
 
   Diffusion {
@@ -111,7 +111,7 @@ inline fn Diffusion.strip(self, below: Int, above: Int) -> Strip {
 // Along a line of cells, a step solves new[i] + time * (2 new[i] - new[i - 1] - new[i + 1]) =
 // old[i] by Gaussian elimination. Every line has the same pivots, and this returns their
 // reciprocals.
-fn pivots(cells: Side, time: F64) -> List<F64> {
+fn pivots(cells: GridSide, time: F64) -> List<F64> {
   var inverses = List<F64>(), carried = 0.0
   for i in 0..cells {
     held = 1.0 + carried
@@ -140,7 +140,7 @@ fn spread_row(from: [F64], edit to: [F64], inverses: [F64], time: F64) {
 }
 
 // Does as `spread_row` does, for all the columns side by side.
-simd fn spread_columns(from: [F64], edit to: [F64], width: Side, inverses: [F64], time: F64) {
+simd fn spread_columns(from: [F64], edit to: [F64], width: GridSide, inverses: [F64], time: F64) {
   var last = List.filled(width, 0.0)
   for y, inverse in inverses {
     source = from.chunk(y, width)

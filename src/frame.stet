@@ -6,11 +6,11 @@ import ./geometry { Bounds, Point, Ring }
 pub type GridSize = Int where 16 <= it <= 8192
 
 // The number of cells along one side of a grid, including its sea.
-pub type Side = Int where 1 <= it <= 1 << 14
+pub type GridSide = Int where 1 <= it <= 1 << 14
 
 pub data Frame {
-  width: Side,
-  height: Side,
+  width: GridSide,
+  height: GridSide,
   // The side of a cell, in the map's units.
   cell: F64,
   // The map's lowest corner, and where that is on the grid. They're kept apart because the grid's
@@ -41,7 +41,7 @@ pub fn Frame.around(points: [Point], rings: [Ring], size: GridSize) -> Frame {
 }
 
 // Leaves a quarter of the map's length on each side, and rounds up so that it can be coarsened.
-fn side_with_sea(land: F64, size: GridSize) -> Side {
+fn side_with_sea(land: F64, size: GridSize) -> GridSide {
   cells = land.round().to_int(0, size) else off_the_grid()
   (cells + size / 2).round_up(if size < 256 { 8 } else { 32 })
 }

@@ -1,6 +1,6 @@
 // Finds rings that have passed all the way through a border, so that no edges cross to show it.
 
-import ./beside { is_beside }
+import ./beside { Side, is_beside, passes_right_of }
 import ./corners { are_one_corner }
 import ./geometry { Bounds, Point, Ring, turn }
 import ./point_tree { PointTree }
@@ -33,8 +33,6 @@ fn escaped_regions(start: [Point], end: [Point], rings: [Ring], slack: F64) -> S
 
   regions
 }
-
-type Side = inside | outside | border
 
 // Where a point is, beside an outline, and whether it's farther from it than the slack.
 data Place { side: Side = :outside, is_clear: Bool = true }
@@ -92,7 +90,10 @@ fn places_of(points: [Point], outline: [Point], slack: F64) -> List<Place> {
     lowest = by_height.partition_point(((point, _)) => point.y < near.low.y)
     for (point, i) in by_height[lowest..] {
       if point.y > near.high.y { break }
-      if passes_right_of(from, to, point) { places[i].cross() }
+
+      // A rounded turn will do, since it's only wrong for a vertex that's within rounding of the
+      // edge. Every vertex of a shared border is, and an exact turn is slow for just those.
+      if passes_right_of(from, to, point, turn(from, to, point) > 0.0) { places[i].cross() }
       if near.overlaps(Bounds.of(point)) { places[i].look_at(point, from, to, slack) }
     }
 
@@ -102,6 +103,7 @@ fn places_of(points: [Point], outline: [Point], slack: F64) -> List<Place> {
   places
 }
 
+// A point is inside an outline if an odd number of its edges pass to its right.
 fn Place.cross(edit self) {
   @side = match @side {
     :inside => :outside
@@ -116,9 +118,4 @@ fn Place.look_at(edit self, point: Point, from: Point, to: Point, slack: F64) {
   }
 
   if are_one_corner(point, to, slack) or is_beside(point, from, to, slack) { @is_clear = false }
-}
-
-// A point is inside an outline if an odd number of its edges do this.
-fn passes_right_of(from: Point, to: Point, point: Point) -> Bool {
-  (from.y > point.y) != (to.y > point.y) and (turn(from, to, point) > 0.0) == (to.y > from.y)
 }

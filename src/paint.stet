@@ -1,7 +1,7 @@
 // Paints the regions' densities onto a grid. Each cell gets the exact part of it that a region
 // covers, so even a town that's smaller than a cell has its full weight.
 
-import ./frame { Frame, Side, off_the_grid }
+import ./frame { Frame, GridSide, off_the_grid }
 import ./geometry { Point, Ring, signed_area }
 
 // Returns each cell's density, row by row. The sea's is 1.
@@ -38,7 +38,14 @@ pub fn paint(frame: Frame, points: [Point], rings: [Ring], densities: [F64]) -> 
 
 // Cuts an edge into a piece for each row. The density rises by `weight` to the right of an edge
 // that goes up, and falls by that much to the right of one that goes down.
-fn add_edge(edit changes: [F64], width: Side, height: Side, from: Point, to: Point, weight: F64) {
+fn add_edge(
+  edit changes: [F64],
+  width: GridSide,
+  height: GridSide,
+  from: Point,
+  to: Point,
+  weight: F64,
+) {
   require changes.size == width * height
 
   if from.y == to.y { return }

@@ -1,13 +1,11 @@
 // Finds labels that have left their regions. A label follows the ground under it, but an edge stays
 // straight, so it can cut across a label that was beside it.
 
+import ./beside { Side, passes_right_of }
 import ./geometry { Bounds, Point, Ring, exact_turn }
 import ./point_tree { PointTree }
 
 pub data Stray { label: Size, region: Int }
-
-// Where a label is, beside the ground that a region covers.
-type Side = inside | outside | border
 
 // Returns, in the order of the labels, each that began inside a region and has ended outside it.
 pub fn find_strays(
@@ -72,11 +70,13 @@ fn sides(points: [Point], labels: [Point], rings: [Ring]) -> Map<(Size, Int), Si
 
 fn View.add_edge(edit self, from: Point, to: Point, ring: Size, is_hole: Bool) {
   lap = Lap { ring, is_hole, is_reversed: false }
+
+  // The turn has to be exact, since a label gets no slack. It may be very near to a border.
   turn = exact_turn(from, to, @label)
   if turn == 0 and Bounds.of(from).including(to).overlaps(Bounds.of(@label)) {
     if to != @label { @spokes.push(Spoke { end: to, lap }) }
     if from != @label { @spokes.push(Spoke { end: from, lap: lap.opposite() }) }
-  } else if (from.y > @label.y) != (to.y > @label.y) and (turn > 0) == (to.y > from.y) {
+  } else if passes_right_of(from, to, @label, turn > 0) {
     add_lap(edit @laps, if turn > 0 { lap } else { lap.opposite() })
   }
 }

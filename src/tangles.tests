@@ -51,7 +51,7 @@ test "the sweep finds what trying every pair of edges does" (seed: u16, shake: u
   reach = F64(shake) / 900.0
   after = before.map(p => at(p.x + reach * rng.float(), p.y + reach * rng.float()))
 
-  edges = List.filled_by(120, i => Edge { from: i, to: i / 20 * 20 + (i + 1) % 20 })
+  edges = List.filled_by(120, i => IndexedEdge { from: i, to: i / 20 * 20 + (i + 1) % 20 })
   crossed = edges.filter(a => edges.any(b => a.crosses(b, after) and not a.crosses(b, before)))
   expect Set.of(tangled(before, after, rings)) == Set.of(crossed.map(edge => edge.from / 20))
 }
@@ -147,7 +147,7 @@ test "edges cross exactly when they meet inside both, for every pair on a small 
   (points, edges) = (dots.map(dot => dot.point()), List.filled_by(256, i => (i / 16, i % 16)))
   for (a, b) in edges {
     for (c, d) in edges {
-      expect Edge { from: a, to: b }.crosses(Edge { from: c, to: d }, points)
+      expect IndexedEdge { from: a, to: b }.crosses(IndexedEdge { from: c, to: d }, points)
         == meet_inside(dots[a], dots[b], dots[c], dots[d])
     }
   }
@@ -155,7 +155,7 @@ test "edges cross exactly when they meet inside both, for every pair on a small 
 
 test "separate edges of one straight border don't cross, however they're rounded" {
   points = [1.0, 2.0, 11.0, 34.0].map(along => at(0.1 * along, 0.3 * along))
-  (near, far) = (Edge { from: 0, to: 1 }, Edge { from: 2, to: 3 })
+  (near, far) = (IndexedEdge { from: 0, to: 1 }, IndexedEdge { from: 2, to: 3 })
   expect near.separates(far, points) and far.separates(near, points)
   expect not near.crosses(far, points)
 }
