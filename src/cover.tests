@@ -2,9 +2,9 @@ import random
 import ./geometry { Ring }
 import ./shapes { area_in_strips, at, rectangle }
 
-fn land(take points: List<Point>) -> Outline { Outline { points, is_hole: false } }
+fn land(take points: List<Point>) -> Outline { Outline { points, is_hole: false, region: 0 } }
 
-fn hole(take points: List<Point>) -> Outline { Outline { points, is_hole: true } }
+fn hole(take points: List<Point>) -> Outline { Outline { points, is_hole: true, region: 0 } }
 
 const square = rectangle(0.0, 0.0, 4.0, 4.0)
 
@@ -37,7 +37,7 @@ test "the area is that of a slow model, for any scribbles" (seed: Int, is_on_lat
     is_hole = rng.chance(0.3)
     rings.push(Ring { first: points.size, size: walk.size, region: 0, is_hole })
     points.extend(walk)
-    outlines.push(Outline { points: walk, is_hole })
+    outlines.push(Outline { points: walk, is_hole, region: 0 })
   }
 
   area = area_in_strips(points, rings)
@@ -46,7 +46,7 @@ test "the area is that of a slow model, for any scribbles" (seed: Int, is_on_lat
   // Most of these are too small to be cut otherwise.
   for axis in Axis.all {
     parts = halves(outlines, axis)
-    expect (swept_area(parts.low) + swept_area(parts.high)).is_near(area, 1e-9)
+    expect (swept_area(:covered, parts.low) + swept_area(:covered, parts.high)).is_near(area, 1e-9)
   }
 }
 

@@ -1,9 +1,10 @@
 // Finds regions that have come to cover the same ground. No edges need have come to cross for that,
 // since borders can pass through each other at a vertex, or where they already crossed.
 
-import ./cover { Outline, area_under, for_each_part, measured_from, swept_area }
+import ./cover { area_of, for_each_part, measured_from }
 import ./geometry { Bounds, Point, Ring, around_all }
 import ./regions { visible_areas }
+import ./sweep { Outline, swept_area }
 
 // Two regions have come to overlap if they shared under the first of these parts of the smaller
 // one, and now share over the second.
@@ -47,12 +48,7 @@ fn rings_of(regions: Set<Int>, rings: [Ring]) -> List<Ring> {
 fn overlaps(points: [Point], rings: [Ring], region_count: Size) -> Map<Pair, F64> {
   proved require every ring in rings { ring.fits(points.size, region_count) }
 
-  shared = shared_areas(rings.map(ring => Outline {
-    points: copy ring.outline(points),
-    is_hole: ring.is_hole,
-    region: ring.region,
-  }))
-
+  shared = shared_areas(rings.map(ring => Outline.of(ring, points)))
   var areas = Map<Int, F64>(), parts = Map<Pair, F64>()
   for region, area in visible_areas(points, rings_of(regions_of(shared), rings), region_count) {
     if area > 0.0 { areas[region] = area }
@@ -80,7 +76,7 @@ fn shared_areas(outlines: [Outline]) -> Map<Pair, F64> {
     if pieces.size < 2 { return }
 
     // Nearly every part of a map has no overlap at all, which one sweep shows.
-    doubled = swept_area(part, 2)
+    doubled = swept_area(:shared, part)
     if pieces.all(piece => doubled <= trace_of_rounding(piece.bounds)) { return }
 
     for i, one in pieces {
@@ -88,7 +84,7 @@ fn shared_areas(outlines: [Outline]) -> Map<Pair, F64> {
         if other.bounds.low.x >= one.bounds.high.x { break }
         common = one.bounds.shared_with(other.bounds) else continue
         pair = (min(one.region, other.region), max(one.region, other.region))
-        area = area_under(2, copy one.outlines + other.outlines)
+        area = area_of(:shared, copy one.outlines + other.outlines)
         if area > trace_of_rounding(common) { areas.get_or_insert(pair, 0.0) += area }
       }
     }

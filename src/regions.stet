@@ -1,9 +1,10 @@
 // Checks a caller's map, and measures how far each region is from the area that its value asks for.
 
 import ./corners { slack_of }
-import ./cover { Outline, covered_area }
+import ./cover { covered_area }
 import ./geometry { Bounds, Point, Ring, is_collapsed, min_fill, signed_area }
 import ./problem { Problem }
+import ./sweep { Outline }
 
 // Areas multiply coordinates, and this leaves their sums plenty of room in an F64.
 const max_coordinate = 1e100
@@ -177,10 +178,7 @@ fn covered_areas(points: [Point], rings: [Ring], region_count: Size) -> List<F64
   claim result.size == region_count
 
   var outlines = List.filled(region_count, List<Outline>())
-  for ring in rings {
-    outlines[ring.region].push(Outline { points: copy ring.outline(points), is_hole: ring.is_hole })
-  }
-
+  for ring in rings { outlines[ring.region].push(Outline.of(ring, points)) }
   outlines.map(own => covered_area(own))
 }
 
