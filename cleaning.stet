@@ -3,12 +3,13 @@
 part of cartogram
 
 import ./src/borders { Borders, Cut, Layout }
-import ./src/corners { Cornered, Corners }
+import ./src/corners { Corners }
 import ./src/joining { joined_borders }
 import ./src/matching { has_thin_lake, matching_cuts }
 import ./src/patience { Patience }
-import ./src/splitting { Move, MovedRing, wanted_cuts }
+import ./src/splitting { wanted_cuts }
 import ./src/strays { Stray, find_strays }
+import ./src/survey { Move, Survey, merge_corners, moves_of }
 
 pub data VertexOptions {
   // The most vertices that the new map may have, counting each ring's own and those in no ring.
@@ -285,49 +286,34 @@ data Plan { cuts: List<Cut>, corners: Corners }
 fn Job.plan(self, trial: Trial, edit has_lakes: Bool) -> Plan {
   proved require @has_tried(trial)
 
-  Trial { before, after, strays } = trial
-  Cornered { rings: kept, slack } = Cornered.of(before.vertices, before.rings)
-  vertices =
-    kept.flat_map(ring => moves(ring.outline(before.vertices), ring.outline(after.vertices)))
-  corners = Corners.new(vertices.map(vertex => vertex.before), slack)
-
-  // The cuts are chosen as if every copy of a corner were the same one.
-  crossed = Set.of(after.report.tangled + strays.map(stray => stray.region))
-  var rings = List<MovedRing>()
-  for ring in kept {
-    rings.push(MovedRing {
-      moves: ring.outline(before.vertices)
-        .filter_map(point => vertices[try corners.first_copy(point)]),
-      region: ring.region,
-      is_off: @is_off(after.report.errors[ring.region]),
-      is_crossed: crossed.has(ring.region),
-    })
-  }
-
+  Survey { corners, rings, label_moves, stray_moves, are_regions_good } = @survey(trial)
   has_lakes = has_lakes or has_thin_lake(rings, corners)
   var cuts = matching_cuts(rings, corners, has_lakes)
   if cuts.is_empty() {
-    labels = moves(@labels, after.labels)
-
     // Curing the other troubles brings most labels home, so those that are left are traced last.
-    var stranded = List<Move>()
-    if @troubles(trial) == strays.size {
-      strayed = Set.of(strayed_labels(strays))
-      for i, label in labels {
-        if strayed.has(i) { stranded.push(label) }
-      }
-    }
-
-    cuts = wanted_cuts(rings, labels, stranded).map(edge => Cut { edge })
+    stranded = if are_regions_good { stray_moves } else { List<Move>() }
+    cuts = wanted_cuts(rings, label_moves, stranded).map(edge => Cut { edge })
   }
 
   Plan { cuts, corners }
 }
 
-fn moves(before: [Point], after: [Point]) -> List<Move> {
-  proved require after.size == before.size
+fn Job.survey(self, trial: Trial) -> Survey {
+  proved require @has_tried(trial)
 
-  List.filled_by(before.size, i => Move { before: before[i], after: after[i] })
+  Trial { before, after, strays } = trial
+  is_off = after.report.errors.map(error => @is_off(error))
+  crossed = Set.of(after.report.tangled + strays.map(stray => stray.region))
+  (corners, rings) = merge_corners(before.vertices, after.vertices, before.rings, is_off, crossed)
+
+  (label_moves, strayed) = (moves_of(@labels, after.labels), Set.of(strayed_labels(strays)))
+  var stray_moves = List<Move>()
+  for label, move in label_moves {
+    if strayed.has(label) { stray_moves.push(move) }
+  }
+
+  are_regions_good = @troubles(trial) == strays.size
+  Survey { corners, rings, label_moves, stray_moves, are_regions_good }
 }
 
 fn Trial.finish(take self, stop: Stop) -> NewMap {

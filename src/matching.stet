@@ -5,7 +5,7 @@ import ./beside { along_and_across }
 import ./borders { Cut, Edge }
 import ./corners { Corners }
 import ./geometry { Point }
-import ./splitting { MovedRing, edges_of }
+import ./survey { MovedRing, edges_of }
 
 // A lake is thin if it's narrower than this much of its shore.
 const thin = 1.0 / 32.0

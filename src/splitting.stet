@@ -4,19 +4,7 @@
 import ./borders { Edge }
 import ./geometry { Bounds, Point, exact_turn }
 import ./point_tree { PointTree }
-
-// Where a vertex or a label was before and after a resize.
-pub data Move { before: Point, after: Point }
-
-// A ring that has edges, and what went wrong with its region.
-pub data MovedRing {
-  moves: List<Move>,
-  region: Int,
-  // The region's area isn't within the tolerance.
-  is_off: Bool,
-  // The region is tangled, or one of its labels has strayed.
-  is_crossed: Bool,
-}
+import ./survey { Move, MovedRing, edges_of }
 
 // The flow changes once the map does, so one round doesn't rely on it for more pieces than this.
 const max_pieces = 4
@@ -145,8 +133,4 @@ fn long_edges(rings: [MovedRing]) -> List<Need> {
   }
 
   needs
-}
-
-pub fn edges_of(moves: [Move]) -> List<(Move, Move)> {
-  List.filled_by(moves.size, i => (moves[i], moves[(i + 1) % moves.size]))
 }
