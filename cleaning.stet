@@ -4,10 +4,9 @@ part of cartogram
 
 import ./src/borders { Borders, Cut, Layout }
 import ./src/corners { Corners }
+import ./src/cures { Cures }
 import ./src/joining { joined_borders }
-import ./src/matching { has_thin_lake, matching_cuts }
 import ./src/patience { Patience }
-import ./src/splitting { wanted_cuts }
 import ./src/strays { Stray, find_strays }
 import ./src/survey { Move, Survey, merge_corners, moves_of }
 
@@ -143,13 +142,15 @@ fn Job.split_until_clean(self, take borders: Borders, edit best: Trial) -> Stop 
   if @options.max_passes == 0 { return :stalled }
 
   var trial = copy best, patience = Patience.new(@troubles(best), best.before.vertices.size)
-  var has_lakes = false
+  var cures = Cures.new()
   loop {
     // Whichever way this returns, `best` is a true trial, and the claims can be read from it.
     invariant @has_tried(best) and @has_tried(trial) and not best.is_clean()
     decreases @max_vertices - trial.before.vertices.size
 
-    round = @cut_within_limit(borders, @plan(trial, edit has_lakes)) else return :out_of_vertices
+    survey = @survey(trial)
+    cuts = cures.next_cuts(survey)
+    round = @cut_within_limit(borders, cuts, survey.corners) else return :out_of_vertices
     if round.layout.vertices.size <= trial.before.vertices.size {
       return if round.is_cut_short { :out_of_vertices } else { :stalled }
     }
@@ -170,10 +171,9 @@ fn Job.split_until_clean(self, take borders: Borders, edit best: Trial) -> Stop 
 data Round { borders: Borders, layout: Layout, is_cut_short: Bool }
 
 // Makes as many of the first cuts as the limit allows, or returns none if it allows none of them.
-fn Job.cut_within_limit(self, borders: Borders, plan: Plan) -> Round? {
+fn Job.cut_within_limit(self, borders: Borders, cuts: [Cut], corners: Corners) -> Round? {
   claim if result is some(round) { @allows(round.layout) }
 
-  Plan { cuts, corners } = plan
   var found: Round? = none, count = cuts.size, fitting = 0, too_many = cuts.size + 1
   loop {
     decreases too_many - fitting
@@ -277,25 +277,6 @@ fn Job.badness(self, trial: Trial) -> (Size, F64) {
   var worst = @options.tolerance
   for error in trial.after.report.errors { worst = max(worst, error.abs()) }
   (@troubles(trial), worst)
-}
-
-// The cuts that a map needs, with the most urgent first, and the corners that name their edges.
-data Plan { cuts: List<Cut>, corners: Corners }
-
-// Once a thin lake has been in trouble, `has_lakes` stays true, since cutting it hides its tips.
-fn Job.plan(self, trial: Trial, edit has_lakes: Bool) -> Plan {
-  proved require @has_tried(trial)
-
-  Survey { corners, rings, label_moves, stray_moves, are_regions_good } = @survey(trial)
-  has_lakes = has_lakes or has_thin_lake(rings, corners)
-  var cuts = matching_cuts(rings, corners, has_lakes)
-  if cuts.is_empty() {
-    // Curing the other troubles brings most labels home, so those that are left are traced last.
-    stranded = if are_regions_good { stray_moves } else { List<Move>() }
-    cuts = wanted_cuts(rings, label_moves, stranded).map(edge => Cut { edge })
-  }
-
-  Plan { cuts, corners }
 }
 
 fn Job.survey(self, trial: Trial) -> Survey {

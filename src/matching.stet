@@ -13,32 +13,36 @@ const thin = 1.0 / 32.0
 // Across from more corners than this, a shore is so detailed that halving does as well with fewer.
 const max_facing = 8
 
-// Returns true if two edges of the crossed regions leave one corner at a very sharp angle.
-pub fn has_thin_lake(rings: [MovedRing], corners: Corners) -> Bool {
-  edges = edges_in(crossed(rings))
+// These cures are only for the regions that are tangled, or have lost a label.
+pub fn edges_of_crossed(rings: [MovedRing]) -> Set<Edge> {
+  edges_in(rings.filter(ring => ring.is_crossed))
+}
+
+// Returns true if two of the edges leave one corner at a very sharp angle.
+pub fn has_thin_lake(edges: Set<Edge>, corners: Corners) -> Bool {
   edges.any(edge => facing(edge, corners).any(point => {
     edges.has(Edge.between(edge.from(), point)) or edges.has(Edge.between(edge.to(), point))
   }))
 }
 
-// Returns the cuts that have to come before any halving. A map only gets them if it's in trouble.
-pub fn matching_cuts(rings: [MovedRing], corners: Corners, has_lakes: Bool) -> List<Cut> {
-  edges = edges_in(crossed(rings))
-  if edges.any(edge => not joining_cuts(edge, corners).is_empty()) {
-    return edges_in(rings).keys().flat_map(edge => joining_cuts(edge, corners))
-  }
-
-  if has_lakes { edges.keys().flat_map(edge => facing_cuts(edge, corners)) } else { [] }
+// If any of the edges has a corner that only rounding kept from joining it, returns the cuts that
+// put in every such corner, in all of the rings.
+pub fn near_join_cuts(edges: Set<Edge>, rings: [MovedRing], corners: Corners) -> List<Cut> {
+  if edges.all(edge => cuts_at_corners(edge, corners).is_empty()) { return [] }
+  edges_in(rings).keys().flat_map(edge => cuts_at_corners(edge, corners))
 }
 
-// Cuts an edge at the corners that only rounding kept from joining it. Both they and its ends may
-// be off by the slack.
-fn joining_cuts(edge: Edge, corners: Corners) -> List<Cut> {
+// Both a corner and the edge's ends may be off by the slack.
+fn cuts_at_corners(edge: Edge, corners: Corners) -> List<Cut> {
   corners.beside(edge.from(), edge.to(), 2.0 * corners.slack).map(point => Cut { edge, point })
 }
 
-// Cuts an edge across from the corners on the other side of a thin lake.
-fn facing_cuts(edge: Edge, corners: Corners) -> List<Cut> {
+// Cuts each edge across from the corners on the other side of a thin lake.
+pub fn shore_cuts(edges: Set<Edge>, corners: Corners) -> List<Cut> {
+  edges.keys().flat_map(edge => cuts_facing_corners(edge, corners))
+}
+
+fn cuts_facing_corners(edge: Edge, corners: Corners) -> List<Cut> {
   (from, to) = (edge.from(), edge.to())
   facing(edge, corners).map(point => {
     part = along_and_across(point, from, to).x / along_and_across(to, from, to).x
@@ -52,8 +56,6 @@ fn facing(edge: Edge, corners: Corners) -> List<Point> {
   points = corners.beside(edge.from(), edge.to(), thin * edge.from().distance(edge.to()))
   if points.size <= max_facing { points } else { [] }
 }
-
-fn crossed(rings: [MovedRing]) -> List<MovedRing> { rings.filter(ring => ring.is_crossed) }
 
 fn edges_in(rings: [MovedRing]) -> Set<Edge> {
   pairs = rings.flat_map(ring => edges_of(ring.moves))

@@ -1,7 +1,7 @@
 // Chooses the edges to split, from how a resize came out. The ground under an edge bends while the
 // edge stays straight, and halving an edge leaves about a quarter of the gap between the two.
 
-import ./borders { Edge }
+import ./borders { Cut, Edge }
 import ./geometry { Bounds, Point, exact_turn }
 import ./point_tree { PointTree }
 import ./survey { Move, MovedRing, edges_of }
@@ -10,20 +10,16 @@ import ./survey { Move, MovedRing, edges_of }
 const max_pieces = 4
 
 // An edge, and how many pieces it seems to need, which isn't a whole number.
-data Need { edge: Edge, pieces: F64 }
+pub data Need { edge: Edge, pieces: F64 }
 
-// Returns the cuts that a map needs, with the most urgent first. An edge is listed once for each.
-pub fn wanted_cuts(rings: [MovedRing], labels: [Move], strays: [Move] = []) -> List<Edge> {
-  var needs = passed_edges(rings, strays) + crowded_edges(rings, labels)
-  has_no_lead = needs.is_empty()
-  needs.extend(long_edges(rings.filter(ring => ring.is_off or (ring.is_crossed and has_no_lead))))
+// Returns a cut for each piece after an edge's first. Every edge gets its first cut before any gets
+// a second, and those that need the most pieces go first.
+pub fn even_cuts(take needs: List<Need>) -> List<Cut> {
   needs.sort_by(need => -need.pieces)
-
-  var cuts = List<Edge>()
+  var cuts = List<Cut>()
   for pieces in 1..max_pieces {
-    cuts.extend(
-      Set.of(needs.filter(need => need.pieces > F64(pieces)).map(need => need.edge)).keys()
-    )
+    edges = Set.of(needs.filter(need => need.pieces > F64(pieces)).map(need => need.edge))
+    cuts.extend(edges.map(edge => Cut { edge }))
   }
 
   cuts
@@ -31,8 +27,8 @@ pub fn wanted_cuts(rings: [MovedRing], labels: [Move], strays: [Move] = []) -> L
 
 // Returns the crossed regions' edges that a strayed label began beside, and has passed through. The
 // flow may have squashed one so much that the label ends nowhere near it.
-fn passed_edges(rings: [MovedRing], strays: [Move]) -> List<Need> {
-  tree = PointTree.new(strays.map(stray => stray.before))
+pub fn passed_edges(rings: [MovedRing], stray_moves: [Move]) -> List<Need> {
+  tree = PointTree.new(stray_moves.map(move => move.before))
   var needs = List<Need>()
   for ring in rings {
     if not ring.is_crossed { continue }
@@ -40,7 +36,8 @@ fn passed_edges(rings: [MovedRing], strays: [Move]) -> List<Need> {
     for (from, to) in edges_of(ring.moves) {
       (middle, radius) = (from.before.toward(to.before, 0.5), from.before.distance(to.before) / 2.0)
       if tree.within(Bounds.of(middle).widened(radius)).any(i => {
-        strays[i].before.distance(middle) < radius and has_changed_sides(strays[i], from, to)
+        stray_moves[i].before.distance(middle) < radius
+          and has_changed_sides(stray_moves[i], from, to)
       }) {
         needs.push(Need { edge: Edge.between(from.before, to.before), pieces: F64(max_pieces) })
       }
@@ -56,8 +53,8 @@ fn has_changed_sides(point: Move, from: Move, to: Move) -> Bool {
 }
 
 // Returns the crossed regions' edges that a vertex or a label has passed through, or soon could.
-fn crowded_edges(rings: [MovedRing], labels: [Move]) -> List<Need> {
-  moves = rings.flat_map(ring => ring.moves) + labels
+pub fn crowded_edges(rings: [MovedRing], label_moves: [Move]) -> List<Need> {
+  moves = rings.flat_map(ring => ring.moves) + label_moves
   tree = PointTree.new(moves.map(move => move.after))
   var needs = List<Need>()
   for ring in rings {
@@ -119,7 +116,7 @@ fn angle(a: Point, b: Point, c: Point) -> F64 {
 }
 
 // Asks to halve each edge that has ended up over half as long as the longest of its region.
-fn long_edges(rings: [MovedRing]) -> List<Need> {
+pub fn long_edges(rings: [MovedRing]) -> List<Need> {
   var needs = List<Need>()
   for _, own in rings.group_by(ring => ring.region) {
     edges = own.flat_map(ring => edges_of(ring.moves))
