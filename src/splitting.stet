@@ -25,20 +25,34 @@ pub fn even_cuts(take needs: List<Need>) -> List<Cut> {
   cuts
 }
 
+// Some moves, which can be found by one of their places: where they began, or where they ended.
+type Crowd { moves: [Move], places: List<Point>, tree: PointTree }
+  claim @places.size == @moves.size and @tree.size == @moves.size
+
+fn Crowd.new(moves: [Move], place_of: fn(Move) -> Point) -> Crowd {
+  places = moves.map(move => place_of(move))
+  tree = PointTree.new(places)
+  Crowd { moves, places, tree }
+}
+
+// Returns the moves whose places are inside the circle that has an edge as its diameter.
+fn Crowd.around(self, from: Point, to: Point) -> List<Move> {
+  (middle, radius) = (from.toward(to, 0.5), from.distance(to) / 2.0)
+  @tree.within(Bounds.of(middle).widened(radius))
+    .filter(i => @places[i].distance(middle) < radius)
+    .map(i => @moves[i])
+}
+
 // Returns the crossed regions' edges that a strayed label began beside, and has passed through. The
 // flow may have squashed one so much that the label ends nowhere near it.
 pub fn passed_edges(rings: [MovedRing], stray_moves: [Move]) -> List<Need> {
-  tree = PointTree.new(stray_moves.map(move => move.before))
+  crowd = Crowd.new(stray_moves, move => move.before)
   var needs = List<Need>()
   for ring in rings {
     if not ring.is_crossed { continue }
 
     for (from, to) in edges_of(ring.moves) {
-      (middle, radius) = (from.before.toward(to.before, 0.5), from.before.distance(to.before) / 2.0)
-      if tree.within(Bounds.of(middle).widened(radius)).any(i => {
-        stray_moves[i].before.distance(middle) < radius
-          and has_changed_sides(stray_moves[i], from, to)
-      }) {
+      if crowd.around(from.before, to.before).any(move => has_changed_sides(move, from, to)) {
         needs.push(Need { edge: Edge.between(from.before, to.before), pieces: F64(max_pieces) })
       }
     }
@@ -55,7 +69,7 @@ fn has_changed_sides(point: Move, from: Move, to: Move) -> Bool {
 // Returns the crossed regions' edges that a vertex or a label has passed through, or soon could.
 pub fn crowded_edges(rings: [MovedRing], label_moves: [Move]) -> List<Need> {
   moves = rings.flat_map(ring => ring.moves) + label_moves
-  tree = PointTree.new(moves.map(move => move.after))
+  crowd = Crowd.new(moves, move => move.after)
   var needs = List<Need>()
   for ring in rings {
     if not ring.is_crossed { continue }
@@ -72,13 +86,8 @@ pub fn crowded_edges(rings: [MovedRing], label_moves: [Move]) -> List<Need> {
 
       // The ground under an edge has bent by about as much as the ring has at its ends.
       bend = max(bend_at(last, from, to), bend_at(from, to, next))
-      (middle, radius) = (from.after.toward(to.after, 0.5), from.after.distance(to.after) / 2.0)
-      pieces = tree.within(Bounds.of(middle).widened(radius))
-          .map(index => moves[index])
-          .filter(move => move.after.distance(middle) < radius)
-          .map(move => pieces_to_clear(move, from, to, bend))
-          .max()
-        else continue
+      near = crowd.around(from.after, to.after)
+      pieces = near.map(move => pieces_to_clear(move, from, to, bend)).max() else continue
       if pieces > 1.0 {
         needs.push(Need { edge: Edge.between(from.before, to.before), pieces })
       }
