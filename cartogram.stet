@@ -53,7 +53,7 @@ export fn resize(
   // Borders stay joined, and a label that sat on a vertex still does.
   claim stay_joined(old vertices + old labels, vertices + labels)
 
-  // Some one series of steps, none of which folds, takes each vertex and label to where it ends,
+  // Some one series of strides, none of which folds, takes each vertex and label to where it ends,
   // or with a step, to where it's rounded from. Copies of one corner may be rounded as one.
   claim if options.step == 0.0 { were_carried(old vertices + old labels, vertices + labels) }
   claim if succeeds and options.step != 0.0 {

@@ -1,6 +1,6 @@
-// Lets density spread over a grid, a step at a time, and says how far that carries each corner.
+// Lets density spread over a grid, a stride at a time, and says how far that carries each corner.
 //
-// A step is implicit, and is solved along the rows and then the columns. So it can be of any
+// A stride is implicit, and is solved along the rows and then the columns. So it can be of any
 // length, costs the same for each cell, keeps every density positive, and loses no mass at the
 // walls.
 
@@ -12,12 +12,12 @@ pub type Diffusion {
   pub readonly height: GridSide,
   // Each cell's density, row by row.
   pub readonly density: List<F64>,
-  // The densities that the proposed step would leave, if it only spread along the rows, only along
-  // the columns, or along both.
+  // The densities that the proposed stride would leave, if it only spread along the rows, only
+  // along the columns, or along both.
   by_rows: List<F64>,
   by_columns: List<F64>,
   by_both: List<F64>,
-  // How far the proposed step would carry each corner, in cells, row by row.
+  // How far the proposed stride would carry each corner, in cells, row by row.
   pub readonly shifts: List<Point>,
 }
   claim @density.size == @width * @height and @by_both.size == @width * @height
@@ -39,7 +39,7 @@ pub fn Diffusion.new(width: GridSide, height: GridSide, take density: List<F64>)
   }
 }
 
-// Works out the shifts of a step, without taking it. In a time of t, density spreads by about the
+// Works out the shifts of a stride, without taking it. In a time of t, density spreads by about the
 // square root of 2t cells.
 pub fn Diffusion.propose(edit self, time: F64) {
   along_rows = pivots(@width, time)
@@ -53,7 +53,7 @@ pub fn Diffusion.propose(edit self, time: F64) {
   @find_shifts(time)
 }
 
-// Takes the step that was last proposed.
+// Takes the stride that was last proposed.
 pub fn Diffusion.accept(edit self) { swap(edit @density, edit @by_both) }
 
 // Merges each block of four cells into one.
@@ -95,7 +95,7 @@ fn Diffusion.find_shifts(edit self, time: F64) {
   }
 }
 
-// Sums over the two cells on one side of a corner, each at two stages of the step. `level` drives
+// Sums over the two cells on one side of a corner, each at two stages of the stride. `level` drives
 // the flow along a row, and `drop` is how much denser the lower cell is, which drives the flow up.
 data Strip { mass: F64, level: F64, drop: F64 }
 
@@ -108,7 +108,7 @@ inline fn Diffusion.strip(self, below: Int, above: Int) -> Strip {
   }
 }
 
-// Along a line of cells, a step solves new[i] + time * (2 new[i] - new[i - 1] - new[i + 1]) =
+// Along a line of cells, a stride solves new[i] + time * (2 new[i] - new[i - 1] - new[i + 1]) =
 // old[i] by Gaussian elimination. Every line has the same pivots, and this returns their
 // reciprocals.
 fn pivots(cells: GridSide, time: F64) -> List<F64> {

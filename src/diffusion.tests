@@ -3,10 +3,10 @@ import math { pi }
 // Returns densities from 0.001 to about 1,000.
 fn uneven(levels: [u8]) -> List<F64> { levels.map(level => 0.001 * (F64(level) / 18.5).exp()) }
 
-fn step_time(level: u8) -> F64 { 0.01 * (F64(level) / 16.0).exp() }
+fn stride_time(level: u8) -> F64 { 0.01 * (F64(level) / 16.0).exp() }
 
 test "a row solves the implicit equation" (levels: [u8; 7], length: u8) {
-  (before, time) = (uneven(levels), step_time(length))
+  (before, time) = (uneven(levels), stride_time(length))
   var after = List.filled(7, 0.0)
   spread_row(before, edit after, pivots(7, time), time)
   for i in 0..7 {
@@ -15,10 +15,10 @@ test "a row solves the implicit equation" (levels: [u8; 7], length: u8) {
   }
 }
 
-test "a step keeps the mass, and makes no new peak or trough" (levels: [u8; 20], length: u8) {
+test "a stride keeps the mass, and makes no new peak or trough" (levels: [u8; 20], length: u8) {
   before = uneven(levels)
   var diffusion = Diffusion.new(5, 4, before)
-  diffusion.propose(step_time(length))
+  diffusion.propose(stride_time(length))
   expect diffusion.density == before
   diffusion.accept()
   expect diffusion.density.sum().is_near(before.sum(), 1e-9)
@@ -31,8 +31,8 @@ test "the flow has no favored axis, and never crosses a wall" (levels: [u8; 20],
   density = uneven(levels)
   var wide = Diffusion.new(5, 4, density)
   var tall = Diffusion.new(4, 5, List.filled_by(20, i => density[i % 4 * 5 + i / 4]))
-  wide.propose(step_time(length))
-  tall.propose(step_time(length))
+  wide.propose(stride_time(length))
+  tall.propose(stride_time(length))
   for i, shift in wide.shifts {
     (x, y) = (i % 6, i / 6)
     mirrored = tall.shifts[x * 5 + y]

@@ -34,7 +34,7 @@ test "a disc goes most of the way to its share of the grid, and stays round" {
   for radius in radii { expect (radius / radii[0]).is_near(1.0, 0.03) }
 }
 
-test "steps are shortened around a crowded town, and no cell is turned inside out" {
+test "strides are shortened around a crowded town, and no cell is turned inside out" {
   var points = List
     .filled_by(48 * 48, i => at(F64(i % 48), F64(i / 48)))
     .flat_map(p => rectangle(p.x, p.y, p.x + 1.0, p.y + 1.0, 4))

@@ -1,4 +1,4 @@
-// Rounds a resized map to the caller's step. That has nothing to do with the steps of the flow.
+// Rounds a resized map to the caller's step.
 
 import ./corners { Corners, are_one_corner }
 import ./geometry { Point, Ring, stay_joined }

@@ -1,23 +1,23 @@
-// Says, for claims, that points were moved by steps of the flow and by nothing else.
+// Says, for claims, that points were moved by strides of the flow and by nothing else.
 
 import ./geometry { Point }
 import ./rounding { are_rounded, are_settled }
 import ./warp { Warp }
 
-// Some steps, in the order that they're taken. By Warp's own claims, none of them folds its grid.
-pub spec data Route { steps: List<Warp> }
+// Some strides, in the order that they're taken. By Warp's own claims, none of them folds its grid.
+pub spec data Route { strides: List<Warp> }
 
-// Returns where some steps take a point.
-pub spec fn destination(steps: [Warp], start: Point) -> Point {
-  last = steps.last() else return start
-  last.moved(destination(steps[..steps.size - 1], start))
+// Returns where some strides take a point.
+pub spec fn destination(strides: [Warp], start: Point) -> Point {
+  last = strides.last() else return start
+  last.moved(destination(strides[..strides.size - 1], start))
 }
 
-// Says that no point was added, lost or reordered: the one at each index is where the steps take
+// Says that no point was added, lost or reordered: the one at each index is where the strides take
 // the one that was at that index.
 pub spec fn Route.takes(self, before: [Point], after: [Point]) -> Bool {
   after.size == before.size
-    and every i in 0..before.size { identical(after[i], destination(@steps, before[i])) }
+    and every i in 0..before.size { identical(after[i], destination(@strides, before[i])) }
 }
 
 // Says that one route accounts for every point.
@@ -57,10 +57,10 @@ pub spec fn were_carried_and_rounded(
 pub proof fn carried_nowhere(points: [Point]) {
   claim were_carried(points, points)
 
-  prove Route { steps: [] }.takes(points, points)
+  prove Route { strides: [] }.takes(points, points)
 }
 
-pub proof fn carried_one_step(start: [Point], before: [Point], warp: Warp, after: [Point]) {
+pub proof fn carried_one_stride(start: [Point], before: [Point], warp: Warp, after: [Point]) {
   require were_carried(start, before), after.size == before.size
   require every i, point in after { identical(point, warp.moved(before[i])) }
 
@@ -69,7 +69,7 @@ pub proof fn carried_one_step(start: [Point], before: [Point], warp: Warp, after
   prove every route: Route {
     if route.takes(start, before) { were_carried(start, after) }
   } by {
-    prove Route { steps: route.steps + [warp] }.takes(start, after)
+    prove Route { strides: route.strides + [warp] }.takes(start, after)
   }
 }
 
@@ -84,16 +84,16 @@ pub proof fn carried_further(start: [Point], middle: [Point], end: [Point]) {
     prove every second: Route {
       if second.takes(middle, end) { were_carried(start, end) }
     } by {
-      // Taking both lists of steps is the same as taking one and then the other.
+      // Taking both lists of strides is the same as taking one and then the other.
       prove every point in start {
         identical(
-          destination(first.steps + second.steps, point),
-          destination(second.steps, destination(first.steps, point)),
+          destination(first.strides + second.strides, point),
+          destination(second.strides, destination(first.strides, point)),
         )
       }
 
       // The two routes, end to end, are one that goes all the way.
-      prove Route { steps: first.steps + second.steps }.takes(start, end)
+      prove Route { strides: first.strides + second.strides }.takes(start, end)
     }
   }
 }

@@ -1,5 +1,5 @@
-// One step of the flow, which moves the corners of a grid's cells and carries points along. This is
-// the only code that moves a point, and a step that could fold the grid can't be built.
+// One stride of the flow, which moves the corners of a grid's cells and carries points along. This
+// is the only code that moves a point, and a stride that could fold the grid can't be built.
 
 part warp_proofs
 
@@ -52,10 +52,10 @@ spec fn is_gentle(a: Point, b: Point, c: Point, d: Point) -> Bool {
     and gap(b, d) <= max_strain
 }
 
-// A step was refused, and its strain says by how much it has to be shortened.
+// A stride was refused, and its strain says by how much it has to be shortened.
 pub data TooLong { strain: F64 }
 
-// Returns the step and its strain.
+// Returns the stride and its strain.
 pub fn Warp.of(frame: Frame, shifts: [Point]) -> (Warp, F64) fails TooLong {
   require shifts.size == (frame.width + 1) * (frame.height + 1)
 

@@ -24,19 +24,19 @@ test "a point that's off the grid moves with the nearest edge" {
   expect warp.moved(at(-1e100, 5.0)) == at(-1e100, 5.0)
 }
 
-test "a step that could fold a cell is refused, wherever that is" {
+test "a stride that could fold a cell is refused, wherever that is" {
   far = each(1.5, -0.5, F64.infinity(), F64.nan())
   shifts = one_corner_moves(each(0..6), each(at(far, 0.0), at(0.0, far)))
   expect Warp.of(grid, shifts) fails TooLong { .. }
 }
 
-test "a long step is allowed if the corners move together" {
+test "a long stride is allowed if the corners move together" {
   shifts = List.filled(6, at(30.0, 0.0))
   (warp, _) = Warp.of(grid, shifts)
   expect warp.moved(at(5.0, 5.0)) == at(305.0, 5.0)
 }
 
-test "no part of a cell is turned inside out by a step that's allowed" (moves: [(i8, i8); 6]) {
+test "no part of a cell is turned inside out by a stride that's allowed" (moves: [(i8, i8); 6]) {
   shifts = moves.map(((x, y)) => at(F64(x) / 512.0, F64(y) / 512.0))
   (warp, _) = Warp.of(grid, shifts) catch _ { return }
   for x in 0..20 {
@@ -91,7 +91,7 @@ test "a patch that lies across the sides of cells isn't turned inside out" (move
   }
 }
 
-test "a step that could fold a cell is refused in any row" {
+test "a stride that could fold a cell is refused in any row" {
   (corner, shift) = (each(0..12), each(at(0.41, 0.0), at(0.0, -0.41), at(F64.nan(), 0.0)))
   shifts = List.filled_by(12, i => if i == corner { shift } else { at(0.0, 0.0) })
   expect Warp.of(field, shifts) fails TooLong { .. }

@@ -4,11 +4,11 @@
 part of warp
 
 // Rounding grows with a shift, so these proofs need a limit. No corner crosses a wall, so even on
-// the largest grid, a step that's gentle enough to be taken stays well under this one.
+// the largest grid, a stride that's gentle enough to be taken stays well under this one.
 const max_shift = 1e4
 
-// A step doesn't fold or collapse any part of a cell: of two places in it, the one that was mainly
-// to the right of the other, or mainly above it, still is, by about a fifth as much or more.
+// A stride doesn't fold or collapse any part of a cell: of two places in it, the one that was
+// mainly to the right of the other, or mainly above it, still is, by about a fifth as much or more.
 pub proof fn cell_keeps_its_order(warp: Warp, x: Int, y: Int, from: Point, to: Point) {
   require every shift in warp.shifts { shift.x.abs() <= max_shift and shift.y.abs() <= max_shift }
   require warp.has_in_cell(x, y, from), warp.has_in_cell(x, y, to)

@@ -58,13 +58,13 @@ static Country make_country(int side, int pieces, double spread) {
     country.labels[i] = place(column + 0.5, row + 0.5, side);
     country.rings[i] = (cartogram_Ring){.first = country.vertex_count, .size = 4 * pieces, .region = i};
 
-    // Walking in whole steps gives two neighbors exactly the same vertices.
-    static const int steps[4][2] = {{1, 0}, {0, 1}, {-1, 0}, {0, -1}};
+    // Walking in whole numbers gives two neighbors exactly the same vertices.
+    static const int directions[4][2] = {{1, 0}, {0, 1}, {-1, 0}, {0, -1}};
     int x = column * pieces, y = row * pieces;
     for (int k = 0; k < 4 * pieces; k++) {
       country.vertices[country.vertex_count++] = place((double)x / pieces, (double)y / pieces, side);
-      x += steps[k / pieces][0];
-      y += steps[k / pieces][1];
+      x += directions[k / pieces][0];
+      y += directions[k / pieces][1];
     }
   }
   return country;
