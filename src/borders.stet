@@ -233,4 +233,13 @@ proof fn same_key(one: Point, other: Point) {
   require one == other
 
   claim one.key() == other.key()
+
+  same_bits(one.x, other.x)
+  same_bits(one.y, other.y)
+}
+
+proof fn same_bits(one: F64, other: F64) {
+  require one == other
+
+  claim (one + 0.0).bits() == (other + 0.0).bits()
 }
