@@ -7,8 +7,10 @@ import ./src/frame { GridSize, off_the_grid }
 import ./src/geometry { Point, Ring, stay_joined }
 import ./src/problem { Problem }
 import ./src/regions { Regions }
-import ./src/rounding { are_on_step, is_valid_step, round_to_step, with_ties_settled }
-import ./src/route { carried_nowhere, were_carried, were_carried_and_rounded, were_rounded }
+import ./src/rounding {
+  are_on_step, is_valid_step, rounded_map, were_carried_and_rounded, were_rounded,
+}
+import ./src/route { carried_nowhere, were_carried }
 import ./src/solver { Outcome, solve }
 import ./src/tangles { tangled_regions }
 
@@ -148,9 +150,7 @@ export fn resize(
 
   // Rounding changes areas and can make borders cross, so it comes before the map is judged.
   if options.step != 0.0 {
-    points =
-      with_ties_settled(vertices + labels, points, regions.rings, regions.slack, options.step)
-    round_to_step(edit points, options.step)
+    points = rounded_map(vertices + labels, points, regions.rings, regions.slack, options.step)
     solution = solution.with_errors(regions.rounded_errors(points), options.tolerance)
   }
 

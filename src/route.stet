@@ -1,7 +1,6 @@
 // Says, for claims, that points were moved by strides of the flow and by nothing else.
 
 import ./geometry { Point }
-import ./rounding { are_rounded, are_settled }
 import ./warp { Warp }
 
 // Some strides, in the order that they're taken. By Warp's own claims, none of them folds its grid.
@@ -23,35 +22,6 @@ pub spec fn Route.takes(self, before: [Point], after: [Point]) -> Bool {
 // Says that one route accounts for every point.
 pub spec fn were_carried(before: [Point], after: [Point]) -> Bool {
   any route: Route { route.takes(before, after) }
-}
-
-pub spec data Places { points: List<Point> }
-
-// Says that each point was rounded from where it ended, or from where a copy of its corner did.
-pub spec fn were_rounded(
-  before: [Point],
-  ends: [Point],
-  after: [Point],
-  slack: F64,
-  step: F64,
-) -> Bool {
-  any settled: Places {
-    are_settled(before, ends, settled.points, slack, step)
-      and are_rounded(settled.points, after, step)
-  }
-}
-
-// Says that one route took every point to where it ended, before it was rounded.
-pub spec fn were_carried_and_rounded(
-  before: [Point],
-  after: [Point],
-  slack: F64,
-  step: F64,
-) -> Bool {
-  any carried: Places {
-    were_carried(before, carried.points)
-      and were_rounded(before, carried.points, after, slack, step)
-  }
 }
 
 pub proof fn carried_nowhere(points: [Point]) {
