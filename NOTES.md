@@ -25,10 +25,10 @@
 - A ring of fewer than three different vertices is ignored, and they're carried along as if they were in no ring. In `resize_cleanly` it joins nothing, and gets no vertices.
 
 ### Resizing
-- A label or a vertex that's in no ring pushes nothing. One that's far outside the map moves as the nearest part of the grid's edge does.
+- A label or a vertex that's in no ring is carried along, but pushes nothing. One that's far outside the map moves as the nearest part of the grid's edge does.
 - Lakes, gaps and the sea have the map's mean density, so those that are several grid cells wide roughly keep their size. A narrower one grows or shrinks with the land around it. To size a lake, make it a region with a value.
 - Regions that overlap are accepted, and the ground that they share counts for both.
-- A map with no regions succeeds, and takes no pass.
+- A map with no regions succeeds, and takes no pass. With a step, its labels and vertices are still rounded.
 - A pass is undone if it would leave a region inside out, taking its rings together, or with so little area that it would be refused as input.
 - When passes first stop helping, the worst regions are no longer pushed, so that the rest can still be fitted. Then they all get one more round of passes, before the map is called `stalled`.
 

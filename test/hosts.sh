@@ -16,3 +16,8 @@ dist/test_resize
 
 compile test_speed
 dist/test_speed
+
+# README.md's example prints what it says it does.
+sed -n '/^```c$/,/^```$/p' README.md | sed '1d;$d' > dist/example.c
+cc -O2 -Wall -Wextra -Werror -iquote dist/c dist/example.c dist/c/libcartogram.a -pthread -lm -o dist/example
+grep -qF "It prints \`$(dist/example)\`" README.md
