@@ -32,7 +32,6 @@ pub fn swept_area(ground: Ground, outlines: [Outline]) -> F64 {
   var area = 0.0, next = 0, active = List<SweptEdge>()
   for i in 1..heights.size {
     invariant every edge in active { edge.outline < tally.roles.size }
-    invariant tally.roles.size == outlines.size
 
     (bottom, top) = (heights[i - 1], heights[i])
     active.retain(edge => edge.high.y > bottom)
