@@ -23,7 +23,7 @@ const max_along = 256
 data IndexedEdge { from: Int, to: Int }
 
 // Returns the regions with an edge that crosses another one that it didn't cross before.
-fn crossed_regions(before: [Point], after: [Point], rings: [Ring], slack: F64) -> Set<Int> {
+fn regions_with_crossings(before: [Point], after: [Point], rings: [Ring], slack: F64) -> Set<Int> {
   proved require every ring in rings { ring.is_within(before.size) and ring.is_within(after.size) }
 
   var regions = Set<Int>()

@@ -13,7 +13,7 @@ const thin = 1.0 / 32.0
 // Across from more corners than this, a shore is so detailed that halving does as well with fewer.
 const max_facing = 8
 
-// These cures are only for the regions that are tangled, or have lost a label.
+// Returns the edges of the regions that are tangled or have lost a label.
 pub fn edges_of_crossed(rings: [MovedRing]) -> Set<Edge> {
   edges_in(rings.filter(ring => ring.is_crossed))
 }

@@ -35,7 +35,7 @@ fn regions_with_tangled_rings(before: [Point], after: [Point], cornered: Cornere
   }
 
   Cornered { rings, slack } = cornered
-  crossed_regions(before, after, rings, slack)
+  regions_with_crossings(before, after, rings, slack)
     .union(flipped_regions(before, after, rings, slack))
     .union(renested_regions(before, after, rings, slack))
 }
